@@ -1,0 +1,31 @@
+import ./step { Member, Planetary }
+
+fn speeds(rpm: fraction.Top, steps: [Step]) -> List<Text> {
+  train = Train.driven_at(fraction.whole(rpm), steps) else panic("the train can't be built")
+  train.speeds.map(speed => speed.written())
+}
+
+fn set_holding(held: Member) -> Step { :planetary(Planetary { sun: 24, planet: 18, held }) }
+
+test "an idler changes the direction, and drops out of the ratio" {
+  expect speeds(600, [:external(20, 30)]) == ["600", "-400"]
+  expect speeds(600, [:external(20, 45), :idler(45, 30)]) == ["600", "-266 2/3", "400"]
+}
+
+test "the ratios on each side of a shared shaft multiply" {
+  expect speeds(-900, [:external(15, 45), :external(20, 50)]) == ["-900", "300", "-120"]
+}
+
+test "a ring turns the same way as its pinion" {
+  expect speeds(800, [:internal(18, 72), :internal(60, 16)]) == ["800", "200", "750"]
+}
+
+test "a set with a sun of 24 and a ring of 60 has a ratio for each member that's held" {
+  expect speeds(840, [set_holding(:ring)]) == ["840", "240"]
+  expect speeds(840, [set_holding(:carrier)]) == ["840", "-336"]
+  expect speeds(840, [set_holding(:sun)]) == ["840", "600"]
+}
+
+expect Train.driven_at(fraction.whole(600), []) is none
+expect Train.driven_at(fraction.whole(0), [:external(20, 30)]) is none
+expect shaft_name(0) == "A" and shaft_name(6) == "G"
