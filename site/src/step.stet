@@ -30,6 +30,14 @@ pub type Step =
   | internal(driver: Teeth, driven: Teeth)
   | planetary(Planetary)
 
+// The teeth of the gear that the step drives. A planetary set has no single such gear.
+pub fn Step.last_gear(self) -> Teeth? {
+  match self {
+    :external(_, driven) | :idler(_, driven) | :internal(_, driven) => driven
+    :planetary(_) => none
+  }
+}
+
 // What a step does to the speed. It isn't reduced, so that the tooth counts can be seen in it.
 pub data Ratio { reverses: Bool, top: RatioPart, bottom: RatioPart }
 pub type RatioPart = Int where 1 <= it <= 400

@@ -1,0 +1,83 @@
+// Turns an order and a seed into a train. This only proposes tooth counts that are pleasant to work
+// with. That the train turns is up to the Train type, which can't hold one that doesn't.
+import random { Rng }
+import ./arrangement { Arrangement }
+import ./fraction { Fraction }
+import ./recipe { Order, recipe_for }
+import ./step { Member, Planetary, Step, Teeth }
+import ./train { Train, speed_after }
+
+const input_speeds: List<fraction.Top> = [540, 600, 720, 900, 1200, 1440, 1800]
+const gears: List<Teeth> = [16, 18, 20, 24, 30, 32, 36, 40, 45, 48]
+const pinions: List<Teeth> = [16, 18, 20, 24]
+const rings: List<Teeth> = [54, 60, 64, 72]
+const suns: List<Teeth> = [18, 20, 21, 24, 27, 30, 32, 36]
+const planets: List<Teeth> = [15, 16, 18, 21, 24]
+
+pub fn generate(order: Order, seed: Int) -> Train {
+  var rng = random.new(seed)
+  recipe = recipe_for(order, edit rng)
+  input = fraction.whole(input_speeds[rng.below(input_speeds.size)])
+
+  // Trains of plain gears keep to whole speeds, and the others may have halves and thirds.
+  largest_bottom = if recipe.all(it => it.family == :external) { 1 } else { 3 }
+
+  var steps = List<Step>(), speeds: List<Fraction> = [input]
+  for arrangement in recipe {
+    var choices = candidates(arrangement, steps.last())
+    rng.shuffle(edit choices)
+    step = choices.min_by(choice => awkwardness(choice, speeds, largest_bottom))
+      else panic("no gears fit this arrangement")
+    speeds.push(next_speed(step, speeds))
+    steps.push(step)
+  }
+
+  Train.driven_at(if rng.chance(0.5) { input } else { input.negated() }, steps)
+    else panic("a speed is too large to hold")
+}
+
+fn next_speed(step: Step, speeds: [Fraction]) -> Fraction {
+  speed = speed_after(step, speeds[speeds.size - 1]) else panic("a speed is too large to hold")
+  speed.abs()
+}
+
+// From the worst down, the faults are a speed that an earlier shaft has too, which a guess would
+// get right, an ugly fraction, and a speed too far from the input's to watch beside it.
+fn awkwardness(step: Step, speeds: [Fraction], largest_bottom: Int) -> (Bool, Int, Int) {
+  speed = next_speed(step, speeds)
+  share = speed.to_float() / speeds[0].to_float()
+  excess = max(share / 3.5, 0.125 / share).ceil().to_int_clamped(1, 1000)
+  (speeds.has(speed), max(speed.bottom, largest_bottom), excess)
+}
+
+fn candidates(arrangement: Arrangement, previous: Step?) -> List<Step> {
+  last_gear = previous?.last_gear()
+  match arrangement {
+    // A second gear with the same teeth as the first would act just as an idler does.
+    :pair | :shared_shaft => gears
+      .filter(driver => last_gear != driver)
+      .flat_map(driver => gears.map(driven => Step.external(driver, driven)))
+    :idler => {
+      idler = last_gear else panic("an idler needs a gear to drive it")
+      gears.map(driven => Step.idler(idler, driven))
+    }
+    :ring_driven => pinions.flat_map(pinion => rings.map(ring => Step.internal(pinion, ring)))
+    :ring_driving => pinions.flat_map(pinion => rings.map(ring => Step.internal(ring, pinion)))
+    :ring_held => planetary_sets(:ring)
+    :carrier_held => planetary_sets(:carrier)
+    :sun_held => planetary_sets(:sun)
+  }
+}
+
+fn planetary_sets(held: Member) -> List<Step> {
+  var sets = List<Step>()
+  for sun in suns {
+    for planet in planets {
+      if sun != planet and (sun + planet) % step.planet_count == 0 and sun + 2 * planet <= 72 {
+        sets.push(:planetary(Planetary { sun, planet, held }))
+      }
+    }
+  }
+
+  sets
+}

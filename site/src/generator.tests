@@ -1,0 +1,55 @@
+import ./arrangement { arrangements_in }
+import ./recipe { Level }
+import ./samples { sample_trains }
+
+test "any order and seed give a train that follows its recipe" (order: Order, seed: Int) {
+  var rng = random.new(seed)
+  expect arrangements_in(generate(order, seed).steps) == recipe_for(order, edit rng)
+}
+
+test "an arrangement that's alone has nothing with it but the mesh that it needs" (seed: Int) {
+  focus = each(Arrangement.all)
+  found = arrangements_in(generate(:alone(focus), seed).steps)
+  if focus is :idler | :shared_shaft {
+    expect found == [:pair, focus]
+  } else {
+    expect found == [focus]
+  }
+}
+
+test "an arrangement among others is there, with others" (
+  focus: Arrangement,
+  level: Level,
+  seed: Int,
+) {
+  found = arrangements_in(generate(:among(focus, level), seed).steps)
+  expect found.has(focus) and found.size >= 3
+  expect found.any(other => other != focus and other != :pair)
+}
+
+test "rings and planetary sets wait for their levels" (number: recipe.Count, seed: Int) {
+  for (level, families) in [(Level.idlers, 1), (:shafts, 1), (:rings, 2)] {
+    found = arrangements_in(generate(:lesson(level, number), seed).steps)
+    expect found.all(it => Int(it.family) < families)
+  }
+}
+
+test "an idler drives with the teeth that it was driven by" {
+  for train in sample_trains(10) {
+    for at, step in train.steps {
+      if step is :idler(driver, _) {
+        expect train.steps[at - 1] is :external(_, _) | :idler(_, _)
+        expect train.steps[at - 1].last_gear() == driver
+      }
+    }
+  }
+}
+
+test "speeds are easy to write, and no two shafts have the same one" {
+  for train in sample_trains(30) {
+    expect Set.of(train.speeds.map(speed => speed.abs())).size == train.speeds.size
+    for speed in train.speeds {
+      expect speed.bottom <= 9 and 10.0 <= speed.abs().to_float() <= 20_000.0
+    }
+  }
+}
