@@ -1,0 +1,87 @@
+// An exploded view of a whole train. Its planes stand in a row from left to right, each one behind
+// the last, and the shafts that they share run between them.
+import ./part { Part, Point, polar }
+import ./plane { Plane, plane_at }
+import ./train { Train }
+
+// The length of bare shaft between two planes.
+const gap = 66.0
+
+// A shaft shows as a rod, unless it only carries an idler. Its letter goes at `label`.
+pub data Shaft { from: Point, to: Point, label: Point, is_idler: Bool = false }
+
+pub data Bounds { left: F64, top: F64, right: F64, bottom: F64 }
+
+pub data Scene { planes: List<Plane>, shafts: List<Shaft>, bounds: Bounds }
+
+pub fn scene_of(train: Train) -> Scene {
+  var planes = List<Plane>(), shafts = List<Shaft>()
+  var exit = Point { y: 1.0 }, edge = 0.0, at = 0
+  while at < train.steps.size {
+    overhang = -bounds_of(plane_at(train, at, Point { y: exit.y }).parts).left
+    plane = plane_at(train, at, Point { x: edge + gap + overhang, y: exit.y })
+    shafts.push(Shaft {
+      from: exit,
+      to: plane.entry,
+      label: Point { x: edge + gap / 2.0, y: exit.y },
+    })
+
+    for gear in 1..plane.end_step - at { shafts.push(idler_shaft(plane, gear)) }
+    (exit, edge, at) = (plane.exit, bounds_of(plane.parts).right, plane.end_step)
+    planes.push(plane)
+  }
+
+  end = Point { x: edge + gap, y: exit.y }
+  shafts.push(Shaft { from: exit, to: end, label: Point { x: edge + gap * 0.6, y: exit.y } })
+
+  gears = bounds_of(planes.flat_map(plane => copy plane.parts))
+  top = shafts.map(shaft => shaft.label.y - 16.0).min() else gears.top
+  bottom = shafts.map(shaft => shaft.label.y + 16.0).max() else gears.bottom
+  bounds = Bounds {
+    left: 0.0,
+    top: min(gears.top, top),
+    right: end.x,
+    bottom: max(gears.bottom, bottom),
+  }
+
+  Scene { planes, shafts, bounds }
+}
+
+// An idler's letter goes beside it, wherever there's most room.
+fn idler_shaft(plane: Plane, at: Int) -> Shaft {
+  idler = plane.parts[at]
+  reach = idler.shape.outer_radius() + 22.0
+  places = List.filled_by(24, turn => idler.axis + polar(reach, 15.0 * F64(turn)))
+  label = places.max_by(place => room_at(place, plane, at)) else panic("there are 24 places")
+  Shaft { from: idler.axis, to: label, label, is_idler: true }
+}
+
+// How far a place is from the plane's other gears, and from the rods that go in and out of it.
+fn room_at(place: Point, plane: Plane, idler: Int) -> F64 {
+  rod_in = Point { x: min(place.x, plane.entry.x), y: plane.entry.y }
+  rod_out = Point { x: max(place.x, plane.exit.x), y: plane.exit.y }
+  var room = min((place - rod_in).length(), (place - rod_out).length())
+  for at, gear in plane.parts {
+    if at != idler {
+      room = min(room, (place - gear.axis).length() - gear.shape.outer_radius())
+    }
+  }
+
+  room
+}
+
+pub fn bounds_of(parts: [Part]) -> Bounds {
+  first = parts[0].axis
+  var bounds = Bounds { left: first.x, top: first.y, right: first.x, bottom: first.y }
+  for part in parts {
+    radius = part.shape.outer_radius()
+    bounds = Bounds {
+      left: min(bounds.left, part.axis.x - radius),
+      top: min(bounds.top, part.axis.y - radius),
+      right: max(bounds.right, part.axis.x + radius),
+      bottom: max(bounds.bottom, part.axis.y + radius),
+    }
+  }
+
+  bounds
+}

@@ -1,0 +1,74 @@
+import ./samples { sample_trains }
+
+// How many teeth past the first one a part is, on `heading` from its center.
+fn teeth_round(part: Part, teeth: Int, heading: F64, minutes: F64) -> F64 {
+  (heading - part.angle_at(minutes)) * F64(teeth) / 360.0
+}
+
+// Returns whether two parts mesh. If they do, it expects a tooth of one to be in a gap of the
+// other, and if they don't, it expects them to be well apart.
+fn expect_mesh_or_clearance(a: Part, b: Part, minutes: F64) -> Bool {
+  between = b.center_at(minutes) - a.center_at(minutes)
+  heading = between.angle()
+  (clearance, offset) = match (a.shape, b.shape) {
+    (:gear(m), :gear(n)) => (
+      between.length() - F64(m + n),
+      teeth_round(a, m, heading, minutes) + teeth_round(b, n, heading + 180.0, minutes),
+    )
+    (:ring(m), :gear(n)) => (
+      F64(m - n) - between.length(),
+      teeth_round(a, m, heading, minutes) - teeth_round(b, n, heading, minutes),
+    )
+    (:gear(_), :ring(_)) => return expect_mesh_or_clearance(b, a, minutes)
+    else => return false
+  }
+
+  if clearance > 8.0 { return false }
+  expect clearance.abs() < 0.001
+  expect (offset.floor_mod(1.0) - 0.5).abs() < 0.001
+  true
+}
+
+test "the gears that should mesh do so at every moment, and no others touch" {
+  minutes = each(0.0, 0.000_137, 0.021_7, 3.3)
+  for train in sample_trains(12) {
+    var meshes = 0
+    for plane in scene_of(train).planes {
+      for at, part in plane.parts {
+        for other in plane.parts[..at] {
+          if expect_mesh_or_clearance(part, other, minutes) { meshes += 1 }
+        }
+      }
+    }
+
+    expect meshes == train.steps.sum(step => if step is :planetary(_) { 6 } else { 1 })
+  }
+}
+
+test "each part turns at its shaft's exact speed, about that shaft" {
+  for train in sample_trains(4) {
+    scene = scene_of(train)
+    expect scene.shafts.size == train.speeds.size
+    for part in scene.planes.flat_map(plane => copy plane.parts) {
+      match part.mount {
+        some(:shaft(shaft)) => {
+          expect part.rpm == train.speeds[shaft]
+          expect part.axis == scene.shafts[shaft].from or part.axis == scene.shafts[shaft].to
+        }
+        some(:casing) => expect part.rpm.top == 0
+        none => expect part.orbit is not none
+      }
+    }
+  }
+}
+
+test "no shaft's letter lies on a gear" {
+  for train in sample_trains(12) {
+    scene = scene_of(train)
+    for part in scene.planes.flat_map(plane => copy plane.parts) {
+      for shaft in scene.shafts {
+        expect (shaft.label - part.axis).length() > part.shape.outer_radius() + 12.0
+      }
+    }
+  }
+}
