@@ -49,7 +49,7 @@ fn free_heading(placed: [Part], from: Int, to: Int) -> F64 {
   for slope in [58.0, 40.0, 20.0, 0.0, -20.0, -40.0, -58.0] {
     center = last.axis + polar(F64(from + to), slope * toward_middle)
     is_clear = placed[..placed.size - 1].all(other => {
-      (center - other.axis).length() > other.shape.outer_radius() + F64(to) + 14.0
+      (center - other.axis).length() > other.shape.outer_radius() + F64(to) + 22.0
     })
 
     if is_clear { return slope * toward_middle }
@@ -116,7 +116,7 @@ fn member(train: Train, at: Int, set: Planetary, which: Member, axis: Point) -> 
 }
 
 // No planet starts on the left, where the input shaft would cover it.
-const first_planet = 0.0
+pub const first_planet = 0.0
 
 fn planet(set: Planetary, number: Int, sun: Part, carrier: Part) -> Part {
   heading = first_planet + 360.0 * F64(number) / F64(planet_count)

@@ -1,0 +1,144 @@
+// Draws a train as it's seen from the input end, and a little to one side.
+import ./labels { PlaneLabels, ShaftLabel }
+import ./outline { outline }
+import ./part { Mount, Part, polar }
+import ./plane { Plane }
+import ./scene { Bounds, Shaft, scene_of }
+import ./train { Train }
+import ./wording
+
+// Seen from the side, a gear's face is narrower than it's tall.
+pub const squash = 0.78
+
+// What the drawing gives away, and what it points at.
+pub data Emphasis {
+  known: List<Int> = [0],  // The shafts whose direction is shown.
+  asked: Int? = none,
+  steps: List<Int>? = none,  // If there are some, the other steps fade.
+}
+
+// `minutes` is how long the gearbox has run at its real speed.
+pub view Drawing(train: Train, emphasis: Emphasis, minutes: F64) {
+  live scene = scene_of(train)
+  live frame = frame_round(@scene.bounds)
+  live width = @frame.right - @frame.left
+  live height = @frame.bottom - @frame.top
+
+  <svg
+    class="drawing"
+    viewBox="{@frame.left} {@frame.top} {@width} {@height}"
+    role="img"
+    aria-label={wording.description(train)}
+    style.--label-size={max(@width / 520.0, @height / 300.0)}
+  >
+    <g transform="scale({squash} 1)">
+      // The output is the furthest away, so it's painted first.
+      <Rod shaft={@scene.shafts[train.output_shaft()]} number={train.output_shaft()}/>
+      for plane in @scene.planes.reversed() key plane.first_step {
+        <PlaneParts plane={plane} steps={emphasis.steps} minutes={minutes}/>
+        <Rod shaft={@scene.shafts[plane.first_step]} number={plane.first_step}/>
+      }
+    </g>
+    for number, shaft in @scene.shafts key number {
+      <ShaftLabel train={train} number={number} shaft={shaft} emphasis={emphasis}/>
+    }
+    for plane in @scene.planes key plane.first_step {
+      <PlaneLabels train={train} plane={plane} minutes={minutes}/>
+    }
+  </svg>
+}
+
+// Leaves a margin for the labels, and keeps a small train from being blown up.
+fn frame_round(bounds: Bounds) -> Bounds {
+  (x, y) = ((bounds.left + bounds.right) / 2.0 * squash, (bounds.top + bounds.bottom) / 2.0)
+  across = max((bounds.right - bounds.left) / 2.0 * squash + 14.0, 140.0)
+  down = max((bounds.bottom - bounds.top) / 2.0 + 26.0, 85.0)
+  Bounds { left: x - across, top: y - down, right: x + across, bottom: y + down }
+}
+
+view Rod(shaft: Shaft, number: Int) {
+  (from, to) = (shaft.from, shaft.to)
+
+  <g class="rod shaft-{number}">
+    <line x1={from.x} y1={from.y} x2={to.x} y2={to.y}/>
+    <line class="shine" x1={from.x} y1={from.y - 1.2} x2={to.x} y2={to.y - 1.2}/>
+  </g>
+}
+
+// A part gets its thickness from copies of its outline, stacked behind its face. The gears' teeth
+// are in each other's gaps, so all of their sides are painted before any of their faces.
+view PlaneParts(plane: Plane, steps: List<Int>?, minutes: F64) {
+  live toothed = plane.parts.filter(part => part.shape is :gear(_) | :ring(_))
+  live behind = plane.parts[..plane.parts.find(@toothed[0]) else 0].list()
+  live in_front = plane.parts[@behind.size + @toothed.size..].list()
+
+  for at, part in @behind key at {
+    <g transform="translate(4 0)">
+      <Slice part={part} steps={steps} minutes={minutes} is_backing/>
+    </g>
+  }
+  for depth in reverse 1..=6 {
+    <g transform="translate({depth} 0)">
+      for at, part in @toothed key at {
+        <Slice part={part} steps={steps} minutes={minutes} is_side/>
+      }
+    </g>
+  }
+  for at, part in @toothed + @in_front key at {
+    <Slice part={part} steps={steps} minutes={minutes}/>
+  }
+}
+
+view Slice(
+  part: Part,
+  steps: List<Int>?,
+  minutes: F64,
+  is_side: Bool = false,
+  is_backing: Bool = false,
+) {
+  live path = outline(part.shape)
+  live is_faded = steps is some(shown) and not part.steps.any(step => shown.has(step))
+  live center = part.center_at(minutes)
+
+  <g
+    class="part {paint(part.mount)}"
+    class.side={is_side}
+    class.backing={is_backing}
+    class.face={not is_side and not is_backing}
+    class.faded={@is_faded}
+    transform="translate({@center.x.to_fixed(2)} {@center.y.to_fixed(2)}) rotate({part.angle_at(minutes).to_fixed(2)})"
+  >
+    <path d={@path}/>
+    if not is_side { <Markings part={part}/> }
+  </g>
+}
+
+// The hub, and a dab of paint to follow round.
+view Markings(part: Part) {
+  match part.shape {
+    :gear(teeth) => {
+      <circle class="groove" r={F64(teeth) - 4.5}/>
+      <circle class="dab" cx={F64(teeth) - 7.5} r="1.7"/>
+      if part.orbit is some(orbit) {
+        <circle class="pin {paint(orbit.carrier)}" r="4.6"/>
+      } else {
+        <circle class="hub" r="5.6"/>
+      }
+    }
+    :ring(teeth) => for bolt in 0..12 {
+      place = polar(F64(teeth) + 5.8, 30.0 * F64(bolt))
+      <circle class={if bolt == 0 { "dab" } else { "bolt" }} cx={place.x} cy={place.y} r="1.4"/>
+    }
+    :spokes(_) => <circle class="hub" r="5.6"/>
+    :carrier(_) => {}
+  }
+}
+
+// Everything that's fixed to one shaft has that shaft's color.
+pub fn paint(mount: Mount?) -> HtmlName {
+  match mount {
+    some(:shaft(number)) => "shaft-{number}"
+    some(:casing) => "held"
+    none => "planet"
+  }
+}

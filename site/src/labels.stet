@@ -1,0 +1,83 @@
+// The words on a drawing: tooth counts, the shafts' letters and directions, and what's held.
+import ./drawing { Emphasis, squash }
+import ./marking { direction_of }
+import ./part { Part, Point, polar }
+import ./plane { Plane, first_planet }
+import ./scene { Shaft }
+import ./step { Planetary }
+import ./train { Train, shaft_name }
+
+// Labels face the reader, so they follow the squashed drawing but aren't squashed themselves.
+view At(place: Point, children: view()) {
+  <g transform="translate({(place.x * squash).to_fixed(2)} {place.y.to_fixed(2)})">
+    <g class="label">children()</g>
+  </g>
+}
+
+pub view PlaneLabels(train: Train, plane: Plane, minutes: F64) {
+  if train.steps[plane.first_step] is :planetary(set) { <HeldLabel set={set} axis={plane.entry}/> }
+  for at, part in plane.parts key at {
+    // The planets are all alike, so only the first is labeled.
+    if part.orbit is some(orbit) and orbit.start != first_planet { continue }
+    match part.shape {
+      :gear(teeth) => <ToothCount teeth={teeth} place={part.center_at(minutes) + below_hub(part)}/>
+      :ring(teeth) => <ToothCount teeth={teeth} place={part.axis + polar(F64(teeth) + 8.0, -50.0)}/>
+      else => {}
+    }
+  }
+}
+
+fn below_hub(gear: Part) -> Point { Point { y: min(gear.shape.outer_radius() * 0.55, 12.0) } }
+
+view ToothCount(teeth: Int, place: Point) {
+  <At place={place}>
+    <g class="teeth">
+      <rect x="-8" y="-5.25" width="16" height="10.5" rx="5.25"/>
+      <text>"{teeth}"</text>
+    </g>
+  </At>
+}
+
+// A line runs from the member that's held to the ground, as on an engineering drawing.
+view HeldLabel(set: Planetary, axis: Point) {
+  depth = match set.held {
+    :sun => F64(set.sun) - 3.0
+    :carrier => F64(set.sun + set.planet) + 2.0
+    :ring => F64(set.ring()) + 6.0
+  }
+
+  ground = axis + Point { y: F64(set.ring()) + 14.0 }
+
+  <g class="anchor">
+    <line x1={axis.x * squash} y1={axis.y + depth} x2={axis.x * squash} y2={ground.y}/>
+    <circle cx={axis.x * squash} cy={axis.y + depth} r="2"/>
+    <At place={ground}>
+      <path d="M-12 0H12M-8 0l-3 3M-3 0l-3 3M2 0l-3 3M7 0l-3 3M12 0l-3 3"/>
+      <text y="9.5">"{set.held.name} held"</text>
+    </At>
+  </g>
+}
+
+pub view ShaftLabel(train: Train, number: Int, shaft: Shaft, emphasis: Emphasis) {
+  (from, to) = (shaft.from, shaft.to)
+
+  <g class="shaft-label shaft-{number}">
+    if shaft.is_idler {
+      <line class="leader" x1={from.x * squash} y1={from.y} x2={to.x * squash} y2={to.y}/>
+    }
+    <At place={shaft.label}>
+      if emphasis.known.has(number) {
+        <g class="turn {direction_of(train.speeds[number]).name}">
+          <path class="arc" d="M-11.3 -6.5A13 13 0 0 1 8.4 -10"/>
+          <path class="head" d="M13 -4.6L5.2 -7.6L11.2 -13Z"/>
+        </g>
+      } else if emphasis.asked == number {
+        <circle class="asked" r="12.5"/>
+      }
+      <circle class="badge" r="8"/>
+      <text class="letter">{shaft_name(number)}</text>
+      if number == 0 { <text class="note" y="17">"input"</text> }
+      if number == train.output_shaft() { <text class="note" y="19">"output"</text> }
+    </At>
+  </g>
+}
