@@ -1,0 +1,69 @@
+import ./fraction { Fraction, whole }
+import ./marking { Direction, direction_of }
+import ./samples { sample_trains }
+import ./step
+
+fn said(direction: Direction, rpm: fraction.Top) -> Answer { Answer { direction, rpm: whole(rpm) } }
+
+// The shafts turn at 600, -400, 300, -100 and -25 rpm.
+fn round_after(answers: [Answer]) -> Round {
+  steps: List<step.Step> = [:external(20, 30), :idler(30, 40), :external(16, 48), :internal(18, 72)]
+  Round(Train.driven_at(whole(600), steps) else panic("it turns"), answers)
+}
+
+expect round_after([]).stage() == :asking(Question { shaft: 4, reason: :output })
+expect round_after([said(:anticlockwise, 25)]).stage() == :solved
+expect round_after([said(:anticlockwise, 25), said(:clockwise, 1)]).attempts.size == 1
+
+test "a miss in either part starts the narrowing" {
+  round = round_after([each(said(:clockwise, 25), said(:anticlockwise, 50))])
+  expect round.stage() == :asking(Question { shaft: 2, reason: :halfway })
+  expect round.suspects() == some([0, 1, 2, 3])
+}
+
+test "only the shafts that were read correctly are given away" {
+  round = round_after([said(:clockwise, 25), said(:clockwise, 300)])
+  expect List.filled_by(5, shaft => round.is_known(shaft)) == [true, false, true, false, false]
+  expect round.suspects() == some([2, 3]) and round.known_before(3) == 2
+}
+
+type Misreading = direction | ratio
+
+// What a learner makes of a shaft, if they get every step of one arrangement wrong in the same way.
+fn belief(train: Train, shaft: Int, misread: Arrangement, how: Misreading) -> Answer {
+  var speed = train.speeds[0]
+  for at, step in train.steps[..shaft] {
+    ratio = step.ratio()
+    sign = if ratio.reverses { -1 } else { 1 }
+    (top, bottom) = match (arrangements_in(train.steps)[at] == misread, how) {
+      (false, _) => (sign * ratio.top, ratio.bottom)
+      (true, :direction) => (-sign * ratio.top, ratio.bottom)
+      (true, :ratio) => (sign * ratio.bottom, ratio.top)
+    }
+
+    speed = fraction.reduced(top, bottom)?.times(speed) else panic("it fits")
+  }
+
+  Answer { direction: direction_of(speed), rpm: speed.abs() }
+}
+
+test "a learner who misreads one arrangement is led to its first step" {
+  how = each(Misreading.all)
+  for train in sample_trains(5) {
+    arrangements = arrangements_in(train.steps)
+    for misread in Set.of(arrangements) {
+      var round = Round(train)
+      while round.stage() is :asking(question) {
+        round.answer(belief(train, question.shaft, misread, how))
+      }
+
+      if round.stage() is :traced(fault) {
+        expect fault.step == arrangements.find(misread) and fault.arrangement == misread
+        expect fault.attempt.marks == Marks { direction: how == :ratio, ratio: how == :direction }
+      } else {
+        // The output can only have come out right if two slips canceled.
+        expect arrangements.count(it => it == misread) >= 2
+      }
+    }
+  }
+}

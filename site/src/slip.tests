@@ -1,0 +1,22 @@
+import ./fraction { whole }
+import ./step { Planetary }
+
+// B turns at 720 rpm, C at 360 and D at 100.
+fn slip(at: Int, rpm: fraction.Top) -> Slip? {
+  set = Planetary { sun: 20, planet: 16, held: :ring }
+  train = Train.driven_at(whole(1080), [:external(20, 30), :external(16, 32), :planetary(set)])
+    else panic("it turns")
+  slip_behind(train, at, whole(rpm))
+}
+
+expect slip(0, 1620) == Slip.upside_down
+expect slip(1, 720) == Slip.passed_through
+expect slip(1, 675) == Slip.wrong_driver
+expect slip(2, 450) == Slip.planets_counted
+expect slip(2, 77) is none
+
+test "a set is worked out as if its carrier were held" {
+  set = Planetary { sun: 30, planet: 15, held: :ring }
+  train = Train.driven_at(whole(600), [:planetary(set)]) else panic("it turns")
+  expect slip_behind(train, 0, whole(300)) == Slip.carrier_forgotten
+}
