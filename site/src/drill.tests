@@ -1,0 +1,96 @@
+import ./arrangement { Arrangement }
+import ./marking { direction_of }
+import ./practice { Due }
+import ./scores { Tally }
+
+// Answers the open question, with each part right or left blank.
+fn reply(edit drill: Drill, direction: Bool, ratio: Bool) {
+  round = drill.round()
+  :asking(question) = round.stage() else return
+  speed = round.train.speeds[question.shaft]
+  answer = Answer {
+    direction: if direction { direction_of(speed) } else { none },
+    rpm: if ratio { speed.abs() } else { none },
+  }
+
+  drill.answer(drill.turn(), answer)
+}
+
+fn solve(edit drill: Drill) {
+  reply(edit drill, true, true)
+  drill.deal_next(drill.seed + 1)
+}
+
+// Gets the direction wrong from shaft `first_wrong` on.
+fn miss_from(edit drill: Drill, first_wrong: Int) {
+  while drill.round().stage() is :asking(question) {
+    reply(edit drill, question.shaft < first_wrong, true)
+  }
+
+  drill.deal_next(drill.seed + 1)
+}
+
+test "right answers lead through every level, and the last goes on" {
+  var drill = Drill(1), levels = List<Int>()
+  for _ in 0..17 {
+    levels.push(Int(drill.level))
+    solve(edit drill)
+  }
+
+  expect levels == [0, 0, 1, 1, 1, 2, 2, 2, 3, 3, 3, 4, 4, 4, 4, 4, 4]
+  expect Arrangement.all.all(it => drill.scores.tally(it) is not none)
+}
+
+test "after a miss comes the arrangement alone, then among others, then the lesson again" {
+  var drill = Drill(1)
+  miss_from(edit drill, 2)
+  expect drill.order == :alone(:idler)
+  solve(edit drill)
+  expect drill.order == :among(:idler, :idlers)
+  solve(edit drill)
+  expect drill.order == :lesson(:idlers, 0)
+
+  expect (drill.scores.gearboxes, drill.scores.directions, drill.scores.ratios) == (3, 2, 3)
+  expect drill.scores.tally(:idler) == Tally { solved: 2, direction_slips: 1, ratio_slips: 0 }
+}
+
+test "two tabs answer the same question, and only the first counts" {
+  var drill = Drill(1)
+  seen_by_both = drill.turn()
+  reply(edit drill, false, true)
+  after_first = drill
+  drill.answer(seen_by_both, Answer { direction: none, rpm: none })
+  expect drill == after_first
+}
+
+type Action = reply(Bool, Bool) | next(u32) | choose(Level, u32)
+
+test "whatever is done, a fault comes back alone before it's let go" (
+  seed: u32,
+  actions: List<Action>,
+) {
+  var drill = Drill(seed)
+  for action in actions {
+    before = drill
+    match action {
+      :reply(direction, ratio) => reply(edit drill, direction, ratio)
+      :next(next_seed) => drill.deal_next(next_seed)
+      :choose(level, next_seed) => drill.choose_level(level, next_seed)
+    }
+
+    if before.round().is_narrowing() {
+      expect drill.order == before.order and drill.seed == before.seed
+    }
+
+    if drill.round().stage() is :traced(fault) {
+      expect drill.next_order() == :alone(fault.arrangement)
+    }
+
+    for it in Arrangement.all {
+      change = (before.practice.due(it), drill.practice.due(it))
+      expect change != (Due.alone, Due.nothing) and change != (Due.nothing, Due.among)
+    }
+
+    expect json.decode<Drill>(json.encode(drill)) == drill
+  }
+}
