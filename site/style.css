@@ -17,5 +17,3 @@
 .shaft-6 { --paint: #55d9d0; }
 .planet { --paint: #d5dade; }
 .held { --paint: #66737b; }
-
-.stage { background: var(--stage); }

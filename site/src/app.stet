@@ -1,14 +1,17 @@
-import ./drawing { Drawing, Emphasis }
-import ./generator { generate }
-import ./recipe { Level }
+// A drill in reading gear trains: which way does the output turn, and how fast?
+import icons { Icon }
+import ./bench { Bench }
+import ./panel { Panel }
+import ./state
 
 view Page() {
   <main>
-    for level in Level.all {
-      train = generate(:lesson(level, 2), 1)
-      <div class="stage">
-        <Drawing train={train} emphasis={Emphasis { asked: train.output_shaft() }} minutes={0.0}/>
-      </div>
-    }
+    <header>
+      <h1><Icon name={icons.cog}/>"Which Way, How Fast"</h1>
+    </header>
+    <div class="workshop">
+      <Bench key={state.drill.seed} round={state.round}/>
+      <Panel/>
+    </div>
   </main>
 }

@@ -1,5 +1,112 @@
-import test_tabs { css, open_tab }
+import test_tabs { css, open_tab, role }
+import ./driver { answer, answer_correctly, storage_key, text_of }
+import ./marking { Direction }
 
-test "a train is drawn for each level" with test_tabs {
-  expect open_tab("/").count(css(".drawing")) == 5
+with test_tabs
+
+test "the first screen asks about the output, and a right answer earns both marks" {
+  tab = open_tab("/")
+  expect text_of(tab, "#prompt") == "How does the output D turn?"
+  expect text_of(tab, ".given") == "A turns clockwise at 900 rpm, seen from the input end."
+  expect text_of(tab, ".teeth") == "16 | 30 | 32 | 45"
+
+  answer(tab, :anticlockwise, "320")
+  expect text_of(tab, ".panel .mark") == "Direction right | Ratio right"
+  expect text_of(tab, ".summary") == "D turns anticlockwise at 320 rpm."
+  tab.click("Next gearbox")
+  expect text_of(tab, ".eyebrow") == "Idlers · 2 of 2"
+  expect tab.value("How fast?") == "" and not tab.is_checked("Anticlockwise")
+}
+
+test "direction and ratio are marked separately" {
+  (direction, speed, marks) = each(
+    (Direction.clockwise, "320", "Direction wrong | Ratio right"),
+    (:anticlockwise, "640", "Direction right | Ratio wrong"),
+    (:clockwise, "640", "Direction wrong | Ratio wrong"),
+  )
+  tab = open_tab("/")
+  answer(tab, direction, speed)
+  expect text_of(tab, ".last-attempt .mark") == marks
+}
+
+test "a miss is narrowed down, explained, and practiced alone and then among others" {
+  tab = open_tab("/")
+  answer(tab, :anticlockwise, "360")
+  expect text_of(tab, "#prompt") == "Try halfway. How does B turn?"
+  expect tab.value("How fast?") == "" and tab.is_focused(css("#prompt"))
+  answer(tab, :anticlockwise, "480")
+  expect text_of(tab, "#prompt") == "Try halfway. How does C turn?"
+  expect text_of(tab, ".given") == "B turns anticlockwise at 480 rpm, seen from the input end."
+  answer(tab, :clockwise, "480 * 32/30")
+
+  expect text_of(tab, "#prompt") == "It went wrong from B to C"
+  expect text_of(tab, ".summary") == "Idler gear"
+  expect text_of(tab, ".finding .mark") == "Direction right | Ratio wrong"
+  expect text_of(tab, ".working")
+    == "B turns anticlockwise, so C turns clockwise. | 480 × 30/32 = 450 rpm"
+  expect text_of(tab, ".slip") == "You said 512 rpm. That's the ratio upside down."
+
+  for heading in ["Idler gear · alone", "Idler gear · among others", "Idlers · 1 of 2"] {
+    expect text_of(tab, ".next small") == heading
+    tab.click("Next gearbox")
+    expect text_of(tab, ".eyebrow") == heading
+    answer_correctly(tab)
+  }
+}
+
+test "a form that's half filled or unreadable isn't marked" {
+  tab = open_tab("/")
+  tab.click("Check")
+  expect tab.texts(role(:alert)) == ["Choose a direction."]
+  tab.click("Anticlockwise")
+  expect tab.count(role(:alert)) == 0
+  tab.click("Check")
+  expect tab.texts(role(:alert)) == ["Give a speed too."]
+
+  for (typed, advice) in [("-320", "minus sign"), ("quick", "Write a number"), ("319.9", "exact")] {
+    tab.type("How fast?", typed)
+    tab.click("Check")
+    expect tab.has_text(role(:alert), advice)
+  }
+
+  tab.type("How fast?", "900 x 16/45")
+  expect text_of(tab, "#reading") == "= 320 rpm"
+  tab.press("enter")
+  expect text_of(tab, "#prompt") == "Right on both counts"
+}
+
+test "not being sure starts the narrowing, and keeps the part that was known" {
+  tab = open_tab("/")
+  tab.click("Anticlockwise")
+  tab.click("I'm not sure")
+  expect text_of(tab, ".last-attempt .mark") == "Direction right | Ratio wrong"
+  tab.click("I'm not sure")
+  expect text_of(tab, "#prompt") == "It went wrong from A to B"
+  expect text_of(tab, ".finding .mark") == "Direction wrong | Ratio wrong"
+  expect tab.count(css(".rule")) == 2 and tab.count(css(".slip")) == 0
+}
+
+test "a reload doesn't escape a miss" {
+  tab = open_tab("/")
+  answer(tab, :clockwise, "320")
+  tab.reload()
+  expect text_of(tab, "#prompt") == "Try halfway. How does B turn?"
+}
+
+test "two tabs work on the same question" {
+  (one, other) = (open_tab("/"), open_tab("/"))
+  other.type("How fast?", "320")
+  answer(one, :clockwise, "320")
+  expect text_of(other, "#prompt") == "Try halfway. How does B turn?"
+  expect other.value("How fast?") == ""
+  answer(other, :clockwise, "480")
+  expect text_of(one, "#prompt") == "It went wrong from A to B"
+}
+
+test "a damaged save starts the drill afresh" {
+  tab = open_tab("/")
+  tab.store(:local, storage_key, `{"level": "gone"}`)
+  tab.reload()
+  answer(tab, :anticlockwise, "320")
+  expect text_of(tab, "#prompt") == "Right on both counts"
 }

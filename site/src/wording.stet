@@ -1,12 +1,58 @@
-// Puts a train into words.
+// Puts trains, and the rules for reading them, into words.
+import ./arrangement { Arrangement }
 import ./fraction { Fraction }
 import ./marking { direction_of }
+import ./recipe { Order }
 import ./step { Step }
 import ./train { Train, shaft_name }
 
 pub fn rpm(speed: Fraction) -> Text { "{speed.abs().written()} rpm" }
 
 pub fn motion(speed: Fraction) -> Text { "{direction_of(speed).name} at {rpm(speed)}" }
+
+pub fn heading(order: Order) -> Text {
+  match order {
+    :lesson(level, number) =>
+      "{level.title} · {number % level.lesson_count() + 1} of {level.lesson_count()}"
+    :alone(focus) => "{focus.title} · alone"
+    :among(focus, _) => "{focus.title} · among others"
+  }
+}
+
+// A step's ratio in its tooth counts, such as "20/30" or "24/(24 + 60)".
+pub fn ratio(step: Step) -> Text {
+  parts = step.ratio()
+  if step is :planetary(set) and set.held != :carrier {
+    return "{parts.top}/({set.sun} + {set.ring()})"
+  }
+
+  "{parts.top}/{parts.bottom}"
+}
+
+pub fn working(train: Train, at: Int) -> Text {
+  "{train.speeds[at].abs().written()} × {ratio(train.steps[at])} = {rpm(train.speeds[at + 1])}"
+}
+
+pub table direction_rule(arrangement: Arrangement) -> Str {
+  :pair                         => "Two gears that mesh on the outside turn opposite ways."
+  :idler                        => "An idler is in two meshes, and each of them reverses the direction."
+  :shared_shaft                 => "Gears on one shaft turn together. The next mesh then reverses the direction."
+  :ring_driven or :ring_driving => "A ring turns the same way as the pinion inside it."
+  :ring_held                    => "The planets walk round the ring, and take the carrier the same way as the sun."
+  :carrier_held                 => "The planets are idlers that stay put, so the ring turns against the sun."
+  :sun_held                     => "The planets roll round the sun, and take the carrier the same way as the ring."
+}
+
+pub table ratio_rule(arrangement: Arrangement) -> Str {
+  :pair         => "Multiply by driver ÷ driven, in teeth. The larger gear is the slower."
+  :idler        => "An idler's teeth divide going in and multiply coming out, so they cancel."
+  :shared_shaft => "Both gears have the shaft's speed. Multiply by the second one's teeth ÷ driven."
+  :ring_driven  => "Multiply by pinion ÷ ring, in teeth, as for any other mesh."
+  :ring_driving => "Multiply by ring ÷ pinion, in teeth. The pinion is the faster."
+  :ring_held    => "Multiply by sun ÷ (sun + ring), in teeth."
+  :carrier_held => "Multiply by sun ÷ ring, in teeth."
+  :sun_held     => "Multiply by ring ÷ (sun + ring), in teeth."
+}
 
 // All that the drawing shows, for someone who can't see it.
 pub fn description(train: Train) -> Text {

@@ -1,0 +1,87 @@
+// The two questions about a shaft: which way, and how fast.
+import icons { Icon }
+import ./fraction { Fraction }
+import ./marking { Answer, Direction, is_rounded }
+import ./typed_speed { read_speed }
+import ./wording
+
+// `speed` is the true one, which is only used to catch an answer that has been rounded.
+pub view AnswerForm(speed: Fraction, on.answer: Answer) {
+  var direction: Direction? = none
+  var typed = ""
+  var problem: Text? = none
+
+  fn check() {
+    if @direction is none {
+      @problem = "Choose a direction."
+    } else if @typed.is_blank() {
+      @problem = "Give a speed too."
+    } else {
+      send()
+    }
+  }
+
+  // Sends whatever has been filled in, so that a part that's known still earns its mark.
+  fn send() {
+    if @typed.is_blank() {
+      return on.answer(Answer { direction: @direction, rpm: none })
+    }
+
+    rpm = read_speed(@typed) catch unreadable {
+      @problem = unreadable.advice
+      return
+    }
+
+    if is_rounded(rpm, speed) {
+      @problem = "That's close, but speeds are exact. Give a fraction, or type your working."
+    } else {
+      on.answer(Answer { direction: @direction, rpm })
+    }
+  }
+
+  <form class="answer" on.submit={check()} on.input={@problem = none}>
+    <fieldset>
+      <legend>"Which way?"</legend>
+      for choice in Direction.all {
+        <label class="way">
+          <input
+            type="radio"
+            name="direction"
+            checked={@direction == choice}
+            on.change={@direction = choice}
+          />
+          <Icon name={if choice == :clockwise { icons.rotate_cw } else { icons.rotate_ccw }}/>
+          if choice == :clockwise { "Clockwise" } else { "Anticlockwise" }
+        </label>
+      }
+    </fieldset>
+    <div class="speed">
+      <label for="speed">"How fast?"</label>
+      <div class="input">
+        <input
+          id="speed"
+          autocomplete="off"
+          autocapitalize="off"
+          spellcheck="false"
+          aria-describedby="reading"
+          value={edit @typed}
+        />
+        <span>"rpm"</span>
+      </div>
+      <small id="reading">{reading_of(@typed)}</small>
+    </div>
+    if @problem is some(message) { <p class="alert warning" role="alert">{message}</p> }
+    <div class="buttons">
+      <button class="primary">"Check"</button>
+      <button type="button" class="ghost" on.click={send()}>"I'm not sure"</button>
+    </div>
+  </form>
+}
+
+fn reading_of(typed: Str) -> Text {
+  rpm = read_speed(typed) catch _ {
+    return "A number, a fraction, or working such as 600 * 20/30"
+  }
+
+  "= {wording.rpm(rpm)}"
+}

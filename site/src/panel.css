@@ -1,0 +1,14 @@
+.panel { grid-area: panel; display: flex; flex-direction: column; gap: 1rem; padding: 1.4rem; }
+
+.eyebrow {
+  color: var(--primary-text);
+  font-size: 0.78rem;
+  font-weight: 700;
+  letter-spacing: 0.05em;
+  text-transform: uppercase;
+}
+
+.panel :global(h2) { font-size: 1.35rem; line-height: 1.3; outline: none; }
+.given { margin-top: 0.4rem; font-size: 1rem; }
+.given strong { color: var(--foreground); }
+.last-attempt { display: flex; flex-wrap: wrap; align-items: center; gap: 0.4rem; }

@@ -1,0 +1,59 @@
+// The side of the page that talks: it asks the open question, or gives the verdict.
+import ./answer_form { AnswerForm }
+import ./chips { Letter, Mark }
+import ./round { Attempt, Question }
+import ./state
+import ./verdict { Solved, Traced }
+import ./wording
+
+pub view Panel() {
+  <section class="panel" aria-label="Question">
+    <p class="eyebrow">{wording.heading(state.drill.order)}</p>
+    match state.round.stage() {
+      :asking(question) => <Asking question={question}/>
+      :solved => <Solved/>
+      :traced(fault) => <Traced fault={fault}/>
+    }
+  </section>
+}
+
+view Asking(question: Question) {
+  live turn = state.drill.turn()
+  live from = state.round.known_before(question.shaft)
+
+  if state.round.attempts.last() is some(attempt) { <LastAttempt attempt={attempt}/> }
+  <hgroup>
+    <h2 id="prompt" tabindex="-1">
+      match question.reason {
+        :output => "How does the output "
+        :halfway => "Try halfway. How does "
+        :double_check => "One more check. How does "
+      }
+      <Letter shaft={question.shaft}/>
+      " turn?"
+    </h2>
+    <p class="given">
+      if question.reason == :double_check { "Two slips can cancel out, so go back a little. " }
+      <Letter shaft={@from}/>
+      " turns "
+      <strong>{wording.motion(state.round.train.speeds[@from])}</strong>
+      ", seen from the input end."
+    </p>
+  </hgroup>
+  <AnswerForm
+    key={"{@turn.seed} {@turn.answered}"}
+    speed={state.round.train.speeds[question.shaft]}
+    on.answer={
+      state.answer(@turn, value)
+      Window.focus("prompt")
+    }
+  />
+}
+
+view LastAttempt(attempt: Attempt) {
+  <p class="last-attempt" role="status">
+    <Letter shaft={attempt.shaft}/>
+    <Mark part="Direction" is_right={attempt.marks.direction}/>
+    <Mark part="Ratio" is_right={attempt.marks.ratio}/>
+  </p>
+}

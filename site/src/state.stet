@@ -1,0 +1,22 @@
+// The drill, which is saved in the browser after every answer. Other files can change it only
+// through the functions here.
+import storage
+import ./drill { Drill, Turn }
+import ./marking { Answer }
+
+// Everyone starts with the same gearbox.
+const first_seed = 1
+
+live saved = storage.slot("which-way-how-fast", Drill(first_seed))
+
+pub live drill = @saved.value
+pub live round = @drill.round()
+
+pub fn answer(turn: Turn, given: Answer) { @saved.change(it => it.answer(turn, given)) }
+
+pub fn deal_next() {
+  seed = new_seed()
+  @saved.change(it => it.deal_next(seed))
+}
+
+fn new_seed() -> u32 { u32(Random.below(1 << 32)) }

@@ -1,0 +1,92 @@
+// What the panel says when a round is over.
+import icons { Icon }
+import ./chips { Letter, Mark }
+import ./marking { direction_of }
+import ./round { Fault }
+import ./slip { slip_behind }
+import ./state
+import ./train { Train, shaft_name }
+import ./wording
+
+pub view Solved() {
+  train = state.round.train
+
+  <hgroup>
+    <h2 id="prompt" tabindex="-1">"Right on both counts"</h2>
+    <p class="summary">
+      <Letter shaft={train.output_shaft()}/>
+      " turns "
+      <strong>{wording.motion(train.speeds[train.output_shaft()])}</strong>
+      "."
+    </p>
+  </hgroup>
+  <p class="row"><Mark part="Direction" is_right/><Mark part="Ratio" is_right/></p>
+  <Next/>
+}
+
+pub view Traced(fault: Fault) {
+  train = state.round.train
+
+  <hgroup>
+    <h2 id="prompt" tabindex="-1">
+      "It went wrong from "
+      <Letter shaft={fault.step}/>
+      " to "
+      <Letter shaft={fault.step + 1}/>
+    </h2>
+    <p class="summary"><strong>{fault.arrangement.title}</strong></p>
+  </hgroup>
+  <DirectionFinding train={train} fault={fault}/>
+  <RatioFinding train={train} fault={fault}/>
+  <Next/>
+}
+
+view DirectionFinding(train: Train, fault: Fault) {
+  (from, to) = (fault.step, fault.step + 1)
+  is_right = fault.attempt.marks.direction
+
+  <div class="finding">
+    <Mark part="Direction" is_right={is_right}/>
+    <p class="working">
+      "{shaft_name(from)} turns {direction_of(train.speeds[from]).name}, so "
+      "{shaft_name(to)} turns {direction_of(train.speeds[to]).name}."
+    </p>
+    if not is_right {
+      <p class="rule">{wording.direction_rule(fault.arrangement)}</p>
+    }
+  </div>
+}
+
+view RatioFinding(train: Train, fault: Fault) {
+  is_right = fault.attempt.marks.ratio
+
+  <div class="finding">
+    <Mark part="Ratio" is_right={is_right}/>
+    <p class="working">{wording.working(train, fault.step)}</p>
+    if not is_right {
+      if fault.attempt.answer.rpm is some(rpm) {
+        <p class="slip">
+          "You said {wording.rpm(rpm)}."
+          if slip_behind(train, fault.step, rpm) is some(slip) { " {slip.explanation}" }
+        </p>
+      }
+      <p class="rule">{wording.ratio_rule(fault.arrangement)}</p>
+    }
+  </div>
+}
+
+view Next() {
+  <div class="next">
+    <button
+      class="primary"
+      on.click={
+        state.deal_next()
+        Window.focus("prompt")
+      }
+    >
+      "Next gearbox"
+      <Icon name={icons.arrow_right}/>
+    </button>
+    <small>{wording.heading(state.drill.next_order())}</small>
+  </div>
+}
