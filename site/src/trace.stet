@@ -1,0 +1,70 @@
+// The shafts in a row under the drawing. It shows the search closing in, and then the working.
+import icons { Icon }
+import ./arrangement { arrangement_of }
+import ./chips { Letter }
+import ./marking { direction_of }
+import ./round { Attempt, Round }
+import ./wording
+
+pub view Trace(round: Round) {
+  <ol class="trace" aria-label="From the input to the output">
+    for shaft in 0..round.train.speeds.size {
+      if shaft > 0 { <Link round={round} at={shaft - 1}/> }
+      <Stop round={round} shaft={shaft}/>
+    }
+  </ol>
+}
+
+view Stop(round: Round, shaft: Int) {
+  speed = round.train.speeds[shaft]
+  is_asked = round.stage() is :asking(question) and question.shaft == shaft
+
+  <li class="stop" aria-current={if is_asked { "step" } else { "false" }}>
+    <span class="name"><Letter shaft={shaft}/></span>
+    <span class="speed">
+      if round.is_known(shaft) {
+        <Icon name={if speed.top > 0 { icons.rotate_cw } else { icons.rotate_ccw }}/>
+        <span class="sr-only">"{direction_of(speed).name} "</span>
+        {speed.abs().written()}
+      } else if is_asked {
+        "?"
+      }
+    </span>
+    if round.attempt_at(shaft) is some(attempt) {
+      <small class={if attempt.marks.are_full() { "right" } else { "wrong" }}>
+        {outcome(attempt)}
+      </small>
+    }
+  </li>
+}
+
+table outcome_of(direction: Bool, ratio: Bool) -> Str {
+  true  | true  => "right"
+  false | true  => "wrong way"
+  true  | false => "wrong speed"
+  false | false => "both wrong"
+}
+
+fn outcome(attempt: Attempt) -> Str { outcome_of(attempt.marks.direction, attempt.marks.ratio) }
+
+view Link(round: Round, at: Int) {
+  step = round.train.steps[at]
+  is_suspect = round.suspects() is some(suspects) and suspects.has(at)
+  is_faulty = round.stage() is :traced(fault) and fault.step == at
+
+  <li
+    class="link-step"
+    class.suspect={is_suspect}
+    class.faulty={is_faulty}
+    aria-hidden={not round.is_over()}
+  >
+    <span class="wire"></span>
+    if round.is_over() {
+      <span class="ratio">"× {wording.ratio(step)}"</span>
+      <small>
+        if step.ratio().reverses { "reverses" } else { "same way" }
+      </small>
+      <span class="sr-only">{arrangement_of(step, at).title}</span>
+    }
+  </li>
+}
