@@ -1,13 +1,59 @@
-// The gearbox that's being read.
+// The gearbox that's being read. It stands still until the round is over, and then it runs.
+import icons { Icon }
 import ./drawing { Drawing, Emphasis }
 import ./round { Round }
 import ./trace { Trace }
+import ./train { Train }
+
+// How many times slower than usual each notch of the slider is.
+const notches = [4.0, 2.0, 1.0, 0.5]
+
+type Notch = Int where 0 <= it <= 3
 
 pub view Bench(round: Round) {
-  live emphasis = emphasis_for(round)
+  var minutes = 0.0  // How long the gearbox has run, at its real speed.
+  var is_playing = not Window.matches_media("(prefers-reduced-motion: reduce)")
+  var notch: Notch = 2
 
-  <div class="stage"><Drawing train={round.train} emphasis={@emphasis} minutes={0.0}/></div>
-  <Trace round={round}/>
+  live emphasis = emphasis_for(round)
+  live slowdown = usual_slowdown(round.train) * notches[@notch]
+
+  task animate {
+    run while round.is_over() and @is_playing
+
+    var last_frame = await Window.next_frame()
+    loop {
+      now = await Window.next_frame()
+
+      // A hidden tab gets no frames, and shouldn't leap ahead when it comes back.
+      @minutes += min(now - last_frame, 100.0) / 60_000.0 / @slowdown
+      last_frame = now
+    }
+  }
+
+  <div class="stage">
+    <Drawing train={round.train} emphasis={@emphasis} minutes={@minutes}/>
+    <div class="controls">
+      if round.is_over() {
+        <button class="plain" on.click={@is_playing = not @is_playing}>
+          <Icon name={if @is_playing { icons.pause } else { icons.play }}/>
+          if @is_playing { "Pause" } else { "Play" }
+        </button>
+        <input type="range" aria-label="Playback speed" min="0" max="3" value={edit @notch}/>
+        <span class="slowdown">"1/{@slowdown.to_fixed(0)} of real speed"</span>
+      } else {
+        <span>"Numbers are tooth counts. Parts of one color are fixed to one shaft."</span>
+      }
+    </div>
+  </div>
+  <Trace round={round} minutes={@minutes}/>
+}
+
+// Every shaft is slowed by the same round number, until the fastest is easy to follow.
+fn usual_slowdown(train: Train) -> F64 {
+  watchable_rpm = 20.0
+  fastest = train.speeds.map(speed => speed.abs().to_float()).max() else panic("a train has shafts")
+  (fastest / watchable_rpm / 10.0).ceil() * 10.0
 }
 
 fn emphasis_for(round: Round) -> Emphasis {
@@ -15,5 +61,6 @@ fn emphasis_for(round: Round) -> Emphasis {
     known: List.filled_by(round.train.speeds.size, shaft => shaft).filter(it => round.is_known(it)),
     asked: if round.stage() is :asking(question) { question.shaft } else { none },
     steps: round.suspects(),
+    faulty: if round.stage() is :traced(fault) { fault.step } else { none },
   }
 }

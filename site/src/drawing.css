@@ -16,3 +16,5 @@
 
 .rod line { stroke: color-mix(in oklab, var(--paint) 78%, black); stroke-width: 6; stroke-linecap: round; }
 .rod .shine { stroke: color-mix(in oklab, var(--paint) 60%, white); stroke-width: 1.3; }
+
+.fault { fill: none; stroke: #ff5c4d; stroke-width: 2; filter: drop-shadow(0 0 1px black); }

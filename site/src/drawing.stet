@@ -3,7 +3,7 @@ import ./labels { PlaneLabels, ShaftLabel }
 import ./outline { outline }
 import ./part { Mount, Part, polar }
 import ./plane { Plane }
-import ./scene { Bounds, Shaft, scene_of }
+import ./scene { Bounds, Scene, Shaft, scene_of }
 import ./train { Train }
 import ./wording
 
@@ -15,6 +15,7 @@ pub data Emphasis {
   known: List<Int> = [0],  // The shafts whose direction is shown.
   asked: Int? = none,
   steps: List<Int>? = none,  // If there are some, the other steps fade.
+  faulty: Int? = none,
 }
 
 // `minutes` is how long the gearbox has run at its real speed.
@@ -38,6 +39,7 @@ pub view Drawing(train: Train, emphasis: Emphasis, minutes: F64) {
         <PlaneParts plane={plane} steps={emphasis.steps} minutes={minutes}/>
         <Rod shaft={@scene.shafts[plane.first_step]} number={plane.first_step}/>
       }
+      if emphasis.faulty is some(step) { <FaultRing scene={@scene} step={step}/> }
     </g>
     for number, shaft in @scene.shafts key number {
       <ShaftLabel train={train} number={number} shaft={shaft} emphasis={emphasis}/>
@@ -54,6 +56,12 @@ fn frame_round(bounds: Bounds) -> Bounds {
   across = max((bounds.right - bounds.left) / 2.0 * squash + 14.0, 140.0)
   down = max((bounds.bottom - bounds.top) / 2.0 + 26.0, 85.0)
   Bounds { left: x - across, top: y - down, right: x + across, bottom: y + down }
+}
+
+view FaultRing(scene: Scene, step: Int) {
+  (center, radius) = scene.circle_round(step)
+
+  <circle class="fault" cx={center.x} cy={center.y} r={radius}/>
 }
 
 view Rod(shaft: Shaft, number: Int) {

@@ -70,7 +70,23 @@ fn room_at(place: Point, plane: Plane, idler: Int) -> F64 {
   room
 }
 
-pub fn bounds_of(parts: [Part]) -> Bounds {
+// Returns the center and radius of a circle round the place where a step's teeth meet. For a
+// planetary set that's all of it.
+pub fn Scene.circle_round(self, step: Int) -> (Point, F64) {
+  parts = @planes.flat_map(plane => plane.parts.filter(part => part.steps.has(step)))
+  gears = parts.filter(part => part.shape is :gear(_))
+  :gear(teeth) = gears[0].shape else panic("it was chosen as a gear")
+
+  heading = match (gears.size, parts.first_where(part => part.shape is :ring(_))) {
+    (1, some(ring)) => (gears[0].axis - ring.axis).angle()
+    (_, some(ring)) => return (ring.axis, ring.shape.outer_radius() + 7.0)
+    (_, none) => (gears[1].axis - gears[0].axis).angle()
+  }
+
+  (gears[0].axis + polar(F64(teeth), heading), 13.0)
+}
+
+fn bounds_of(parts: [Part]) -> Bounds {
   first = parts[0].axis
   var bounds = Bounds { left: first.x, top: first.y, right: first.x, bottom: first.y }
   for part in parts {

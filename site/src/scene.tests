@@ -72,3 +72,18 @@ test "no shaft's letter lies on a gear" {
     }
   }
 }
+
+test "the circle round a faulty mesh is on the pitch circles of both of its gears" {
+  for train in sample_trains(2) {
+    scene = scene_of(train)
+    for at, step in train.steps {
+      if step is :planetary(_) { continue }
+      (center, _) = scene.circle_round(at)
+      for part in scene.planes.flat_map(plane => plane.parts.filter(it => it.steps.has(at))) {
+        if part.shape is :gear(teeth) | :ring(teeth) {
+          expect (center - part.axis).length().is_near(F64(teeth), 0.001)
+        }
+      }
+    }
+  }
+}

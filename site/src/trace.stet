@@ -6,16 +6,16 @@ import ./marking { direction_of }
 import ./round { Attempt, Round }
 import ./wording
 
-pub view Trace(round: Round) {
+pub view Trace(round: Round, minutes: F64) {
   <ol class="trace" aria-label="From the input to the output">
     for shaft in 0..round.train.speeds.size {
       if shaft > 0 { <Link round={round} at={shaft - 1}/> }
-      <Stop round={round} shaft={shaft}/>
+      <Stop round={round} shaft={shaft} minutes={minutes}/>
     }
   </ol>
 }
 
-view Stop(round: Round, shaft: Int) {
+view Stop(round: Round, shaft: Int, minutes: F64) {
   speed = round.train.speeds[shaft]
   is_asked = round.stage() is :asking(question) and question.shaft == shaft
 
@@ -30,6 +30,9 @@ view Stop(round: Round, shaft: Int) {
         "?"
       }
     </span>
+    if round.is_over() {
+      <small class="turns">"{(speed.abs().to_float() * minutes).to_fixed(1)} turns"</small>
+    }
     if round.attempt_at(shaft) is some(attempt) {
       <small class={if attempt.marks.are_full() { "right" } else { "wrong" }}>
         {outcome(attempt)}

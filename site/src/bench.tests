@@ -1,0 +1,76 @@
+import test_tabs { BrowserTab, css, open_tab, wait }
+import ./driver { answer, text_of }
+
+with test_tabs
+
+// The angle at which a part is drawn. Its transform ends with "rotate(ANGLE)".
+fn angle(tab: BrowserTab, selector: Str) -> F64 {
+  transform = tab.attribute(css(selector), "transform") else panic("the part has no transform")
+  (_, degrees) = transform.cut_last('(')
+  degrees?.strip_suffix(")")?.to_float() else panic("the transform has another form")
+}
+
+// How far each part turns in a time too short for half a turn. Clockwise is positive.
+fn turning(tab: BrowserTab, selectors: [Str], time: Duration) -> List<F64> {
+  before = selectors.map(selector => angle(tab, selector))
+  wait(time)
+  List.filled_by(
+    before.size,
+    at => (angle(tab, selectors[at]) - before[at] + 180.0).floor_mod(360.0) - 180.0,
+  )
+}
+
+const gears = [".face.shaft-0", ".face.shaft-1", ".face.shaft-2", ".face.shaft-3"]
+
+test "the train stands still until the fault is found, and then runs at its exact speeds" {
+  tab = open_tab("/")
+  expect turning(tab, gears, 1s).all(it => it == 0.0)
+  answer(tab, :clockwise, "320")
+  expect turning(tab, gears, 1s).all(it => it == 0.0)
+  expect tab.count(css(".fault")) == 0
+
+  answer(tab, :clockwise, "480")
+  expect tab.count(css(".fault")) == 1 and text_of(tab, ".slowdown") == "1/50 of real speed"
+  wait(100ms)
+  turned = turning(tab, gears, 1s)
+
+  // At 900 rpm, a fiftieth of a second is 108 degrees, give or take a frame.
+  expect turned[0].is_near(108.0, 2.0)
+  for at, rpm in [900.0, -480.0, 450.0, -320.0] {
+    expect turned[at].is_near(turned[0] * rpm / 900.0, 0.02)
+  }
+}
+
+test "the train can be paused and slowed, and its turns are counted" {
+  tab = open_tab("/")
+  answer(tab, :anticlockwise, "320")
+  wait(10s)
+  tab.click("Pause")
+  expect text_of(tab, ".turns") == "3.0 turns | 1.6 turns | 1.5 turns | 1.1 turns"
+  expect turning(tab, gears, 1s).all(it => it == 0.0)
+
+  tab.type("Playback speed", "0")
+  tab.click("Play")
+  expect text_of(tab, ".slowdown") == "1/200 of real speed"
+  expect turning(tab, gears, 1s)[0].is_near(27.0, 1.0)
+}
+
+test "the next gearbox stands still again" {
+  tab = open_tab("/")
+  answer(tab, :anticlockwise, "320")
+  wait(1s)
+  tab.click("Next gearbox")
+  expect angle(tab, gears[0]) == 0.0 and turning(tab, gears, 1s).all(it => it == 0.0)
+}
+
+test "the drawing has an arrow on each shaft that's known, and fades the steps that are cleared" {
+  tab = open_tab("/")
+  expect tab.count(css(".turn")) == 1 and tab.count(css(".shaft-0 .turn.clockwise")) == 1
+  expect tab.count(css(".shaft-3 .asked")) == 1
+
+  answer(tab, :clockwise, "320")
+  answer(tab, :anticlockwise, "480")
+  expect tab.count(css(".turn")) == 2 and tab.count(css(".shaft-1 .turn.anticlockwise")) == 1
+  expect tab.count(css(".shaft-2 .asked")) == 1
+  expect tab.count(css(".face.faded")) == 1 and tab.count(css(".face.faded.shaft-0")) == 1
+}
