@@ -12,3 +12,7 @@
 .given { margin-top: 0.4rem; font-size: 1rem; }
 .given strong { color: var(--foreground); }
 .last-attempt { display: flex; flex-wrap: wrap; align-items: center; gap: 0.4rem; }
+
+.hint { margin: 0; padding: 0; color: var(--muted-foreground); font-size: 0.88rem; }
+.hint + .hint { margin-top: -0.6rem; }
+.hint p { margin: 0.3rem 0; }

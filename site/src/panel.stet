@@ -1,5 +1,6 @@
 // The side of the page that talks: it asks the open question, or gives the verdict.
 import ./answer_form { AnswerForm }
+import ./arrangement { arrangements_in }
 import ./chips { Letter, Mark }
 import ./round { Attempt, Question }
 import ./state
@@ -48,6 +49,18 @@ view Asking(question: Question) {
       Window.focus("prompt")
     }
   />
+  if question.reason == :output { <Hints/> }
+}
+
+// Offers the rule for each arrangement that the learner hasn't met before.
+view Hints() {
+  for arrangement in Set.of(arrangements_in(state.round.train.steps)) {
+    if state.drill.scores.tally(arrangement) is not none { continue }
+    <details class="hint">
+      <summary>"New: {arrangement.title}"</summary>
+      <p>"{wording.direction_rule(arrangement)} {wording.ratio_rule(arrangement)}"</p>
+    </details>
+  }
 }
 
 view LastAttempt(attempt: Attempt) {

@@ -3,6 +3,7 @@
 import storage
 import ./drill { Drill, Turn }
 import ./marking { Answer }
+import ./recipe { Level }
 
 // Everyone starts with the same gearbox.
 const first_seed = 1
@@ -17,6 +18,11 @@ pub fn answer(turn: Turn, given: Answer) { @saved.change(it => it.answer(turn, g
 pub fn deal_next() {
   seed = new_seed()
   @saved.change(it => it.deal_next(seed))
+}
+
+pub fn choose_level(level: Level) {
+  seed = new_seed()
+  @saved.change(it => it.choose_level(level, seed))
 }
 
 fn new_seed() -> u32 { u32(Random.below(1 << 32)) }
