@@ -3,6 +3,7 @@ import icons { Icon }
 import ./bench { Bench }
 import ./levels { Levels }
 import ./panel { Panel }
+import ./record { Record }
 import ./state
 
 view Page() {
@@ -15,5 +16,6 @@ view Page() {
       <Bench key={state.drill.seed} round={state.round}/>
       <Panel/>
     </div>
+    <Record/>
   </main>
 }

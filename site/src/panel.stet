@@ -58,7 +58,7 @@ view Hints() {
     if state.drill.scores.tally(arrangement) is not none { continue }
     <details class="hint">
       <summary>"New: {arrangement.title}"</summary>
-      <p>"{wording.direction_rule(arrangement)} {wording.ratio_rule(arrangement)}"</p>
+      <p>{wording.rule(arrangement)}</p>
     </details>
   }
 }

@@ -25,4 +25,6 @@ pub fn choose_level(level: Level) {
   @saved.change(it => it.choose_level(level, seed))
 }
 
+pub fn start_over() { @saved.set(Drill(new_seed())) }
+
 fn new_seed() -> u32 { u32(Random.below(1 << 32)) }

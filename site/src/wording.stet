@@ -33,6 +33,10 @@ pub fn working(train: Train, at: Int) -> Text {
   "{train.speeds[at].abs().written()} × {ratio(train.steps[at])} = {rpm(train.speeds[at + 1])}"
 }
 
+pub fn rule(arrangement: Arrangement) -> Text {
+  "{direction_rule(arrangement)} {ratio_rule(arrangement)}"
+}
+
 pub table direction_rule(arrangement: Arrangement) -> Str {
   :pair                         => "Two gears that mesh on the outside turn opposite ways."
   :idler                        => "An idler is in two meshes, and each of them reverses the direction."

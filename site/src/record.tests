@@ -1,0 +1,42 @@
+import test_tabs { BrowserTab, css, open_tab }
+import ./driver { answer, answer_correctly, text_of }
+
+with test_tabs
+
+// The figures in one row of the table.
+fn figures(tab: BrowserTab, row: Int) -> Text {
+  text_of(tab, "tbody tr:nth-of-type({row}) td:nth-child(n + 3)")
+}
+
+test "direction and ratio have their own scores, and a slip is put down to its arrangement" {
+  tab = open_tab("/")
+  expect text_of(tab, ".score") == "Direction 0 of 0 | Ratio 0 of 0"
+  expect figures(tab, 2) == "0 | 0 | 0 | Not met yet"
+
+  answer(tab, :clockwise, "320")
+  answer(tab, :anticlockwise, "480")
+  answer(tab, :anticlockwise, "450")
+  expect text_of(tab, ".score") == "Direction 0 of 1 | Ratio 1 of 1"
+  expect figures(tab, 2) == "0 | 1 | 0 | Due alone"
+
+  tab.click("Next gearbox")
+  answer_correctly(tab)
+  expect figures(tab, 2) == "1 | 1 | 0 | Due among others"
+  tab.click("Next gearbox")
+  answer_correctly(tab)
+  tab.reload()
+  expect text_of(tab, ".score") == "Direction 2 of 3 | Ratio 3 of 3"
+  expect figures(tab, 1) == "2 | 0 | 0 | Clear" and figures(tab, 2) == "2 | 1 | 0 | Clear"
+}
+
+test "starting over asks first" {
+  tab = open_tab("/")
+  answer(tab, :anticlockwise, "320")
+  tab.click("Start over")
+  tab.click("Cancel")
+  expect text_of(tab, ".score") == "Direction 1 of 1 | Ratio 1 of 1"
+  tab.click("Start over")
+  tab.click("Erase")
+  expect text_of(tab, ".score") == "Direction 0 of 0 | Ratio 0 of 0"
+  expect text_of(tab, "#prompt") == "How does the output D turn?"
+}
