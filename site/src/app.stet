@@ -9,7 +9,10 @@ import ./state
 view Page() {
   <main>
     <header>
-      <h1><Icon name={icons.cog}/>"Which Way, How Fast"</h1>
+      <hgroup>
+        <h1><Icon name={icons.cog}/>"Which Way, How Fast"</h1>
+        <p>"Read the gearbox. If you miss, it finds the mesh that misled you."</p>
+      </hgroup>
       <Levels/>
     </header>
     <div class="workshop">

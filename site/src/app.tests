@@ -110,3 +110,12 @@ test "a damaged save starts the drill afresh" {
   answer(tab, :anticlockwise, "320")
   expect text_of(tab, "#prompt") == "Right on both counts"
 }
+
+test "the longest train fits a phone, and so does its verdict" {
+  tab = open_tab("/")
+  tab.resize(360, 740)
+  tab.click("Transmissions")
+  expect not tab.overflows_horizontally(css("html"))
+  answer_correctly(tab)
+  expect not tab.overflows_horizontally(css("html"))
+}

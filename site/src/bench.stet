@@ -1,5 +1,6 @@
 // The gearbox that's being read. It stands still until the round is over, and then it runs.
 import icons { Icon }
+import extra/zoomable { Zoomable }
 import ./drawing { Drawing, Emphasis }
 import ./round { Round }
 import ./trace { Trace }
@@ -31,8 +32,10 @@ pub view Bench(round: Round) {
     }
   }
 
-  <div class="stage">
-    <Drawing train={round.train} emphasis={@emphasis} minutes={@minutes}/>
+  <div id="stage" class="stage dark">
+    <Zoomable label="Gearbox">
+      <Drawing train={round.train} emphasis={@emphasis} minutes={@minutes}/>
+    </Zoomable>
     <div class="controls">
       if round.is_over() {
         <button class="plain" on.click={@is_playing = not @is_playing}>
@@ -42,7 +45,7 @@ pub view Bench(round: Round) {
         <input type="range" aria-label="Playback speed" min="0" max="3" value={edit @notch}/>
         <span class="slowdown">"1/{@slowdown.to_fixed(0)} of real speed"</span>
       } else {
-        <span>"Numbers are tooth counts. Parts of one color are fixed to one shaft."</span>
+        <span>"Numbers are tooth counts. Parts that are painted alike share a shaft."</span>
       }
     </div>
   </div>

@@ -43,6 +43,7 @@ test "the train stands still until the fault is found, and then runs at its exac
 
 test "the train can be paused and slowed, and its turns are counted" {
   tab = open_tab("/")
+  tab.set_frame_rate(12)
   answer(tab, :anticlockwise, "320")
   wait(10s)
   tab.click("Pause")
@@ -51,6 +52,7 @@ test "the train can be paused and slowed, and its turns are counted" {
 
   tab.type("Playback speed", "0")
   tab.click("Play")
+  wait(250ms)
   expect text_of(tab, ".slowdown") == "1/200 of real speed"
   expect turning(tab, gears, 1s)[0].is_near(27.0, 1.0)
 }

@@ -1,4 +1,9 @@
-.drawing { display: block; width: 100%; aspect-ratio: 16 / 9; user-select: none; }
+.drawing { display: block; width: 100%; height: clamp(20rem, 100svh - 17.5rem, 36rem); user-select: none; }
+
+@media (width < 60rem) {
+  /* The padding keeps the zoom buttons off the gears. */
+  .drawing { height: min(74vw, 25rem); padding-bottom: 2rem; }
+}
 
 .part { --metal: var(--paint); }
 .part.faded { --metal: color-mix(in oklab, var(--paint) 22%, var(--stage)); }
@@ -17,4 +22,5 @@
 .rod line { stroke: color-mix(in oklab, var(--paint) 78%, black); stroke-width: 6; stroke-linecap: round; }
 .rod .shine { stroke: color-mix(in oklab, var(--paint) 60%, white); stroke-width: 1.3; }
 
-.fault { fill: none; stroke: #ff5c4d; stroke-width: 2; filter: drop-shadow(0 0 1px black); }
+.fault { fill: none; stroke: #f5301f; stroke-width: 2.2; }
+.halo { stroke: white; stroke-width: 4; }

@@ -30,7 +30,7 @@ pub view Drawing(train: Train, emphasis: Emphasis, minutes: F64) {
     viewBox="{@frame.left} {@frame.top} {@width} {@height}"
     role="img"
     aria-label={wording.description(train)}
-    style.--label-size={max(@width / 520.0, @height / 300.0)}
+    style.--label-size={max(@width / 520.0, @height / 270.0)}
   >
     <g transform="scale({squash} 1)">
       // The output is the furthest away, so it's painted first.
@@ -61,7 +61,10 @@ fn frame_round(bounds: Bounds) -> Bounds {
 view FaultRing(scene: Scene, step: Int) {
   (center, radius) = scene.circle_round(step)
 
-  <circle class="fault" cx={center.x} cy={center.y} r={radius}/>
+  <g class="fault">
+    <circle class="halo" cx={center.x} cy={center.y} r={radius}/>
+    <circle cx={center.x} cy={center.y} r={radius}/>
+  </g>
 }
 
 view Rod(shaft: Shaft, number: Int) {

@@ -1,4 +1,9 @@
-.label { scale: calc(var(--label-size) * var(--label-boost, 1)); }
+/* Labels keep their size on the screen, until they'd be so large that they hid the gears. */
+.label { scale: min(var(--label-size), 1.15); }
+@media (width < 44rem) {
+  .label { scale: min(var(--label-size) * 2, 1.55); }
+}
+
 text { font-size: 8px; font-weight: 700; text-anchor: middle; dominant-baseline: central; }
 
 .teeth rect { fill: var(--stage); opacity: 0.88; }

@@ -3,7 +3,7 @@ import ./drawing { Emphasis, squash }
 import ./marking { direction_of }
 import ./part { Part, Point, polar }
 import ./plane { Plane, first_planet }
-import ./scene { Shaft }
+import ./scene { Shaft, leader_length }
 import ./step { Planetary }
 import ./train { Train, shaft_name }
 
@@ -21,13 +21,19 @@ pub view PlaneLabels(train: Train, plane: Plane, minutes: F64) {
     if part.orbit is some(orbit) and orbit.start != first_planet { continue }
     match part.shape {
       :gear(teeth) => <ToothCount teeth={teeth} place={part.center_at(minutes) + below_hub(part)}/>
-      :ring(teeth) => <ToothCount teeth={teeth} place={part.axis + polar(F64(teeth) + 8.0, -50.0)}/>
+      :ring(teeth) => <ToothCount teeth={teeth} place={part.axis + on_rim(part, plane)}/>
       else => {}
     }
   }
 }
 
 fn below_hub(gear: Part) -> Point { Point { y: min(gear.shape.outer_radius() * 0.55, 12.0) } }
+
+// A ring's count goes on the side away from its pinion, so that the two aren't mixed up.
+fn on_rim(ring: Part, plane: Plane) -> Point {
+  has_pinion_above = min(plane.entry.y, plane.exit.y) < ring.axis.y
+  polar(ring.shape.outer_radius() - 1.0, if has_pinion_above { 90.0 } else { -90.0 })
+}
 
 view ToothCount(teeth: Int, place: Point) {
   <At place={place}>
@@ -59,10 +65,10 @@ view HeldLabel(set: Planetary, axis: Point) {
 }
 
 pub view ShaftLabel(train: Train, number: Int, shaft: Shaft, emphasis: Emphasis) {
-  (from, to) = (shaft.from, shaft.to)
-
   <g class="shaft-label shaft-{number}">
     if shaft.is_idler {
+      from = shaft.label
+      to = from + polar(leader_length + 4.0, (shaft.from - from).angle())
       <line class="leader" x1={from.x * squash} y1={from.y} x2={to.x * squash} y2={to.y}/>
     }
     <At place={shaft.label}>

@@ -8,8 +8,10 @@
   text-transform: uppercase;
 }
 
+.panel :global(:is(p, hgroup)) { margin-block: 0; }
+.panel :global(hgroup) { display: grid; gap: 0.4rem; }
 .panel :global(h2) { font-size: 1.35rem; line-height: 1.3; outline: none; }
-.given { margin-top: 0.4rem; font-size: 1rem; }
+.given { font-size: 1rem; }
 .given strong { color: var(--foreground); }
 .last-attempt { display: flex; flex-wrap: wrap; align-items: center; gap: 0.4rem; }
 

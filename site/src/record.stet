@@ -51,12 +51,12 @@ pub view Record() {
   live scores = state.drill.scores
   live rows = Arrangement.all.map(arrangement => row_for(state.drill, arrangement))
   live columns = [
-    data_table.column("name", "Arrangement"),
+    data_table.column("name", "Arrangement", width: 190),
     data_table.column("rule", "How it works", sortable: false, cell_class: "rule-cell"),
-    data_table.column("solved", "Solved", numeric: true),
-    data_table.column("direction", "Direction slips", numeric: true),
-    data_table.column("ratio", "Ratio slips", numeric: true),
-    data_table.column("standing", "Practice"),
+    data_table.column("solved", "Solved", width: 90, numeric: true),
+    data_table.column("direction", "Direction slips", width: 130, numeric: true),
+    data_table.column("ratio", "Ratio slips", width: 110, numeric: true),
+    data_table.column("standing", "Practice", width: 160),
   ]
   live table = data_table.table(@rows, row => row.name, @columns, is_paged: false)
 

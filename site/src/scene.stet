@@ -7,6 +7,9 @@ import ./train { Train }
 // The length of bare shaft between two planes.
 const gap = 66.0
 
+// How far an idler's letter is from its teeth.
+pub const leader_length = 22.0
+
 // A shaft shows as a rod, unless it only carries an idler. Its letter goes at `label`.
 pub data Shaft { from: Point, to: Point, label: Point, is_idler: Bool = false }
 
@@ -50,7 +53,7 @@ pub fn scene_of(train: Train) -> Scene {
 // An idler's letter goes beside it, wherever there's most room.
 fn idler_shaft(plane: Plane, at: Int) -> Shaft {
   idler = plane.parts[at]
-  reach = idler.shape.outer_radius() + 22.0
+  reach = idler.shape.outer_radius() + leader_length
   places = List.filled_by(24, turn => idler.axis + polar(reach, 15.0 * F64(turn)))
   label = places.max_by(place => room_at(place, plane, at)) else panic("there are 24 places")
   Shaft { from: idler.axis, to: label, label, is_idler: true }

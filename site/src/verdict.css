@@ -1,4 +1,4 @@
-.summary { margin-top: 0.4rem; font-size: 1rem; }
+.summary { font-size: 1rem; }
 .summary strong { color: var(--foreground); }
 
 .finding { display: grid; justify-items: start; gap: 0.4rem; padding-top: 0.9rem; border-top: 1px solid var(--border); }
