@@ -1,5 +1,5 @@
-import test_tabs { css, open_tab, role }
-import ./driver { answer, answer_correctly, storage_key, text_of }
+import test_tabs { css, open_tab, role, wait }
+import ./driver { answer, answer_correctly, saved_drill, storage_key, text_of }
 import ./marking { Direction }
 
 with test_tabs
@@ -118,4 +118,37 @@ test "the longest train fits a phone, and so does its verdict" {
   expect not tab.overflows_horizontally(css("html"))
   answer_correctly(tab)
   expect not tab.overflows_horizontally(css("html"))
+}
+
+test "on a phone, the next gearbox is brought into view" {
+  tab = open_tab("/")
+  tab.resize(360, 560)
+  answer(tab, :clockwise, "1")
+  answer(tab, :clockwise, "1")
+  tab.click("Next gearbox")
+  wait(1s)
+  expect tab.bounding_box(css("#stage")).y >= -1.0
+}
+
+test "a double click on not being sure gives up only one question" {
+  tab = open_tab("/")
+  tab.click("Transmissions")
+  tab.click("I'm not sure")
+  tab.double_click("I'm not sure")
+  expect saved_drill(tab).turn().answered == 2
+}
+
+test "the drill goes on when nothing can be saved" {
+  tab = open_tab("/")
+  tab.set_storage_full(true)
+  answer(tab, :clockwise, "320")
+  answer(tab, :clockwise, "480")
+  expect text_of(tab, "#prompt") == "It went wrong from A to B"
+}
+
+test "random use never breaks the page" {
+  set_time_limit(120s)
+  tab = open_tab("/")
+  tab.set_frame_rate(4)
+  tab.run_random_steps(80)
 }

@@ -18,6 +18,12 @@ pub view Panel() {
   </section>
 }
 
+// On a phone the buttons are a long way below the drawing, which is what has just changed.
+pub fn show_news() {
+  Window.focus("prompt")
+  Window.scroll_into_view("stage")
+}
+
 view Asking(question: Question) {
   live turn = state.drill.turn()
   live from = state.round.known_before(question.shaft)
@@ -46,7 +52,7 @@ view Asking(question: Question) {
     speed={state.round.train.speeds[question.shaft]}
     on.answer={
       state.answer(@turn, value)
-      Window.focus("prompt")
+      show_news()
     }
   />
   if question.reason == :output { <Hints/> }

@@ -2,6 +2,7 @@
 import icons { Icon }
 import ./chips { Letter, Mark }
 import ./marking { direction_of }
+import ./panel { show_news }
 import ./round { Fault }
 import ./slip { slip_behind }
 import ./state
@@ -81,7 +82,7 @@ view Next() {
       class="primary"
       on.click={
         state.deal_next()
-        Window.focus("prompt")
+        show_news()
       }
     >
       "Next gearbox"
