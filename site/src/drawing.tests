@@ -1,0 +1,63 @@
+import test_tabs { BrowserTab, css, wait }
+import ./driver { answer, open_level, text_of }
+
+with test_tabs
+
+// This gearbox was worked out by hand, with clockwise as positive.
+//
+//     A  the sun, with the ring held                          -720
+//     B  the carrier                  -720 × 20/(20 + 52)  =  -200
+//     C  an idler                     -200 × -32/24        =   266 2/3
+//     D  a gear and a ring         266 2/3 × -24/40        =  -160
+//     E  the ring's pinion            -160 × 54/18         =  -480
+//     F  the output                   -480 × -32/45        =   341 1/3
+fn open_transmission() -> BrowserTab { open_level(:transmissions, 1) }
+
+test "a transmission's drawing has every tooth count, and so does its description" {
+  tab = open_transmission()
+  expect text_of(tab, ".teeth") == "52 | 20 | 16 | 32 | 24 | 40 | 18 | 54 | 32 | 45"
+  expect text_of(tab, ".shaft-label .letter") == "A | B | C | D | E | F"
+  expect text_of(tab, ".anchor") == "ring held"
+  expect tab.attribute(css(".drawing"), "aria-label")
+    == [
+      "A gear train. A planetary set has a sun of 20 teeth, planets of 16 and a ring of 52, with its",
+      "sun on A, its carrier on B and its ring held. A gear of 32 teeth on B drives one of 24 on C.",
+      "That same gear on C drives one of 40 on D. A ring of 54 teeth on D drives a pinion of 18 on E.",
+      "A gear of 32 teeth on E drives one of 45 on F.",
+    ].join(" ")
+}
+
+test "a transmission's answer is an exact fraction, and its working is shown" {
+  tab = open_transmission()
+  answer(tab, :clockwise, "341.33")
+  expect text_of(tab, "#prompt") == "How does the output F turn?"
+  answer(tab, :clockwise, "1024/3")
+  expect text_of(tab, ".summary") == "F turns clockwise at 341 1/3 rpm."
+  expect text_of(tab, ".ratio") == "× 20/(20 + 52) | × 32/24 | × 24/40 | × 54/18 | × 32/45"
+  expect text_of(tab, ".link-step small") == "same way | reverses | reverses | same way | reverses"
+}
+
+test "a late fault isn't blamed until the first step like it has been checked" {
+  // A row of 40, 18 and 16 teeth comes first here, then a planetary set, a ring and a last mesh.
+  tab = open_level(:transmissions, 3)
+  answer(tab, :clockwise, "3125")
+  answer(tab, :clockwise, "2250")
+  answer(tab, :clockwise, "625")
+  answer(tab, :clockwise, "1875")
+  expect text_of(tab, "#prompt") == "One more check. How does B turn?"
+  expect tab.has_text(css(".given"), "A turns clockwise at 900 rpm")
+  answer(tab, :clockwise, "2000")
+  expect text_of(tab, "#prompt") == "It went wrong from A to B"
+}
+
+test "the planets are carried round inside a ring that's still" {
+  tab = open_transmission()
+  ring = tab.attribute(css(".face.held"), "transform")
+  planet_label = tab.bounding_box(css(".teeth", text: "16"))
+  answer(tab, :clockwise, "341 1/3")
+  wait(1s)
+  expect tab.attribute(css(".face.held"), "transform") == ring
+
+  // The labeled planet starts on the right, so going anticlockwise takes it up.
+  expect tab.bounding_box(css(".teeth", text: "16")).y < planet_label.y - 10.0
+}
