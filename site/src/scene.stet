@@ -80,10 +80,11 @@ pub fn Scene.circle_round(self, step: Int) -> (Point, F64) {
   gears = parts.filter(part => part.shape is :gear(_))
   :gear(teeth) = gears[0].shape else panic("it was chosen as a gear")
 
-  heading = match (gears.size, parts.first_where(part => part.shape is :ring(_))) {
-    (1, some(ring)) => (gears[0].axis - ring.axis).angle()
-    (_, some(ring)) => return (ring.axis, ring.shape.outer_radius() + 7.0)
-    (_, none) => (gears[1].axis - gears[0].axis).angle()
+  heading = if parts.first_where(part => part.shape is :ring(_)) is some(ring) {
+    if gears.size > 1 { return (ring.axis, ring.shape.outer_radius() + 7.0) }
+    (gears[0].axis - ring.axis).angle()
+  } else {
+    (gears[1].axis - gears[0].axis).angle()
   }
 
   (gears[0].axis + polar(F64(teeth), heading), 13.0)

@@ -1,3 +1,5 @@
+import ./generator { generate }
+import ./recipe { Order }
 import ./samples { sample_trains }
 
 // How many teeth past the first one a part is, on `heading` from its center.
@@ -86,4 +88,11 @@ test "the circle round a faulty mesh is on the pitch circles of both of its gear
       }
     }
   }
+}
+
+test "any order and seed can be laid out, in the seven colors that there are" (
+  order: Order,
+  seed: u32,
+) {
+  expect scene_of(generate(order, seed)).shafts.size <= 7
 }
