@@ -17,6 +17,21 @@ const planets: List<Teeth> = [15, 16, 18, 21, 24]
 pub fn generate(order: Order, seed: Int) -> Train {
   var rng = random.new(seed)
   recipe = recipe_for(order, edit rng)
+
+  // Each step is chosen without a thought for the next, so an early choice can leave no good one.
+  for _ in 0..30 {
+    train = propose(recipe, edit rng)
+    if train.speeds.all(is_pleasant) { return train }
+  }
+
+  propose(recipe, edit rng)
+}
+
+fn is_pleasant(speed: Fraction) -> Bool {
+  speed.bottom <= 3 and 40.0 <= speed.abs().to_float() <= 5000.0
+}
+
+fn propose(recipe: [Arrangement], edit rng: Rng) -> Train {
   input = fraction.whole(input_speeds[rng.below(input_speeds.size)])
 
   // Trains of plain gears keep to whole speeds, and the others may have halves and thirds.

@@ -49,7 +49,10 @@ test "speeds are easy to write, and no two shafts have the same one" {
   for train in sample_trains(30) {
     expect Set.of(train.speeds.map(speed => speed.abs())).size == train.speeds.size
     for speed in train.speeds {
-      expect speed.bottom <= 9 and 10.0 <= speed.abs().to_float() <= 20_000.0
+      expect speed.bottom <= 3 and 40.0 <= speed.abs().to_float() <= 5000.0
     }
   }
 }
+
+// The first proposal for this seed has a pinion that turns at 23,040 rpm.
+expect generate(:among(:ring_driving, :rings), 1067).speeds.all(it => it.abs().to_float() <= 5000.0)
