@@ -1,5 +1,5 @@
 // The two questions about a shaft: which way, and how fast.
-import icons { Icon }
+import ./chips { Arrow }
 import ./fraction { Fraction }
 import ./marking { Answer, Direction, is_rounded }
 import ./typed_speed { read_speed }
@@ -50,7 +50,7 @@ pub view AnswerForm(speed: Fraction, on.answer: Answer) {
             checked={@direction == choice}
             on.change={@direction = choice}
           />
-          <Icon name={if choice == :clockwise { icons.rotate_cw } else { icons.rotate_ccw }}/>
+          <Arrow direction={choice}/>
           if choice == :clockwise { "Clockwise" } else { "Anticlockwise" }
         </label>
       }

@@ -54,10 +54,25 @@ test "the planets are carried round inside a ring that's still" {
   tab = open_transmission()
   ring = tab.attribute(css(".face.held"), "transform")
   planet_label = tab.bounding_box(css(".teeth", text: "16"))
+  first_pin = ":nth-child(1 of .face.planet) > .pin.shaft-1"
+  pin = tab.bounding_box(css(first_pin))
   answer(tab, :clockwise, "341 1/3")
   wait(1s)
   expect tab.attribute(css(".face.held"), "transform") == ring
 
   // The labeled planet starts on the right, so going anticlockwise takes it up.
   expect tab.bounding_box(css(".teeth", text: "16")).y < planet_label.y - 10.0
+  expect tab.bounding_box(css(first_pin)).y < pin.y - 10.0
+}
+
+test "the red circle is on the mesh that was misread" {
+  tab = open_transmission()
+  answer(tab, :anticlockwise, "341 1/3")
+  answer(tab, :clockwise, "266 2/3")
+  answer(tab, :anticlockwise, "160")
+  answer(tab, :anticlockwise, "480")
+  expect text_of(tab, "#prompt") == "It went wrong from E to F"
+  circle = tab.bounding_box(css(".fault"))
+  expect tab.bounding_box(css(".shaft-label.shaft-4 .badge")).x < circle.x
+  expect circle.x < tab.bounding_box(css(".teeth", text: "45")).x
 }

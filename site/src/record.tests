@@ -40,3 +40,11 @@ test "starting over asks first" {
   expect text_of(tab, ".score") == "Direction 0 of 0 | Ratio 0 of 0"
   expect text_of(tab, "#prompt") == "How does the output D turn?"
 }
+
+test "a slip in the ratio is counted apart from one in the direction" {
+  tab = open_tab("/")
+  answer(tab, :anticlockwise, "1")
+  answer(tab, :anticlockwise, "1")
+  expect text_of(tab, ".score") == "Direction 1 of 1 | Ratio 0 of 1"
+  expect figures(tab, 1) == "0 | 0 | 1 | Due alone"
+}

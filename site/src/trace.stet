@@ -1,7 +1,6 @@
 // The shafts in a row under the drawing. It shows the search closing in, and then the working.
-import icons { Icon }
 import ./arrangement { arrangement_of }
-import ./chips { Letter }
+import ./chips { Arrow, Letter }
 import ./marking { direction_of }
 import ./round { Attempt, Round }
 import ./wording
@@ -23,7 +22,7 @@ view Stop(round: Round, shaft: Int, minutes: F64) {
     <span class="name"><Letter shaft={shaft}/></span>
     <span class="speed">
       if round.is_known(shaft) {
-        <Icon name={if speed.top > 0 { icons.rotate_cw } else { icons.rotate_ccw }}/>
+        <Arrow direction={direction_of(speed)}/>
         <span class="sr-only">"{direction_of(speed).name} "</span>
         {speed.abs().written()}
       } else if is_asked {

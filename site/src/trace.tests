@@ -1,4 +1,4 @@
-import test_tabs { css, open_tab }
+import test_tabs { BrowserTab, css, open_tab }
 import ./driver { answer, text_of }
 
 with test_tabs
@@ -22,4 +22,21 @@ test "the trace closes in on the fault, and gives nothing away until then" {
   expect text_of(tab, ".stop .right, .stop .wrong") == "right | wrong speed | wrong way"
   expect text_of(tab, ".ratio") == "× 16/30 | × 30/32 | × 32/45"
   expect text_of(tab, ".faulty .ratio") == "× 30/32"
+}
+
+test "the arrows on the buttons and in the trace point the way that their words say" {
+  tab = open_tab("/")
+  answer(tab, :anticlockwise, "320")
+  (input, output) = (arrow_in(tab, ".stop:first-child"), arrow_in(tab, ".stop:last-child"))
+
+  // The clockwise arrow's arc starts on the right of its 24-unit box, and the other's on the left.
+  expect input.starts_with("M21 12") and output.starts_with("M3 12")
+  tab.click("Next gearbox")
+  expect text_of(tab, ".way:first-of-type") == "Clockwise"
+  expect arrow_in(tab, ".way:first-of-type") == input
+    and arrow_in(tab, ".way:last-of-type") == output
+}
+
+fn arrow_in(tab: BrowserTab, selector: Str) -> Text {
+  tab.attribute(css("{selector} svg path:first-child"), "d") else panic("there's no arrow")
 }
