@@ -70,8 +70,12 @@ proof fn has_one_output(
   claim after_a.equals(after_b)
 
   (top, bottom) = (step.ratio().signed_top(), step.ratio().bottom)
+
+  // Each output is its input times the ratio.
   prove after_a.top * a.bottom * bottom == a.top * after_a.bottom * top
   prove after_b.top * b.bottom * bottom == b.top * after_b.bottom * top
+
+  // The inputs are equal, so the outputs are too, once their denominators are cleared.
   scale = a.bottom * b.bottom * bottom
   prove after_a.top * after_b.bottom * scale == after_b.top * after_a.bottom * scale
 }
