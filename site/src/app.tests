@@ -13,6 +13,8 @@ test "the first screen asks about the output, and a right answer earns both mark
   answer(tab, :anticlockwise, "320")
   expect text_of(tab, ".panel .mark") == "Direction right | Ratio right"
   expect text_of(tab, ".summary") == "D turns anticlockwise at 320 rpm."
+  expect tab.texts(css(".working"))
+    == ["After 3 reversals, it turns against the input.", "900 × 16/30 × 30/32 × 32/45 = 320 rpm"]
   tab.click("Next gearbox")
   expect text_of(tab, ".eyebrow") == "Idlers · 2 of 2"
   expect tab.value("How fast?") == "" and not tab.is_checked("Anticlockwise")

@@ -21,7 +21,14 @@ pub view Solved() {
       "."
     </p>
   </hgroup>
-  <p class="row"><Mark part="Direction" is_right/><Mark part="Ratio" is_right/></p>
+  <div class="finding">
+    <Mark part="Direction" is_right/>
+    <p class="working">{wording.reversals(train)}</p>
+  </div>
+  <div class="finding">
+    <Mark part="Ratio" is_right/>
+    <p class="working">{wording.whole_working(train)}</p>
+  </div>
   <Next/>
 }
 

@@ -33,6 +33,18 @@ pub fn working(train: Train, at: Int) -> Text {
   "{train.speeds[at].abs().written()} × {ratio(train.steps[at])} = {rpm(train.speeds[at + 1])}"
 }
 
+pub fn whole_working(train: Train) -> Text {
+  ratios = train.steps.map(ratio).join(" × ")
+  "{train.speeds[0].abs().written()} × {ratios} = {rpm(train.speeds[train.output_shaft()])}"
+}
+
+pub fn reversals(train: Train) -> Text {
+  count = train.steps.count(step => step.ratio().reverses)
+  if count == 0 { return "No step reverses, so it turns with the input." }
+  way = if count % 2 == 0 { "with" } else { "against" }
+  "After {count.with_noun("reversal", "reversals")}, it turns {way} the input."
+}
+
 pub fn rule(arrangement: Arrangement) -> Text {
   "{direction_rule(arrangement)} {ratio_rule(arrangement)}"
 }

@@ -16,3 +16,11 @@ test "the working that's shown would be marked right if it were typed" {
     }
   }
 }
+
+test "counting the reversals gives the output's direction" {
+  for train in sample_trains(3) {
+    is_same_way = direction_of(train.speeds[0]) == direction_of(train.speeds[train.output_shaft()])
+    expect reversals(train)
+      .ends_with(if is_same_way { "with the input." } else { "against the input." })
+  }
+}
