@@ -4,9 +4,10 @@
 // 900 rpm, B anticlockwise at 480, C clockwise at 450, and D anticlockwise at 320.
 import json
 import test_tabs { BrowserTab, css, open_tab }
+import ./arrangement { Arrangement }
 import ./drill { Drill }
 import ./marking { Direction, direction_of }
-import ./recipe { Level }
+import ./recipe { Level, Order }
 
 pub const storage_key = "which-way-how-fast"
 
@@ -21,8 +22,24 @@ pub fn text_of(tab: BrowserTab, selector: Str) -> Text { tab.texts(css(selector)
 pub fn open_level(level: Level, seed: u32) -> BrowserTab {
   var drill = Drill(0)
   drill.choose_level(level, seed)
+  open_saved(json.encode(drill))
+}
+
+// A turns clockwise at 1200 rpm in each of these.
+//
+//     ring_driven    a pinion of 20 and a ring of 64                 B   375
+//     ring_driving   the same gears                                  B  3840
+//     ring_held      a sun of 30, planets of 18 and a ring of 66     B   375
+//     sun_held       the same set                                    B   825
+//     carrier_held   a sun of 18, planets of 21 and a ring of 60     B  -360
+pub fn open_alone(focus: Arrangement) -> BrowserTab {
+  drill = Drill(1)
+  open_saved(json.encode(drill).replace(json.encode(drill.order), json.encode(Order.alone(focus))))
+}
+
+fn open_saved(saved: Str) -> BrowserTab {
   tab = open_tab("/")
-  tab.store(:local, storage_key, json.encode(drill))
+  tab.store(:local, storage_key, saved)
   tab.reload()
   tab
 }

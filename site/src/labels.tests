@@ -1,0 +1,66 @@
+import test_tabs { BoundingBox, BrowserTab, css, open_tab }
+import ./arrangement { Arrangement }
+import ./driver { answer, open_alone, text_of }
+
+with test_tabs
+
+fn middle(box: BoundingBox) -> Point {
+  Point { x: box.x + box.width / 2.0, y: box.y + box.height / 2.0 }
+}
+
+fn place_of(tab: BrowserTab, target: Str) -> Point { middle(tab.bounding_box(target)) }
+
+test "on the screen, each shaft's arrow points the way that it turns" {
+  tab = open_tab("/")
+  answer(tab, :anticlockwise, "320")
+
+  // An arrow arches over its letter, so a clockwise one ends on the right.
+  for shaft, is_clockwise in [true, false, true, false] {
+    label = ".shaft-label.shaft-{shaft}"
+    letter = place_of(tab, css("{label} .badge"))
+    (arc, head) = (place_of(tab, css("{label} .arc")), place_of(tab, css("{label} .head")))
+    expect arc.y < letter.y and head.y < letter.y
+    expect if is_clockwise { head.x > letter.x + 5.0 } else { head.x < letter.x - 5.0 }
+  }
+}
+
+test "the first shaft is called the input, and the last the output" {
+  tab = open_tab("/")
+  expect text_of(tab, ".note") == "input | output"
+  expect text_of(tab, ".shaft-0 .note") == "input" and text_of(tab, ".shaft-3 .note") == "output"
+}
+
+test "a planetary set names the member that's held, and the line to the ground starts on it" {
+  // The distances from the axis, in teeth, between which that member is in view.
+  (arrangement, label, inner, outer) = each(
+    (Arrangement.sun_held, "sun held", 0.0, 28.0),
+    (:carrier_held, "carrier held", 20.0, 46.0),
+    (:ring_held, "ring held", 68.0, 75.0),
+  )
+  tab = open_alone(arrangement)
+  expect text_of(tab, ".anchor") == label
+
+  axis = number_in(tab, ".rod.shaft-0 line:first-child", "y2")
+  expect inner < number_in(tab, ".anchor circle", "cy") - axis < outer
+}
+
+fn number_in(tab: BrowserTab, selector: Str, attribute: Str) -> F64 {
+  tab.attribute(css(selector), attribute)?.to_float() else panic("that isn't a number")
+}
+
+test "each tooth count is nearest to its own gear" {
+  tab = open_tab("/")
+  hubs = List.filled_by(4, shaft => place_of(tab, css(".face.shaft-{shaft} .hub")))
+  for shaft, teeth in ["16", "30", "32", "45"] {
+    count = place_of(tab, css(".teeth", text: teeth))
+    expect hubs.min_by(hub => (hub - count).length()) == hubs[shaft]
+  }
+}
+
+test "a ring's count is across the ring from its pinion's" {
+  tab = open_alone(each(Arrangement.ring_driven, :ring_driving))
+  (ring, pinion) =
+    (place_of(tab, css(".teeth", text: "64")), place_of(tab, css(".teeth", text: "20")))
+  axis = place_of(tab, css(".face:has(.bolt) path"))
+  expect (ring.y < axis.y) != (pinion.y < axis.y)
+}
