@@ -1,5 +1,6 @@
-import test_tabs { BrowserTab, css, wait }
-import ./driver { answer, open_level, text_of }
+import test_tabs { BrowserTab, css, open_tab, wait }
+import ./arrangement { Arrangement }
+import ./driver { answer, open_alone, open_level, text_of }
 
 with test_tabs
 
@@ -25,6 +26,32 @@ test "a transmission's drawing has every tooth count, and so does its descriptio
       "That same gear on C drives one of 40 on D. A ring of 54 teeth on D drives a pinion of 18 on E.",
       "A gear of 32 teeth on E drives one of 45 on F.",
     ].join(" ")
+}
+
+test "every part of a ring or a set is drawn, in the color of what it's fixed to" {
+  // The parts on A, those on B, those that are held, and the planets. Spokes are a part.
+  (arrangement, teeth, parts) = each(
+    (Arrangement.ring_driven, "64 | 20", [1, 2, 0, 0]),
+    (:ring_driving, "20 | 64", [2, 1, 0, 0]),
+    (:ring_held, "66 | 30 | 18", [1, 1, 1, 3]),
+    (:carrier_held, "60 | 18 | 21", [1, 2, 1, 3]),
+    (:sun_held, "66 | 30 | 18", [2, 1, 1, 3]),
+  )
+  tab = open_alone(arrangement)
+  expect text_of(tab, ".teeth") == teeth
+  paints = ["shaft-0", "shaft-1", "held", "planet"]
+  expect paints.map(paint => tab.count(css(".part.{paint}:not(.side)"))) == parts
+}
+
+test "a gear that's said to turn clockwise does so on the screen" {
+  tab = open_tab("/")
+  (dab, hub) = (css(".face.shaft-0 .dab"), css(".face.shaft-0 .hub"))
+  answer(tab, :anticlockwise, "320")
+  wait(500ms)
+
+  // A's dab of paint began at three o'clock, and has gone about a sixth of a turn.
+  expect tab.bounding_box(dab).x > tab.bounding_box(hub).x + 10.0
+  expect tab.bounding_box(dab).y > tab.bounding_box(hub).y + 10.0
 }
 
 test "a transmission's answer is an exact fraction, and its working is shown" {

@@ -1,4 +1,5 @@
 import ./generator { generate }
+import ./part { Mount, Shape }
 import ./recipe { Order }
 import ./samples { sample_trains }
 
@@ -64,6 +65,22 @@ test "each part turns at its shaft's exact speed, about that shaft" {
   }
 }
 
+test "spokes join every ring that turns to its shaft, and a ring that's held has none" {
+  for train in sample_trains(2) {
+    for plane in scene_of(train).planes {
+      var wanted = List<(Shape, Mount?, Point)>()
+      for part in plane.parts {
+        if part.shape is :ring(teeth) and part.mount != Mount.casing {
+          wanted.push((:spokes(teeth), part.mount, part.axis))
+        }
+      }
+
+      spokes = plane.parts.filter(part => part.shape is :spokes(_))
+      expect spokes.map(part => (part.shape, part.mount, part.axis)) == wanted
+    }
+  }
+}
+
 test "no shaft's letter lies on a gear" {
   for train in sample_trains(12) {
     scene = scene_of(train)
@@ -95,4 +112,15 @@ test "any order and seed can be laid out, in the seven colors that there are" (
   seed: u32,
 ) {
   expect scene_of(generate(order, seed)).shafts.size <= 7
+}
+
+test "the circle round a faulty planetary set takes in all of it" {
+  for train in sample_trains(2) {
+    scene = scene_of(train)
+    for plane in scene.planes {
+      :planetary(set) = train.steps[plane.first_step] else continue
+      (center, radius) = scene.circle_round(plane.first_step)
+      expect center == plane.entry and F64(set.ring()) < radius < F64(set.ring()) + 20.0
+    }
+  }
 }
