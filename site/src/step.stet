@@ -38,6 +38,19 @@ pub fn Step.last_gear(self) -> Teeth? {
   }
 }
 
+// Whether a step could be made in metal, when `previous` is the step that drives its shaft.
+pub fn Step.can_follow(self, previous: Step?) -> Bool {
+  match self {
+    :external(_, _) => true
+    // A ring's pinion has no room to drive anything else.
+    :idler(driver, _) => previous is some(:external(_, driven) | :idler(_, driven)) and driven == driver
+    // With the same teeth, a ring and its pinion would be wedged together.
+    :internal(driver, driven) => driver != driven
+    // Much larger planets would touch each other.
+    :planetary(set) => set.planet <= 4 * set.sun
+  }
+}
+
 // What a step does to the speed. It isn't reduced, so that the tooth counts can be seen in it.
 pub data Ratio { reverses: Bool, top: RatioPart, bottom: RatioPart }
 pub type RatioPart = Int where 1 <= it <= 400

@@ -1,13 +1,35 @@
 // A gear train: a row of shafts, with one step from each to the next. Shaft 0 is the input, and
 // step n joins shaft n to shaft n + 1.
 import ./fraction { Fraction }
-import ./step { Step, teeth_agree }
+import ./step { Planetary, Step, teeth_agree }
 
 pub type Train { pub readonly steps: List<Step>, pub readonly speeds: List<Fraction> }
   claim @steps.size >= 1 and @speeds.size == @steps.size + 1
   // The train isn't locked: every shaft turns, at speeds that all of the teeth allow.
   claim every speed in @speeds { speed.top != 0 }
   claim can_turn_at(@steps, @speeds)
+  claim can_be_built(@steps)
+
+// The speeds only account for the meshes that the steps name, so the metal mustn't differ from
+// those.
+pub spec fn can_be_built(steps: [Step]) -> Bool {
+  every at, step in steps {
+    match step {
+      :external(_, _) => true
+      // An idler is one gear in two meshes, so it has the same teeth in both.
+      :idler(driver, _) =>
+        at > 0 and steps[at - 1] is :external(_, driven) | :idler(_, driven) and driven == driver
+      :internal(driver, driven) => driver != driven
+      :planetary(set) => planets_are_apart(set)
+    }
+  }
+}
+
+// Three planets' pins are √3 orbits from each other, and each planet's teeth stand out by 2.
+spec fn planets_are_apart(set: Planetary) -> Bool {
+  (orbit, width) = (set.sun + set.planet, 2 * (set.planet + 2))
+  3 * orbit * orbit > width * width
+}
 
 pub spec fn can_turn_at(steps: [Step], speeds: [Fraction]) -> Bool {
   speeds.size == steps.size + 1
@@ -18,13 +40,17 @@ spec fn allows(step: Step, input: Fraction, output: Fraction) -> Bool {
   teeth_agree(step, input.top * output.bottom, output.top * input.bottom)
 }
 
-// Returns none if there are no steps, the input stands still, or a speed is too large to hold.
+// Returns none if there are no steps, one of them couldn't be made, the input stands still, or a
+// speed is too large to hold.
 pub fn Train.driven_at(input: Fraction, steps: [Step]) -> Train? {
   claim if result is some(train) { train.steps == steps and train.speeds[0] == input }
 
   if steps.is_empty() or input.top == 0 { return none }
   var speeds: List<Fraction> = [input]
-  for at, step in steps { speeds.push(try speed_after(step, speeds[at])) }
+  for at, step in steps {
+    if not step.can_follow(steps[..at].last()) { return none }
+    speeds.push(try speed_after(step, speeds[at]))
+  }
 
   Train { steps, speeds }
 }

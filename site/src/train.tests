@@ -1,4 +1,4 @@
-import ./step { Member, Planetary }
+import ./step { Member }
 
 fn speeds(rpm: fraction.Top, steps: [Step]) -> List<Text> {
   train = Train.driven_at(fraction.whole(rpm), steps) else panic("the train can't be built")
@@ -24,6 +24,22 @@ test "a set with a sun of 24 and a ring of 60 has a ratio for each member that's
   expect speeds(840, [set_holding(:ring)]) == ["840", "240"]
   expect speeds(840, [set_holding(:carrier)]) == ["840", "-336"]
   expect speeds(840, [set_holding(:sun)]) == ["840", "600"]
+}
+
+fn is_refused(steps: [Step]) -> Bool { Train.driven_at(fraction.whole(600), steps) is none }
+
+test "an idler has to be the outside gear that the step before it drove" {
+  expect not is_refused([:external(20, 30), :idler(30, 40), :idler(40, 16)])
+  expect is_refused([:idler(30, 40)])
+  expect is_refused([:external(20, 30), :idler(20, 40)])
+  expect is_refused([:external(20, 30), :idler(30, 40), :idler(30, 16)])
+  expect is_refused([:internal(60, 30), :idler(30, 40)])
+  expect is_refused([set_holding(:ring), :idler(24, 40)])
+}
+
+test "gears that would jam are refused" {
+  expect is_refused([:internal(30, 30)])
+  expect is_refused([:planetary(Planetary { sun: 12, planet: 96, held: :ring })])
 }
 
 expect Train.driven_at(fraction.whole(600), []) is none
