@@ -1,8 +1,8 @@
 // The two questions about a shaft: which way, and how fast.
 import ./chips { Arrow }
 import ./fraction { Fraction }
-import ./marking { Answer, Direction, is_rounded }
-import ./typed_speed { read_speed }
+import ./marking { Answer, Direction }
+import ./typed_speed { read_speed, rpm_to_mark }
 import ./wording
 
 // `speed` is the true one, which is only used to catch an answer that has been rounded.
@@ -27,12 +27,12 @@ pub view AnswerForm(speed: Fraction, on.answer: Answer) {
       return on.answer(Answer { direction: @direction, rpm: none })
     }
 
-    rpm = read_speed(@typed) catch unreadable {
+    rpm = rpm_to_mark(@typed, speed) catch unreadable {
       @problem = unreadable.advice
       return
     }
 
-    if is_rounded(rpm, speed) {
+    if rpm is none {
       @problem = "That's close, but speeds are exact. Give a fraction, or type your working."
     } else {
       on.answer(Answer { direction: @direction, rpm })
@@ -79,9 +79,8 @@ pub view AnswerForm(speed: Fraction, on.answer: Answer) {
 }
 
 fn reading_of(typed: Str) -> Text {
-  rpm = read_speed(typed) catch _ {
-    return "A number, a fraction, or working such as 600 * 20/30"
-  }
-
-  "= {wording.rpm(rpm)}"
+  help = "A number, a fraction, or working such as 600 * 20/30"
+  exact = read_speed(typed) catch _ { return help }
+  rpm = exact.shortened() else return help
+  "{if exact.miss_from(rpm) == :exact { "=" } else { "≈" }} {wording.rpm(rpm)}"
 }

@@ -1,4 +1,4 @@
-import test_tabs { BrowserTab, css, open_tab, wait }
+import test_tabs { BrowserTab, css, open_tab, role, wait }
 import ./arrangement { Arrangement }
 import ./driver { answer, open_alone, open_level, text_of }
 
@@ -62,6 +62,28 @@ test "a transmission's answer is an exact fraction, and its working is shown" {
   expect text_of(tab, ".summary") == "F turns clockwise at 341 1/3 rpm."
   expect text_of(tab, ".ratio") == "× 20/(20 + 52) | × 32/24 | × 24/40 | × 54/18 | × 32/45"
   expect text_of(tab, ".link-step small") == "same way | reverses | reverses | same way | reverses"
+}
+
+test "a calculator's digits are sent back if they're close, and marked if they aren't" {
+  tab = open_transmission()
+  answer(tab, :clockwise, "341.3333333")
+  expect tab.has_text(role(:alert), "That's close") and text_of(tab, "#reading") == "≈ 341 1/3 rpm"
+  expect text_of(tab, ".score") == "Direction 0 of 0 | Ratio 0 of 0"
+  answer(tab, :clockwise, "426.66666666666666666667")
+  expect text_of(tab, ".last-attempt .mark") == "Direction right | Ratio wrong"
+}
+
+test "on the way, an answer is only sent back for being close to the shaft that's asked about" {
+  tab = open_transmission()
+  answer(tab, :clockwise, "1")
+  answer(tab, :clockwise, "266.67")
+  expect tab.has_text(role(:alert), "That's close")
+  expect text_of(tab, "#prompt") == "Try halfway. How does C turn?"
+
+  // This is close to the output's speed.
+  answer(tab, :clockwise, "341.33")
+  expect text_of(tab, ".last-attempt .mark") == "Direction right | Ratio wrong"
+  expect text_of(tab, "#prompt") == "Try halfway. How does B turn?"
 }
 
 test "a late fault isn't blamed until the first step like it has been checked" {

@@ -34,13 +34,6 @@ pub fn Fraction.plus(self, other: Fraction) -> Fraction? {
   reduced(@top * other.bottom + other.top * @bottom, @bottom * other.bottom)
 }
 
-// Returns none for a division by zero too.
-pub fn Fraction.over(self, other: Fraction) -> Fraction? {
-  if other.top == 0 { return none }
-  sign = if other.top < 0 { -1 } else { 1 }
-  reduced(sign * @top * other.bottom, @bottom * other.top.abs())
-}
-
 pub fn Fraction.negated(self) -> Fraction { Fraction { top: -@top, bottom: @bottom } }
 pub fn Fraction.abs(self) -> Fraction { Fraction { top: @top.abs(), bottom: @bottom } }
 

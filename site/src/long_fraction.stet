@@ -70,6 +70,18 @@ pub fn LongFraction.miss_from(self, target: Fraction) -> Miss {
   if is_near { :under_one } else { :one_or_more }
 }
 
+// Being within one of a number doesn't depend on how that number is written.
+pub proof fn is_near_both(value: LongFraction, one: Fraction, other: Fraction) {
+  require one.equals(other.abs()), value.miss_from(one) != :one_or_more
+  claim value.miss_from(other) != :one_or_more
+
+  (top, bottom) = (value.top.value(), value.bottom.value())
+  gap_to_one = top * one.bottom - one.top * bottom
+  gap_to_other = top * other.bottom - other.top.abs() * bottom
+  prove gap_to_one * other.bottom == gap_to_other * one.bottom
+  prove gap_to_other.abs() * one.bottom < bottom * other.bottom * one.bottom
+}
+
 // Returns the same number if it fits in a Fraction, and otherwise a simple one that's near it, such
 // as 426 2/3 for 426.6666667. It's none if the number is too large.
 pub fn LongFraction.shortened(self) -> Fraction? {

@@ -43,10 +43,3 @@ pub proof fn marks_are_separate(one: Answer, other: Answer, speed: Fraction) {
 
   claim if one.rpm == other.rpm { mark(one, speed).ratio == mark(other, speed).ratio }
 }
-
-// Whether `rpm` misses by less than one, as 133.3 does for 133 1/3. Someone who says that has read
-// the gears correctly, so the page asks for the exact speed before it marks anything.
-pub fn is_rounded(rpm: Fraction, speed: Fraction) -> Bool {
-  gap = (rpm.top * speed.bottom - speed.top.abs() * rpm.bottom).abs()
-  0 < gap < rpm.bottom * speed.bottom
-}

@@ -43,7 +43,8 @@ pub fn Step.can_follow(self, previous: Step?) -> Bool {
   match self {
     :external(_, _) => true
     // A ring's pinion has no room to drive anything else.
-    :idler(driver, _) => previous is some(:external(_, driven) | :idler(_, driven)) and driven == driver
+    :idler(driver, _) =>
+      previous is some(:external(_, driven) | :idler(_, driven)) and driven == driver
     // With the same teeth, a ring and its pinion would be wedged together.
     :internal(driver, driven) => driver != driven
     // Much larger planets would touch each other.

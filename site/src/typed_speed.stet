@@ -1,6 +1,8 @@
 // Reads a speed exactly as it's typed: 450, 37.5, 400/3, 133 1/3, or the working itself, such as
 // 600 × 24/(24 + 60). The drill is about reading gears, so the page does the arithmetic.
+import big { Nat }
 import ./fraction { Fraction }
+import ./long_fraction { LongFraction }
 
 pub const longest = 120
 
@@ -10,7 +12,32 @@ pub table Unreadable | advice: Str {
   too_large          | "That's too long, too large, or divides by zero."
 }
 
-pub fn read_speed(text: Str) -> Fraction {
+// Returns what to hand in for a shaft that turns at `speed`, or none if the text misses by less
+// than 1 rpm, as 133.3 does for 133 1/3. Someone who says that has read the gears correctly, so the
+// page asks for the exact speed before it marks anything.
+pub fn rpm_to_mark(text: Str, speed: Fraction) -> Fraction? {
+  claim if read_speed(text) returns typed {
+    match typed.miss_from(speed) {
+      :exact => succeeds and result is some(rpm) and rpm.equals(speed.abs())
+      :under_one => succeeds and result is none
+      // Shortening a wrong speed never makes it right.
+      :one_or_more => fails or (result is some(rpm) and not rpm.equals(speed.abs()))
+    }
+  }
+
+  typed = read_speed(text)
+  match typed.miss_from(speed) {
+    :exact => speed.abs()
+    :under_one => none
+    :one_or_more => {
+      rpm = typed.shortened() else fail Unreadable.too_large
+      proof if rpm.equals(speed.abs()) { long_fraction.is_near_both(typed, rpm, speed) }
+      rpm
+    }
+  }
+}
+
+pub fn read_speed(text: Str) -> LongFraction {
   if text.size > longest { fail Unreadable.too_large }
   if text.has('-') or text.contains("−") { fail Unreadable.signed }
 
@@ -29,26 +56,26 @@ fn Reader.skip(edit self, symbol: Str) -> Bool {
   true
 }
 
-fn Reader.sum(edit self) -> Fraction fails Unreadable {
+fn Reader.sum(edit self) -> LongFraction fails Unreadable {
   var total = @product()
-  while @skip("+") { total = fitting(total.plus(@product())) }
+  while @skip("+") { total = total.plus(@product()) }
   total
 }
 
-fn Reader.product(edit self) -> Fraction fails Unreadable {
+fn Reader.product(edit self) -> LongFraction fails Unreadable {
   var total = @factor()
   loop {
     if @skip("*") {
-      total = fitting(total.times(@factor()))
+      total = total.times(@factor())
     } else if @skip("/") {
-      total = fitting(total.over(@factor()))
+      total = quotient(total, @factor())
     } else {
       return total
     }
   }
 }
 
-fn Reader.factor(edit self) -> Fraction fails Unreadable {
+fn Reader.factor(edit self) -> LongFraction fails Unreadable {
   if @skip("(") {
     inner = @sum()
     if not @skip(")") { fail Unreadable.malformed }
@@ -61,23 +88,21 @@ fn Reader.factor(edit self) -> Fraction fails Unreadable {
   // Two numbers in a row begin a mixed number, unless they're a slip such as "1 200/3".
   top = @number()
   if not @skip("/") { fail Unreadable.malformed }
-  part = fitting(top.over(@number()))
-  if part.top >= part.bottom { fail Unreadable.malformed }
-  fitting(number.plus(part))
+  part = quotient(top, @number())
+  if not part.is_below_one() { fail Unreadable.malformed }
+  number.plus(part)
 }
 
 const number_symbols = ascii_set("0123456789.,")
 
-fn Reader.number(edit self) -> Fraction {
+fn Reader.number(edit self) -> LongFraction {
   end = @rest.bytes.skip(0, number_symbols)
   (units, decimals) = @rest[..end].cut('.')
   @rest = @rest[end..].trim()
 
   places = decimals else ""
-  digits = without_commas(units) + places
-  if digits.size > 15 { fail Unreadable.too_large }
-  top = digits.to_int() else fail Unreadable.malformed
-  fitting(fraction.reduced(top, 10.pow(places.size)))
+  digits = Nat.parse_decimal(without_commas(units) + places) else fail Unreadable.malformed
+  long_fraction.decimal(digits, places.size)
 }
 
 // A comma may only set off thousands, so that 37,5 is never taken for 375.
@@ -87,4 +112,6 @@ fn without_commas(units: Str) -> Text {
   groups.join("")
 }
 
-fn fitting(value: Fraction?) -> Fraction { value else fail Unreadable.too_large }
+fn quotient(top: LongFraction, bottom: LongFraction) -> LongFraction {
+  top.over(bottom) else fail Unreadable.too_large
+}

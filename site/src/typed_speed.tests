@@ -1,4 +1,14 @@
-fn read(text: Str) -> Text { read_speed(text).written() }
+import ./fraction { whole }
+
+// Returns the value of a text that fits in a Fraction.
+pub fn value_of(text: Str) -> Fraction {
+  typed = read_speed(text)
+  value = typed.shortened() else panic("it's too large")
+  expect typed.miss_from(value) == :exact
+  value
+}
+
+fn read(text: Str) -> Text { value_of(text).written() }
 
 expect read(" 450 RPM ") == "450"
 expect read("1,200") == "1200"
@@ -31,17 +41,71 @@ test "a slip is refused, and never guessed at" {
 
 expect read_speed("-400") fails Unreadable.signed
 expect read_speed("4/0") fails Unreadable.too_large
-expect read_speed("99999999999999999999") fails Unreadable.too_large
-expect read_speed("100000 * 100000") fails Unreadable.too_large
+expect rpm_to_mark("99999999999999999999", whole(400)) fails Unreadable.too_large
+expect rpm_to_mark("100000 * 100000", whole(400)) fails Unreadable.too_large
 expect read_speed("(".repeat(5000)) fails Unreadable.too_large
 
 test "a speed reads back as it's written" (top: fraction.Top, bottom: fraction.Bottom) {
   speed = fraction.reduced(top.abs(), bottom) else panic("it fits")
-  expect read_speed(speed.written()) == speed
+  expect value_of(speed.written()) == speed
 }
 
 test "no mixture of symbols panics" (keys: List<u8>, anything: Text) {
   symbols = ["0", "7", "999999", " ", ".", ",", "/", "×", "+", "(", ")", "é"]
-  _ = read_speed(keys.map(key => symbols[Int(key) % symbols.size]).join("")) catch _ {}
-  _ = read_speed(anything) catch _ {}
+  _ = rpm_to_mark(keys.map(key => symbols[Int(key) % symbols.size]).join(""), whole(7)) catch _ {}
+  _ = rpm_to_mark(anything, whole(7)) catch _ {}
+}
+
+fn handed_in(text: Str, speed: Str) -> Text {
+  rpm_to_mark(text, value_of(speed).negated())?.written() else "ask again"
+}
+
+test handed_in {
+  "400/3", "133 1/3" => "133 1/3"
+  "133", "133 1/3"   => "ask again"
+  "134", "133 1/3"   => "ask again"
+  "132", "133 1/3"   => "132"
+  "401", "400"       => "401"
+  "399", "400"       => "399"
+}
+
+test "a calculator's digits are a near miss, however many there are" {
+  digits = "341.{"3".repeat(each(1..=longest - 4))}"
+  expect handed_in(digits, "341 1/3") == "ask again"
+}
+
+test handed_in {
+  "266.6666667 * 24/40 * 54/18 * 32/45", "341 1/3"      => "ask again"
+  "720 * 0.47407407407407407407407407407407", "341 1/3" => "ask again"
+  "400.99999999999999999999", "400"                     => "ask again"
+  "401.00000000000000000001", "400"                     => "401"
+  "426.66666666666666666667", "341 1/3"                 => "426 2/3"
+  "37.500000000000000000000", "37 1/2"                  => "37 1/2"
+  "1800*72*64*60*54*48/(54*60*64*72*48)", "1800"        => "1800"
+}
+
+// A sum of products of fractions, each of which is written in one of the ways that are accepted.
+data Factor { top: u8, bottom: u8, divides: Bool, is_mixed: Bool } where top > 0 and bottom > 0
+type Product = List<Factor> where it.size <= 2
+type Products = List<Product> where 1 <= it.size <= 2
+
+test "working is worth what plain arithmetic says" (products: Products) {
+  var terms = List<Text>(), top = 0, bottom = 1
+  for product in products {
+    var term = "1.5", term_top = 3, term_bottom = 2
+    for factor in product {
+      (a, b) = (factor.top, factor.bottom)
+      written = if factor.is_mixed { "{a / b} {a % b}/{b}" } else { "({a}/{b})" }
+      term += if factor.divides { " ÷ {written}" } else { " × {written}" }
+      term_top *= if factor.divides { b } else { a }
+      term_bottom *= if factor.divides { a } else { b }
+    }
+
+    terms.push(term)
+    (top, bottom) = (top * term_bottom + term_top * bottom, bottom * term_bottom)
+  }
+
+  typed = read_speed(terms.join(" + "))
+  (plain_top, plain_bottom) = (Nat.from_u64(u64(top)), Nat.from_u64(u64(bottom)))
+  expect typed.top.mul(plain_bottom) == plain_top.mul(typed.bottom)
 }

@@ -2,7 +2,7 @@ import ./arrangement { arrangement_of }
 import ./generator { generate }
 import ./samples { sample_trains }
 import ./step { Member, Planetary }
-import ./typed_speed { read_speed }
+import ./typed_speed { value_of }
 
 fn set_holding(held: Member) -> Step { :planetary(Planetary { sun: 24, planet: 18, held }) }
 
@@ -14,7 +14,7 @@ test "the working that's shown would be marked right if it were typed" {
   for train in sample_trains(3) {
     for at in 0..train.steps.size {
       (sum, some(total)) = working(train, at).cut('=') else panic("it has no result")
-      expect read_speed(sum) == train.speeds[at + 1].abs() and read_speed(total) == read_speed(sum)
+      expect value_of(sum) == train.speeds[at + 1].abs() and value_of(total) == value_of(sum)
     }
   }
 }
@@ -30,8 +30,8 @@ test "counting the reversals gives the output's direction" {
 test "the whole working would be marked right if it were typed" {
   for train in sample_trains(3) {
     (sum, some(total)) = whole_working(train).cut('=') else panic("it has no result")
-    expect read_speed(sum) == train.speeds[train.output_shaft()].abs()
-    expect read_speed(total) == read_speed(sum)
+    expect value_of(sum) == train.speeds[train.output_shaft()].abs()
+    expect value_of(total) == value_of(sum)
   }
 }
 
@@ -57,7 +57,7 @@ test "doing what an arrangement's rule says gives the next shaft's speed" {
         else panic("the rule has no sum")
       var sum = Text(rest.cut('.').0.cut(',').0)
       for (name, teeth) in teeth_by_name(step) { sum = sum.replace(name, "{teeth}") }
-      expect read_speed("{train.speeds[at].abs().written()} × {sum}") == train.speeds[at + 1].abs()
+      expect value_of("{train.speeds[at].abs().written()} × {sum}") == train.speeds[at + 1].abs()
     }
   }
 }
