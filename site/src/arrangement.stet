@@ -33,6 +33,7 @@ pub fn arrangement_of(step: Step, position: Int) -> Arrangement {
 
 pub fn arrangements_in(steps: [Step]) -> List<Arrangement> {
   claim result.size == steps.size
+  claim every at, step in steps { result[at] == arrangement_of(step, at) }
 
   List.filled_by(steps.size, at => arrangement_of(steps[at], at))
 }

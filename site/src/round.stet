@@ -1,8 +1,8 @@
 // One gearbox, from the first question to the verdict. A round is worked out afresh from its train
 // and the answers so far, so those are all that has to be saved.
-import ./arrangement { Arrangement, arrangements_in }
+import ./arrangement { Arrangement, arrangement_of, arrangements_in }
 import ./marking { Answer, Marks, mark }
-import ./search { Search }
+import ./search { Finding, Search, finds_the_first_mistake }
 import ./train { Train }
 
 pub data Attempt { shaft: Int, answer: Answer, marks: Marks }
@@ -20,6 +20,52 @@ pub type Round {
   pub readonly attempts: List<Attempt> = [],
   pub readonly search: Search? = none,  // This begins with a miss.
 }
+  // Each answer is marked against the speed of the shaft that it's about.
+  claim every attempt in @attempts {
+    1 <= attempt.shaft <= @train.steps.size
+      and attempt.marks == mark(attempt.answer, @train.speeds[attempt.shaft])
+  }
+  // The output is asked about first, and no shaft twice.
+  claim @attempts.is_empty() or @attempts[0].shaft == @train.steps.size
+  claim every later in 0..@attempts.size {
+    every earlier in 0..later { @attempts[earlier].shaft != @attempts[later].shaft }
+  }
+  // Only a miss leads to more questions, and every miss is searched.
+  claim (@search is not none) == (not @attempts.is_empty() and not @attempts[0].marks.are_full())
+  claim @search is not none or @attempts.size <= 1
+  // The search is of this train, and knows just what the answers have shown.
+  claim if @search is some(search) {
+    search.steps == arrangements_in(@train.steps)
+      and search.shafts.size == @train.speeds.size
+      and every attempt in @attempts { search.shafts[attempt.shaft] == finding_from(attempt.marks) }
+      and every shaft in 1..search.shafts.size {
+        search.shafts[shaft] == :unasked or any attempt in @attempts { attempt.shaft == shaft }
+      }
+  }
+
+spec fn finding_from(marks: Marks) -> Finding {
+  if marks.direction and marks.ratio { :right } else { :wrong }
+}
+
+pub spec fn Round.was_asked(self, shaft: Int) -> Bool {
+  any attempt in @attempts { attempt.shaft == shaft }
+}
+
+// The input counts, since its speed is given.
+pub spec fn Round.got_right(self, shaft: Int) -> Bool {
+  shaft == 0 or any attempt in @attempts {
+    attempt.shaft == shaft and attempt.marks.direction and attempt.marks.ratio
+  }
+}
+
+// Whether `shaft` is in the middle of an unasked stretch from a right answer to a wrong one.
+spec fn Round.is_halfway(self, from: Int, shaft: Int, to: Int) -> Bool {
+  @got_right(from)
+    and @was_asked(to)
+    and not @got_right(to)
+    and 0 <= (to - shaft) - (shaft - from) <= 1
+    and every between in from + 1..to { not @was_asked(between) }
+}
 
 pub fn Round.new(train: Train, answers: [Answer] = []) -> Round {
   var round = Round { train }
@@ -28,6 +74,30 @@ pub fn Round.new(train: Train, answers: [Answer] = []) -> Round {
 }
 
 pub fn Round.stage(self) -> Stage {
+  claim never panics
+  claim (result == :solved) == @got_right(@train.steps.size)
+  claim if result is :asking(question) {
+    1 <= question.shaft <= @train.steps.size
+      and not @was_asked(question.shaft)
+      and (question.reason == :output) == @attempts.is_empty()
+      and (question.reason == :output) == (question.shaft == @train.steps.size)
+  }
+
+  claim if result is :asking(question) and question.reason == :halfway {
+    @search is some(search) and @is_halfway(search.last_right, question.shaft, search.first_wrong)
+  }
+
+  // The step that's blamed leads from a right answer to the earliest wrong one.
+  claim if result is :traced(fault) {
+    0 <= fault.step < @train.steps.size
+      and fault.arrangement == arrangement_of(@train.steps[fault.step], fault.step)
+      and @got_right(fault.step)
+      and @attempts.has(fault.attempt)
+      and fault.attempt.shaft == fault.step + 1
+      and not fault.attempt.marks.are_full()
+      and every attempt in @attempts { attempt.shaft > fault.step or attempt.marks.are_full() }
+  }
+
   search = @search else {
     if not @attempts.is_empty() { return :solved }
     return :asking(Question { shaft: @train.steps.size, reason: :output })
@@ -45,6 +115,20 @@ pub fn Round.stage(self) -> Stage {
 
 // Marks an answer to the open question. Once the round is over, an answer changes nothing.
 pub fn Round.answer(edit self, answer: Answer) {
+  claim never panics
+  claim @train == old @train
+  claim match (old self).stage() {
+    :asking(question) => @attempts
+      == old @attempts + [
+        Attempt {
+          shaft: question.shaft,
+          answer,
+          marks: mark(answer, @train.speeds[question.shaft]),
+        },
+      ]
+    else => identical(self, old self)
+  }
+
   :asking(question) = @stage() else return
   marks = mark(answer, @train.speeds[question.shaft])
   @attempts.push(Attempt { shaft: question.shaft, answer, marks })
@@ -65,11 +149,17 @@ pub fn Round.is_narrowing(self) -> Bool { @search is not none and not @is_over()
 
 // Whether the page may show how this shaft turns, without giving an answer away.
 pub fn Round.is_known(self, shaft: Int) -> Bool {
+  claim result == (@stage() is not :asking(_) or @got_right(shaft))
+  claim if @stage() is :asking(question) and question.shaft == shaft { not result }
+
   shaft == 0 or @is_over() or @attempt_at(shaft) is some(attempt) and attempt.marks.are_full()
 }
 
 // The nearest shaft before this one that the learner can work from.
 pub fn Round.known_before(self, shaft: Int) -> Int {
+  claim @is_known(result) and 0 <= result < max(shaft, 1)
+  claim every nearer in result + 1..shaft { not @is_known(nearer) }
+
   for earlier in reverse 1..shaft {
     if @is_known(earlier) { return earlier }
   }
@@ -87,4 +177,51 @@ pub fn Round.suspects(self) -> List<Int>? {
   }
 
   List.filled_by(to - from, offset => from + offset)
+}
+
+// Whatever the answers, a round runs out of questions.
+pub proof fn asks_once_a_step_at_most(round: Round) {
+  claim round.attempts.size <= round.train.steps.size
+
+  pigeonhole_in_range(round.attempts, attempt => attempt.shaft, 1, round.train.steps.size + 1)
+}
+
+// Say that a learner would give `beliefs[shaft]` if asked about a shaft, and first goes wrong at
+// step `first`. A round blames that very step if they stay wrong from there on, or if they misread
+// one arrangement wherever it comes, even though those slips may cancel.
+pub proof fn blames_the_first_mistake(round: Round, beliefs: [Answer], first: Size) {
+  spec steps = round.train.steps
+
+  require beliefs.size == steps.size + 1, first < steps.size
+  require every attempt in round.attempts { attempt.answer == beliefs[attempt.shaft] }
+  require is_mistaken(round.train, beliefs, first + 1)
+  require every shaft in 0..=first { not is_mistaken(round.train, beliefs, shaft) }
+
+  spec stays_wrong = every shaft in first + 1..beliefs.size {
+    is_mistaken(round.train, beliefs, shaft)
+  }
+
+  spec misread = arrangement_of(steps[first], first)
+  spec misreads_only_that = every at, step in steps {
+    if arrangement_of(step, at) == misread {
+      at >= first
+    } else {
+      is_mistaken(round.train, beliefs, at) or not is_mistaken(round.train, beliefs, at + 1)
+    }
+  }
+
+  claim if (stays_wrong or misreads_only_that) and round.stage() is :traced(fault) {
+    fault.step == first
+  }
+
+  if round.search is some(search) {
+    misses = range_list(0, beliefs.size).map(shaft => is_mistaken(round.train, beliefs, shaft))
+    finds_the_first_mistake(search, misses, first)
+  }
+}
+
+spec fn is_mistaken(train: Train, beliefs: [Answer], shaft: Int) -> Bool {
+  require 0 <= shaft < beliefs.size, beliefs.size == train.speeds.size
+
+  not mark(beliefs[shaft], train.speeds[shaft]).are_full()
 }
