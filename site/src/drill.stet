@@ -1,12 +1,12 @@
 // The whole drill, as it's saved: the gearbox on the bench, and what decides the next one.
 import json { Json }
-import ./arrangement { arrangements_in }
+import ./arrangement { Arrangement, arrangements_in }
 import ./generator { generate }
 import ./marking { Answer }
-import ./practice { Practice }
+import ./practice { Due, Practice }
 import ./recipe { Count, Level, Order }
 import ./round { Round }
-import ./scores { Scores, one_more }
+import ./scores { Scores, counted, one_more }
 
 pub type Drill {
   pub readonly level: Level,
@@ -17,6 +17,24 @@ pub type Drill {
   pub readonly seed: u32,
   answers: List<Answer>,
 }
+  // Nothing lets a learner off practice but solving that very practice, a stage at a time.
+  claim every pub method {
+    every arrangement: Arrangement {
+      has_solved = not (old self).round().is_over() and @round().stage() == :solved
+      match ((old self).practice.due(arrangement), @practice.due(arrangement)) {
+        (:alone, :among) => has_solved and old @order == :alone(arrangement)
+        (:among, :nothing) => has_solved and old @order is :among(focus, _) and focus == arrangement
+        (:alone, :nothing) | (:nothing, :among) => false
+        else => true
+      }
+    }
+  }
+  // Nothing takes a gearbox away while its miss is being narrowed down.
+  claim every pub method {
+    if (old self).round().is_narrowing() {
+      @order == old @order and @seed == old @seed and @answers.size >= old @answers.size
+    }
+  }
 
 pub Drill is Json
 
@@ -41,6 +59,24 @@ pub fn Drill.passed(self, level: Level) -> Count { @lessons_passed.get(level) el
 
 // An answer to a question that has gone, as one from another tab may be, changes nothing.
 pub fn Drill.answer(edit self, turn: Turn, answer: Answer) {
+  spec before = (old self).round()
+  spec is_taken = turn == (old self).turn() and not before.is_over()
+  claim if is_taken and @round().stage() is :traced(fault) {
+    @next_order() == :alone(fault.arrangement)
+  }
+
+  claim is_taken or identical(self, old self)
+  claim @order == old @order and @seed == old @seed
+  claim if is_taken {
+    identical(before.after(answer), some(@round())) and @turn() != turn
+  }
+
+  claim if is_taken {
+    is_practice_updated(old @practice, @practice, @round(), @order)
+  }
+
+  claim if is_taken { are_scores_updated(old @scores, @scores, @round()) }
+
   var round = @round()
   if turn != @turn() or round.is_over() { return }
 
@@ -62,6 +98,38 @@ pub fn Drill.answer(edit self, turn: Turn, answer: Answer) {
   }
 }
 
+// What the latest answer in `round` does to the practice that's due.
+spec fn is_practice_updated(was: Practice, now: Practice, round: Round, order: Order) -> Bool {
+  every arrangement: Arrangement {
+    now.due(arrangement) == match (round.stage(), was.due(arrangement), order) {
+      (:traced(fault), _, _) if fault.arrangement == arrangement => Due.alone
+      (:solved, :alone, :alone(focus)) if focus == arrangement => Due.among
+      (:solved, :among, :among(focus, _)) if focus == arrangement => Due.nothing
+      (_, unchanged, _) => unchanged
+    }
+  }
+}
+
+// The totals count the answer about the output, and a slip counts the one about the blamed step.
+spec fn are_scores_updated(was: Scores, now: Scores, round: Round) -> Bool {
+  require not round.attempts.is_empty()
+
+  (is_output, marks) = (round.attempts.size == 1, round.attempts[0].marks)
+  now.gearboxes == counted(was.gearboxes, is_output)
+    and now.directions == counted(was.directions, is_output and marks.direction)
+    and now.ratios == counted(was.ratios, is_output and marks.ratio)
+    and every arrangement: Arrangement {
+      (solved, direction_slip, ratio_slip) = match round.stage() {
+        :solved => (arrangements_in(round.train.steps).has(arrangement), false, false)
+        :traced(fault) if fault.arrangement == arrangement =>
+          (false, not fault.attempt.marks.direction, not fault.attempt.marks.ratio)
+        else => (false, false, false)
+      }
+
+      now.has_tallied(was, arrangement, solved, direction_slip, ratio_slip)
+    }
+}
+
 fn Drill.pass_lesson(edit self, level: Level) {
   passed = one_more(@passed(level))
   @lessons_passed[level] = passed
@@ -70,17 +138,39 @@ fn Drill.pass_lesson(edit self, level: Level) {
 
 // Practice comes before the level's own gearboxes.
 pub fn Drill.next_order(self) -> Order {
+  claim match result {
+    :alone(focus) => @practice.due(focus) == :alone
+    :among(focus, level) => @practice.due(focus) == :among
+      and level == @level
+      and every other: Arrangement { @practice.due(other) != :alone }
+    :lesson(level, number) => level == @level
+      and number == @passed(level)
+      and every other: Arrangement { @practice.due(other) == :nothing }
+  }
+
   @practice.next_order(@level) else :lesson(@level, @passed(@level))
 }
 
 pub fn Drill.deal_next(edit self, seed: u32) {
+  claim identical(
+    self,
+    if (old self).round().is_over() {
+      Drill { ..old self, order: (old self).next_order(), seed, answers: [] }
+    } else {
+      old self
+    },
+  )
+
   if @round().is_over() { @deal(@next_order(), seed) }
 }
 
 // Deals one of that level's gearboxes at once, and any practice stays due. A miss has to be
 // narrowed down first, or its arrangement would never come back.
 pub fn Drill.choose_level(edit self, level: Level, seed: u32) {
-  claim identical(@practice, old @practice)
+  claim identical(@practice, old @practice) and identical(@scores, old @scores)
+  claim if not (old self).round().is_narrowing() {
+    @level == level and @order == :lesson(level, @passed(level)) and @answers.is_empty()
+  }
 
   if @round().is_narrowing() { return }
   @level = level

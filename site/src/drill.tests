@@ -54,6 +54,18 @@ test "after a miss comes the arrangement alone, then among others, then the less
   expect drill.scores.tally(:idler) == Tally { solved: 2, direction_slips: 1, ratio_slips: 0 }
 }
 
+test "the scores count the answer about the output, and a slip the one about the blamed step" {
+  (direction, ratio) = each((true, false), (false, true))
+  var drill = Drill(1)
+  reply(edit drill, direction, ratio)
+  reply(edit drill, not direction, not ratio)
+
+  expect drill.round().stage() is :traced(fault) and fault.arrangement == :pair
+  expect (drill.scores.directions, drill.scores.ratios) == if direction { (1, 0) } else { (0, 1) }
+  expect drill.scores.tally(:pair)
+    == if direction { Tally { direction_slips: 1 } } else { Tally { ratio_slips: 1 } }
+}
+
 test "two tabs answer the same question, and only the first counts" {
   var drill = Drill(1)
   seen_by_both = drill.turn()

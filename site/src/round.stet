@@ -68,8 +68,31 @@ spec fn Round.is_halfway(self, from: Int, shaft: Int, to: Int) -> Bool {
 }
 
 pub fn Round.new(train: Train, answers: [Answer] = []) -> Round {
+  claim identical(result.train, train)
+  claim result.attempts.is_empty() == answers.is_empty()
+  claim identical(replayed(train, answers), some(result))
+
   var round = Round { train }
-  for answer in answers { round.answer(answer) }
+  for at, answer in answers {
+    invariant identical(replayed(train, answers[..at]), some(round))
+    invariant identical(round.train, train) and round.attempts.is_empty() == (at == 0)
+
+    round.answer(answer)
+  }
+
+  round
+}
+
+// The round that these answers lead to, one after another.
+pub spec fn replayed(train: Train, answers: [Answer]) -> Round? {
+  last = answers.last() else return Round { train }
+  (try replayed(train, answers[..answers.size - 1])).after(last)
+}
+
+// This is `answer` for claims, which can't edit. It's only none if `answer` doesn't return.
+pub fn Round.after(self, answer: Answer) -> Round? {
+  var round = copy self
+  round.answer(answer)
   round
 }
 
@@ -116,7 +139,7 @@ pub fn Round.stage(self) -> Stage {
 // Marks an answer to the open question. Once the round is over, an answer changes nothing.
 pub fn Round.answer(edit self, answer: Answer) {
   claim never panics
-  claim @train == old @train
+  claim identical(@train, old @train)
   claim match (old self).stage() {
     :asking(question) => @attempts
       == old @attempts + [
