@@ -1,9 +1,9 @@
 // Turns an order and a seed into a train. This only proposes tooth counts that are pleasant to work
 // with. That the train turns is up to the Train type, which can't hold one that doesn't.
 import random { Rng }
-import ./arrangement { Arrangement }
+import ./arrangement { Arrangement, arrangement_of, arrangements_in }
 import ./fraction { Fraction }
-import ./recipe { Order, recipe_for }
+import ./recipe { Order, fills, is_in_working_order, recipe_for }
 import ./step { Member, Planetary, Step, Teeth }
 import ./train { Train, speed_after }
 
@@ -15,6 +15,8 @@ const suns: List<Teeth> = [18, 20, 21, 24, 27, 30, 32, 36]
 const planets: List<Teeth> = [15, 16, 18, 21, 24]
 
 pub fn generate(order: Order, seed: Int) -> Train {
+  claim fills(order, arrangements_in(result.steps))
+
   var rng = random.new(seed)
   recipe = recipe_for(order, edit rng)
 
@@ -32,13 +34,19 @@ fn is_pleasant(speed: Fraction) -> Bool {
 }
 
 fn propose(recipe: [Arrangement], edit rng: Rng) -> Train {
+  proved require is_in_working_order(recipe)
+  claim arrangements_in(result.steps) == recipe
+
   input = fraction.whole(input_speeds[rng.below(input_speeds.size)])
 
   // Trains of plain gears keep to whole speeds, and the others may have halves and thirds.
   largest_bottom = if recipe.all(it => it.family == :external) { 1 } else { 3 }
 
   var steps = List<Step>(), speeds: List<Fraction> = [input]
-  for arrangement in recipe {
+  for at, arrangement in recipe {
+    invariant steps.size == at
+      and every done in 0..at { arrangement_of(steps[done], done) == recipe[done] }
+
     var choices = candidates(arrangement, steps.last())
     rng.shuffle(edit choices)
     step = choices.min_by(choice => awkwardness(choice, speeds, largest_bottom))
@@ -66,6 +74,10 @@ fn awkwardness(step: Step, speeds: [Fraction], largest_bottom: Int) -> (Bool, In
 }
 
 fn candidates(arrangement: Arrangement, previous: Step?) -> List<Step> {
+  claim every step in result {
+    arrangement_of(step, if arrangement == :pair { 0 } else { 1 }) == arrangement
+  }
+
   last_gear = previous?.last_gear()
   match arrangement {
     // A second gear with the same teeth as the first would act just as an idler does.

@@ -34,6 +34,29 @@ test "rings and planetary sets wait for their levels" (number: recipe.Count, see
   }
 }
 
+test "practice brings in nothing else that the learner hasn't come to" {
+  (level, families) = each((Level.idlers, 1), (:shafts, 1), (:rings, 2))
+  for focus in Arrangement.all {
+    for seed in 0..20 {
+      found = arrangements_in(generate(:among(focus, level), seed).steps)
+      expect found.all(it => it == focus or Int(it.family) < families)
+    }
+  }
+}
+
+test "each level's gearboxes have what it's named for" (number: recipe.Count, seed: Int) {
+  for level in Level.all {
+    found = arrangements_in(generate(:lesson(level, number), seed).steps)
+    expect match level {
+      :idlers => found.has(:idler)
+      :shafts => found.has(:shared_shaft)
+      :rings => found.any(it => it.family == :internal)
+      :planets => found.any(it => it.family == :planetary)
+      :transmissions => found.size >= 4 and found.any(it => it.family == :planetary)
+    }
+  }
+}
+
 test "an idler drives with the teeth that it was driven by" {
   for train in sample_trains(10) {
     for at, step in train.steps {

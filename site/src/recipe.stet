@@ -59,24 +59,79 @@ fn Level.companions(self) -> List<Arrangement> {
   }
 }
 
+// Whether a gearbox with these arrangements is what was ordered.
+pub spec fn fills(order: Order, found: [Arrangement]) -> Bool {
+  match order {
+    :lesson(level, _) => found.size >= 2 and every it in found { has_come_to(level, it) }
+    :alone(focus) => found == if focus is :idler | :shared_shaft { [:pair, focus] } else { [focus] }
+    :among(focus, level) => found.has(focus)
+      and found.size >= 3
+      and any other in found { other != focus and other != :pair }
+      and every other in found { other == focus or has_come_to(level, other) }
+  }
+}
+
+spec fn has_come_to(level: Level, arrangement: Arrangement) -> Bool {
+  match level {
+    :idlers | :shafts => arrangement.family == :external
+    :rings => arrangement.family != :planetary
+    :planets | :transmissions => true
+  }
+}
+
+// The first external mesh is a plain one, and an idler is driven by an external mesh.
+pub spec fn is_in_working_order(recipe: [Arrangement]) -> Bool {
+  every at, arrangement in recipe {
+    match arrangement {
+      :pair => at == 0
+      :shared_shaft => at > 0
+      :idler => at > 0 and recipe[at - 1].family == :external
+      else => true
+    }
+  }
+}
+
 // The arrangement of each step, from the input to the output.
 pub fn recipe_for(order: Order, edit rng: Rng) -> List<Arrangement> {
+  claim fills(order, result)
+  claim is_in_working_order(result)
+
   var wanted = match order {
     :lesson(level, number) => copy level.lessons()[number % level.lesson_count()]
     :alone(focus) => [focus]
     :among(focus, level) => [focus] + rng.sample(level.companions().filter(it => it != focus), 2)
   }
 
+  // Second in line, before the shuffle, is one of the others that a focus has to be among.
+  spec other = wanted.get(1)
+  prove if order is :among(focus, _) { other is some(it) and it != focus and it != :pair }
+
   rng.shuffle(edit wanted)
   wanted.sort_by(arrangement => arrangement != :pair)
+  prove if other is some(it) { wanted.has(it) }
   with_lead_ins(wanted)
 }
 
 // A gear can only idle, or share a shaft, once something drives it, so add a mesh wherever one is
 // missing.
 fn with_lead_ins(wanted: [Arrangement]) -> List<Arrangement> {
+  proved require every at in 1..wanted.size { wanted[at] != :pair }
+  claim is_in_working_order(result) and result.size >= wanted.size
+  claim every it in wanted { result.has(it) }
+  claim every it in result { wanted.has(it) or it is :pair | :shared_shaft }
+  claim if wanted is [only] {
+    result == if only is :idler | :shared_shaft { [:pair, only] } else { [only] }
+  }
+
   var recipe = List<Arrangement>()
-  for next in wanted {
+  for at, next in wanted {
+    invariant is_in_working_order(recipe) and recipe.size >= at and (at > 0 or recipe.is_empty())
+    invariant every it in wanted[..at] { recipe.has(it) }
+    invariant every it in recipe { wanted.has(it) or it is :pair | :shared_shaft }
+    invariant if at == 1 {
+      recipe == if wanted[0] is :idler | :shared_shaft { [:pair, wanted[0]] } else { [wanted[0]] }
+    }
+
     if recipe.last() is some(last) {
       if next == :idler and last.family != :external { recipe.push(:shared_shaft) }
     } else if next is :idler | :shared_shaft {
