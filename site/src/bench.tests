@@ -1,5 +1,6 @@
 import test_tabs { BrowserTab, css, open_tab, wait }
-import ./driver { answer, text_of }
+import ./arrangement { Arrangement }
+import ./driver { answer, answer_correctly, open_alone, text_of }
 
 with test_tabs
 
@@ -38,6 +39,30 @@ test "the train stands still until the fault is found, and then runs at its exac
   expect turned[0].is_near(108.0, 2.0)
   for at, rpm in [900.0, -480.0, 450.0, -320.0] {
     expect turned[at].is_near(turned[0] * rpm / 900.0, 0.02)
+  }
+}
+
+test "a planetary set's members and planets run at speeds that were worked out by hand" {
+  // These are B's speed and the planets', with A at 1200 rpm.
+  (arrangement, output, planet) = each(
+    (Arrangement.ring_held, 375.0, 375.0 - (1200.0 - 375.0) * 30.0 / 18.0),
+    (:sun_held, 825.0, 825.0 + 825.0 * 30.0 / 18.0),
+    (:carrier_held, -360.0, -1200.0 * 18.0 / 21.0),
+  )
+  tab = open_alone(arrangement)
+  answer_correctly(tab)
+  wait(100ms)
+  parts = [
+    ":nth-child(1 of .face.shaft-0)",
+    ".part.shaft-1:not(.side):not(:has(.hub))",
+    ".part.held:not(.side)",
+    ":nth-child(1 of .face.planet)",
+  ]
+  turned = turning(tab, parts, 500ms)
+
+  expect turned[0].is_near(60.0, 2.5)
+  for at, rpm in [1200.0, output, 0.0, planet] {
+    expect turned[at].is_near(turned[0] * rpm / 1200.0, 0.03)
   }
 }
 

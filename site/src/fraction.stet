@@ -31,6 +31,10 @@ pub fn Fraction.times(self, other: Fraction) -> Fraction? {
 }
 
 pub fn Fraction.plus(self, other: Fraction) -> Fraction? {
+  claim if result is some(sum) {
+    sum.top * @bottom * other.bottom == (@top * other.bottom + other.top * @bottom) * sum.bottom
+  }
+
   reduced(@top * other.bottom + other.top * @bottom, @bottom * other.bottom)
 }
 

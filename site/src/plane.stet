@@ -1,15 +1,27 @@
 // Lays out the gears that lie in one plane: a run of external gears, a ring and its pinion, or a
 // planetary set. The drive comes in at the front, and leaves at the back.
 import ./fraction { Fraction }
+import ./motion { keeps_up, lead, moves_with, planet_keeps_up_with_ring }
 import ./part { Mount, Orbit, Part, Point, Shape, polar, start_inside, start_outside }
-import ./step { Member, Planetary, planet_count }
+import ./step { Member, Planetary, Step, planet_count }
 import ./train { Train }
 
 // The parts are listed from the back to the front.
 pub data Plane { parts: List<Part>, entry: Point, exit: Point, first_step: Int, end_step: Int }
 
+// Every part moves as the train does, and each shaft that the plane's steps join has a part on it.
+pub spec fn Plane.runs_with(self, train: Train) -> Bool {
+  every part in @parts { moves_with(train, part) }
+    and every shaft in @first_step..=@end_step {
+      any part in @parts { part.mount is some(:shaft(it)) and it == shaft }
+    }
+}
+
 // Returns the plane that begins with step `at`, with its input shaft at `entry`.
 pub fn plane_at(train: Train, at: Int, entry: Point) -> Plane {
+  claim result.runs_with(train)
+  claim result.first_step == at and at < result.end_step <= train.steps.size
+
   match train.steps[at] {
     :external(driver, _) | :idler(driver, _) => run_of_gears(train, at, driver, entry)
     :internal(driver, driven) => ring_and_pinion(train, at, driver, driven, entry)
@@ -22,8 +34,19 @@ fn on_shaft(train: Train, shaft: Int, shape: Shape, axis: Point, step: Int) -> P
 }
 
 fn run_of_gears(train: Train, first_step: Int, driver: Int, entry: Point) -> Plane {
+  proved require train.steps.get(first_step) is some(:external(teeth, _) | :idler(teeth, _))
+    and teeth == driver
+  claim result.runs_with(train)
+  claim result.first_step == first_step and first_step < result.end_step <= train.steps.size
+
   var parts: List<Part> = [on_shaft(train, first_step, :gear(driver), entry, first_step)]
   for at in first_step..train.steps.size {
+    invariant parts.size == at - first_step + 1 and every part in parts { moves_with(train, part) }
+    invariant every offset, part in parts { part.mount == Mount.shaft(first_step + offset) }
+    invariant if train.steps.get(at) is some(:idler(teeth, _)) {
+      parts[parts.size - 1].shape == :gear(teeth)
+    }
+
     (from, to) = match train.steps[at] {
       :external(from, to) if at == first_step => (from, to)
       :idler(from, to) => (from, to)
@@ -37,6 +60,7 @@ fn run_of_gears(train: Train, first_step: Int, driver: Int, entry: Point) -> Pla
     parts.push(Part { ..gear, start: start_outside(to, from, last.start, heading) })
   }
 
+  prove every shaft in first_step..first_step + parts.size { parts[shaft - first_step].mount == Mount.shaft(shaft) }
   exit = parts[parts.size - 1].axis
   Plane { end_step: first_step + parts.size - 1, parts, entry, exit, first_step }
 }
@@ -85,12 +109,23 @@ fn ring_and_pinion(train: Train, at: Int, driver: Int, driven: Int, entry: Point
 }
 
 fn planetary_set(train: Train, at: Int, set: Planetary, axis: Point) -> Plane {
+  proved require train.steps.get(at) == Step.planetary(set)
+  claim result.runs_with(train)
+  claim result.first_step == at and result.end_step == at + 1
+
   sun = member(train, at, set, :sun, axis)
   carrier = member(train, at, set, :carrier, axis)
   planets = List.filled_by(planet_count, number => planet(set, number, sun, carrier))
   ring = Part {
     ..member(train, at, set, :ring, axis),
     start: start_inside(set.ring(), set.planet, planets[0].start, first_planet),
+  }
+
+  prove keeps_up(-set.sun, sun.rpm, set.ring(), ring.rpm, carrier.rpm) by { cases set.held }
+  prove every it in planets {
+    keeps_up(set.ring(), ring.rpm, set.planet, it.rpm, carrier.rpm)
+  } by {
+    planet_keeps_up_with_ring(set, sun.rpm, it.rpm, ring.rpm, carrier.rpm)
   }
 
   spokes = Part { ..ring, shape: :spokes(set.ring()), start: first_planet + 60.0 }
@@ -138,7 +173,20 @@ fn planet(set: Planetary, number: Int, sun: Part, carrier: Part) -> Part {
 
 // Seen from the carrier, a planet is an ordinary gear that the sun drives.
 fn planet_speed(set: Planetary, sun: Fraction, carrier: Fraction) -> Fraction? {
+  claim if result is some(rpm) { keeps_up(-set.sun, sun, set.planet, rpm, carrier) }
+
   sun_seen = try sun.plus(carrier.negated())
-  planet_seen = try sun_seen.times(try fraction.reduced(-set.sun, set.planet))
-  carrier.plus(planet_seen)
+  ratio = try fraction.reduced(-set.sun, set.planet)
+  planet_seen = try sun_seen.times(ratio)
+  rpm = try carrier.plus(planet_seen)
+
+  // The teeth keep up as the carrier sees them, and then the denominators are cleared.
+  prove planet_seen.top * sun_seen.bottom * set.planet * ratio.bottom
+    == -set.sun * sun_seen.top * planet_seen.bottom * ratio.bottom
+  prove planet_seen.top * sun_seen.bottom * set.planet
+    == -set.sun * sun_seen.top * planet_seen.bottom
+  spec scale = sun_seen.bottom * planet_seen.bottom
+  prove -set.sun * lead(sun, carrier) * rpm.bottom * scale
+    == set.planet * lead(rpm, carrier) * sun.bottom * scale
+  rpm
 }

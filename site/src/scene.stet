@@ -18,9 +18,15 @@ pub data Bounds { left: F64, top: F64, right: F64, bottom: F64 }
 pub data Scene { planes: List<Plane>, shafts: List<Shaft>, bounds: Bounds }
 
 pub fn scene_of(train: Train) -> Scene {
+  claim every plane in result.planes { plane.runs_with(train) }
+  claim every step in 0..train.steps.size { is_laid_out(step, result.planes) }
+
   var planes = List<Plane>(), shafts = List<Shaft>()
   var exit = Point { y: 1.0 }, edge = 0.0, at = 0
   while at < train.steps.size {
+    invariant every done in planes { done.runs_with(train) }
+    invariant every step in 0..at { is_laid_out(step, planes) }
+
     overhang = -bounds_of(plane_at(train, at, Point { y: exit.y }).parts).left
     plane = plane_at(train, at, Point { x: edge + gap + overhang, y: exit.y })
     shafts.push(Shaft {
@@ -48,6 +54,10 @@ pub fn scene_of(train: Train) -> Scene {
   }
 
   Scene { planes, shafts, bounds }
+}
+
+spec fn is_laid_out(step: Int, planes: [Plane]) -> Bool {
+  any plane in planes { plane.first_step <= step < plane.end_step }
 }
 
 // An idler's letter goes beside it, wherever there's most room.

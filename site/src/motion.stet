@@ -1,0 +1,109 @@
+// What it means for a part to move as its train does. The layout claims this of every part.
+import ./fraction { Fraction }
+import ./part { Mount, Part, Shape }
+import ./step { Member, Planetary, Step }
+import ./train { Train }
+
+pub spec fn moves_with(train: Train, part: Part) -> Bool {
+  not part.steps.is_empty() and every at in part.steps {
+    0 <= at < train.steps.size and plays_its_part(train, at, part)
+  }
+}
+
+spec fn plays_its_part(train: Train, at: Int, part: Part) -> Bool {
+  require 0 <= at < train.steps.size
+
+  match part.mount {
+    some(mount) => part.orbit is none
+      and belongs_on(mount, part.shape, train.steps[at], at)
+      and is_speed_of(train, mount, part.rpm)
+    none => train.steps[at] is :planetary(set) and is_planet(train, at, set, part)
+  }
+}
+
+// Whether step `at` has a part of this shape fixed to this mount.
+spec fn belongs_on(mount: Mount, shape: Shape, step: Step, at: Int) -> Bool {
+  match step {
+    :external(driver, driven) | :idler(driver, driven) | :internal(driver, driven) =>
+      shape is :gear(teeth) | :ring(teeth) | :spokes(teeth)
+        and ((mount is :shaft(shaft) and shaft == at and teeth == driver)
+          or (mount is :shaft(shaft) and shaft == at + 1 and teeth == driven))
+    :planetary(set) => match shape {
+      :gear(teeth) => teeth == set.sun and holds(mount, :sun, set, at)
+      :ring(teeth) | :spokes(teeth) =>
+        teeth == set.sun + 2 * set.planet and holds(mount, :ring, set, at)
+      :carrier(_) => holds(mount, :carrier, set, at)
+    }
+  }
+}
+
+// The drive goes in at the sun, and comes out at the carrier. If one of those is held, the ring
+// takes its place.
+spec fn holds(mount: Mount, member: Member, set: Planetary, at: Int) -> Bool {
+  match mount {
+    :casing => member == set.held
+    :shaft(shaft) => member != set.held
+      and shaft
+        == if member == :sun or (member == :ring and set.held == :sun) { at } else { at + 1 }
+  }
+}
+
+spec fn is_speed_of(train: Train, mount: Mount, rpm: Fraction) -> Bool {
+  match mount {
+    :shaft(shaft) => 0 <= shaft < train.speeds.size and identical(rpm, train.speeds[shaft])
+    :casing => rpm.top == 0
+  }
+}
+
+// A planet's pin goes round with the carrier, and its teeth keep up with the sun's and the ring's.
+spec fn is_planet(train: Train, at: Int, set: Planetary, part: Part) -> Bool {
+  require 0 <= at < train.steps.size
+
+  (input, output, still) = (train.speeds[at], train.speeds[at + 1], fraction.whole(0))
+  (sun, carrier, ring) = match set.held {
+    :ring => (input, output, still)
+    :carrier => (input, still, output)
+    :sun => (still, output, input)
+  }
+
+  part.shape == :gear(set.planet)
+    and part.orbit is some(orbit)
+    and identical(orbit.rpm, carrier)
+    and keeps_up(-set.sun, sun, set.planet, part.rpm, carrier)
+    and keeps_up(set.sun + 2 * set.planet, ring, set.planet, part.rpm, carrier)
+}
+
+// Seen from the carrier, the teeth of two gears go by at the same rate:
+// teeth × (rpm − carrier) = other_teeth × (other_rpm − carrier). `teeth` is negative for a mesh
+// that reverses.
+pub spec fn keeps_up(
+  teeth: Int,
+  rpm: Fraction,
+  other_teeth: Int,
+  other_rpm: Fraction,
+  carrier: Fraction,
+) -> Bool {
+  teeth * lead(rpm, carrier) * other_rpm.bottom
+    == other_teeth * lead(other_rpm, carrier) * rpm.bottom
+}
+
+// rpm − carrier, times both of their denominators.
+pub spec fn lead(rpm: Fraction, carrier: Fraction) -> Int {
+  rpm.top * carrier.bottom - carrier.top * rpm.bottom
+}
+
+// A planet's speed is worked out from the sun's alone, and yet it can't jam against the ring.
+pub proof fn planet_keeps_up_with_ring(
+  set: Planetary,
+  sun: Fraction,
+  planet: Fraction,
+  ring: Fraction,
+  carrier: Fraction,
+) {
+  require keeps_up(-set.sun, sun, set.planet, planet, carrier)
+  require keeps_up(-set.sun, sun, set.ring(), ring, carrier)
+  claim keeps_up(set.ring(), ring, set.planet, planet, carrier)
+
+  prove set.ring() * lead(ring, carrier) * planet.bottom * sun.bottom
+    == set.planet * lead(planet, carrier) * ring.bottom * sun.bottom
+}
