@@ -1,10 +1,14 @@
 // A drill in reading gear trains: which way does the output turn, and how fast?
 import icons { Icon }
+import widgets/dialog
 import ./bench { Bench }
 import ./levels { Levels }
 import ./panel { Panel }
 import ./record { Record }
 import ./state
+
+// The record is only erased when the learner has agreed to it.
+claim before state.start_over() { dialog.confirm returned true }
 
 view Page() {
   <main>

@@ -11,10 +11,9 @@ pub data Plane { parts: List<Part>, entry: Point, exit: Point, first_step: Int, 
 
 // Every part moves as the train does, and each shaft that the plane's steps join has a part on it.
 pub spec fn Plane.runs_with(self, train: Train) -> Bool {
-  every part in @parts { moves_with(train, part) }
-    and every shaft in @first_step..=@end_step {
-      any part in @parts { part.mount is some(:shaft(it)) and it == shaft }
-    }
+  every part in @parts { moves_with(train, part) } and every shaft in @first_step..=@end_step {
+    any part in @parts { part.mount is some(:shaft(it)) and it == shaft }
+  }
 }
 
 // Returns the plane that begins with step `at`, with its input shaft at `entry`.
@@ -60,7 +59,10 @@ fn run_of_gears(train: Train, first_step: Int, driver: Int, entry: Point) -> Pla
     parts.push(Part { ..gear, start: start_outside(to, from, last.start, heading) })
   }
 
-  prove every shaft in first_step..first_step + parts.size { parts[shaft - first_step].mount == Mount.shaft(shaft) }
+  prove every shaft in first_step..first_step + parts.size {
+    parts[shaft - first_step].mount == Mount.shaft(shaft)
+  }
+
   exit = parts[parts.size - 1].axis
   Plane { end_step: first_step + parts.size - 1, parts, entry, exit, first_step }
 }

@@ -168,7 +168,12 @@ pub fn Round.attempt_at(self, shaft: Int) -> Attempt? {
 }
 
 pub fn Round.is_over(self) -> Bool { @stage() is not :asking(_) }
-pub fn Round.is_narrowing(self) -> Bool { @search is not none and not @is_over() }
+
+pub fn Round.is_narrowing(self) -> Bool {
+  claim result == (@stage() is :asking(question) and question.reason != :output)
+
+  @search is not none and not @is_over()
+}
 
 // Whether the page may show how this shaft turns, without giving an answer away.
 pub fn Round.is_known(self, shaft: Int) -> Bool {
