@@ -88,6 +88,26 @@ test "not being sure starts the narrowing, and keeps the part that was known" {
   expect tab.count(css(".rule")) == 2 and tab.count(css(".slip")) == 0
 }
 
+test "a direction that's left blank is wrong, whichever way the shaft turns" {
+  tab = open_tab("/")
+  tab.type("How fast?", "320")
+  tab.click("I'm not sure")
+  expect text_of(tab, ".last-attempt .mark") == "Direction wrong | Ratio right"
+
+  answer(tab, :anticlockwise, "480")
+  tab.type("How fast?", "450")
+  tab.click("I'm not sure")
+  expect text_of(tab, ".finding .mark") == "Direction wrong | Ratio right"
+}
+
+test "the last marks name their shaft, and each letter has its shaft's color" {
+  tab = open_tab("/")
+  answer(tab, :clockwise, "320")
+  expect text_of(tab, ".last-attempt .shaft-3") == "D" and text_of(tab, "#prompt .shaft-1") == "B"
+  answer(tab, :anticlockwise, "480")
+  expect text_of(tab, ".last-attempt .shaft-1") == "B" and text_of(tab, "#prompt .shaft-2") == "C"
+}
+
 test "a reload doesn't escape a miss" {
   tab = open_tab("/")
   answer(tab, :clockwise, "320")

@@ -1,5 +1,5 @@
-import test_tabs { css, open_tab }
-import ./driver { answer, answer_correctly, text_of }
+import test_tabs { css, open_tab, wait }
+import ./driver { answer, answer_correctly, open_alone, open_level, text_of }
 
 with test_tabs
 
@@ -29,4 +29,27 @@ test "a level can be chosen, but not to escape a miss or its practice" {
   answer_correctly(tab)
   tab.click("Next gearbox")
   expect text_of(tab, ".eyebrow") == "Plain mesh · alone" and tab.count(css(".teeth")) == 2
+}
+
+test "a hint has both rules for its own arrangement" {
+  tab = open_alone(:ring_driving)
+  tab.click(css(".hint summary"))
+  expect text_of(tab, ".hint p")
+    == "A ring turns the same way as the pinion inside it. "
+      + "Multiply by ring ÷ pinion, in teeth. The pinion is the faster."
+}
+
+test "a right answer fills a pip of its own level" {
+  tab = open_level(:rings, 1)
+  answer_correctly(tab)
+  expect tab.count(css(".passed")) == 1 and tab.count(css("[aria-pressed=true] .passed")) == 1
+}
+
+test "choosing a level again deals another gearbox" {
+  tab = open_tab("/")
+  tab.click("Transmissions")
+  first = text_of(tab, ".teeth")
+  wait(1s)
+  tab.click("Transmissions")
+  expect text_of(tab, ".teeth") != first
 }

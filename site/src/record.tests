@@ -48,3 +48,9 @@ test "a slip in the ratio is counted apart from one in the direction" {
   expect text_of(tab, ".score") == "Direction 1 of 1 | Ratio 0 of 1"
   expect figures(tab, 1) == "0 | 0 | 1 | Due alone"
 }
+
+test "each arrangement has a row, with its own rule" {
+  tab = open_tab("/")
+  expect tab.texts(css("tbody td:nth-child(1)")) == Arrangement.all.map(it => Text(it.title))
+  expect tab.texts(css("tbody td:nth-child(2)")) == Arrangement.all.map(wording.rule)
+}

@@ -1,5 +1,5 @@
 import test_tabs { BrowserTab, css, open_tab }
-import ./driver { answer, text_of }
+import ./driver { answer, open_level, text_of }
 
 with test_tabs
 
@@ -22,6 +22,16 @@ test "the trace closes in on the fault, and gives nothing away until then" {
   expect text_of(tab, ".stop .right, .stop .wrong") == "right | wrong speed | wrong way"
   expect text_of(tab, ".ratio") == "× 16/30 | × 30/32 | × 32/45"
   expect text_of(tab, ".faulty .ratio") == "× 30/32"
+}
+
+test "the trace says when both parts were wrong, and names each step for a screen reader" {
+  tab = open_level(:transmissions, 1)
+  tab.click("I'm not sure")
+  expect text_of(tab, ".stop .wrong") == "both wrong"
+  answer(tab, :clockwise, "1")
+  answer(tab, :clockwise, "1")
+  expect text_of(tab, ".link-step .sr-only")
+    == "Planetary, ring held | Shared shaft | Idler gear | Ring drives a pinion | Shared shaft"
 }
 
 test "the arrows on the buttons and in the trace point the way that their words say" {

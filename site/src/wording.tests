@@ -62,6 +62,7 @@ test "doing what an arrangement's rule says gives the next shaft's speed" {
   }
 }
 
+expect ratio_rule(:pair).ends_with("The larger gear is the slower.")
 expect ratio_rule(:idler).ends_with("divide going in and multiply coming out, so they cancel.")
 
 test "an arrangement's rule says that it reverses exactly when it does" {
