@@ -1,4 +1,4 @@
-import test_tabs { BrowserTab, css, open_tab, wait }
+import test_tabs { BrowserTab, css, open_blank_tab, open_tab, wait }
 import ./arrangement { Arrangement }
 import ./driver { answer, answer_correctly, open_alone, text_of }
 
@@ -80,6 +80,16 @@ test "the train can be paused and slowed, and its turns are counted" {
   wait(250ms)
   expect text_of(tab, ".slowdown") == "1/200 of real speed"
   expect turning(tab, gears, 1s)[0].is_near(27.0, 1.0)
+}
+
+test "for someone who wants less motion, the train waits to be played" {
+  tab = open_blank_tab()
+  tab.set_reduced_motion(true)
+  tab.visit("/")
+  answer(tab, :anticlockwise, "320")
+  expect turning(tab, gears, 1s).all(it => it == 0.0)
+  tab.click("Play")
+  expect turning(tab, gears, 1s)[0] > 90.0
 }
 
 test "the next gearbox stands still again" {

@@ -43,6 +43,29 @@ test "every part of a ring or a set is drawn, in the color of what it's fixed to
   expect paints.map(paint => tab.count(css(".part.{paint}:not(.side)"))) == parts
 }
 
+test "each gear is drawn with its own teeth, and each shaft has a rod" {
+  tab = open_tab("/")
+  for shaft, teeth in [16, 30, 32, 45] {
+    expect tab.attribute(css(".face.shaft-{shaft} > path"), "d") == outline(:gear(teeth))
+  }
+
+  // C only carries an idler.
+  rods = open_transmission()
+  expect List.filled_by(6, shaft => rods.count(css(".rod.shaft-{shaft}"))) == [1, 1, 0, 1, 1, 1]
+}
+
+const style_sheet: [u8] = embed "../style.css"
+
+test "no two shafts are painted alike, or like a planet or what's held" {
+  paints = List.filled_by(7, shaft => "shaft-{shaft}") + ["planet", "held"]
+  colors = paints.map(paint => {
+    (_, some(rest)) = style_sheet.cut_bytes(".{paint} \{ --paint: ") else panic("it has no color")
+    rest.cut(';').0.utf8_lossy()
+  })
+
+  expect Set.of(colors).size == paints.size
+}
+
 test "a gear that's said to turn clockwise does so on the screen" {
   tab = open_tab("/")
   (dab, hub) = (css(".face.shaft-0 .dab"), css(".face.shaft-0 .hub"))

@@ -63,4 +63,15 @@ test "a ring's count is across the ring from its pinion's" {
     (place_of(tab, css(".teeth", text: "64")), place_of(tab, css(".teeth", text: "20")))
   axis = place_of(tab, css(".face:has(.bolt) path"))
   expect (ring.y < axis.y) != (pinion.y < axis.y)
+  expect (ring - axis).length() > (pinion - axis).length()
+}
+
+test "the line from an idler's letter leads toward that idler" {
+  tab = open_tab("/")
+  for shaft in [1, 2] {
+    hub = place_of(tab, css(".face.shaft-{shaft} .hub"))
+    letter = place_of(tab, css(".shaft-label.shaft-{shaft} .badge"))
+    line = place_of(tab, css(".shaft-label.shaft-{shaft} .leader"))
+    expect (line - hub).length() < (letter - hub).length()
+  }
 }

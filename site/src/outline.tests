@@ -14,3 +14,12 @@ test "a gear is drawn with as many teeth as it has, and the first points right" 
   expect tips.size == 2 * teeth
   expect tips[0].x > 0.0 and tips[0].y == -tips[1].y
 }
+
+test "a ring's spokes reach from its axis into its rim" {
+  spokes = outline(:spokes(60)).split('Z').list().filter(path => not path.is_empty())
+  expect spokes.size == 3
+  for path in spokes {
+    lengths = corners(path).map(corner => corner.length())
+    expect lengths.min() == 0.0 and lengths.max() is some(reach) and 63.0 < reach < 69.0
+  }
+}
