@@ -75,6 +75,15 @@ test "two tabs answer the same question, and only the first counts" {
   expect drill == after_first
 }
 
+test "an answer about a gearbox that another tab has put away isn't taken for the next one" {
+  var drill = Drill(1)
+  seen_by_both = drill.turn()
+  solve(edit drill)
+  after_dealing = drill
+  drill.answer(seen_by_both, Answer { direction: none, rpm: none })
+  expect drill == after_dealing
+}
+
 type Action = reply(Bool, Bool) | next(u32) | choose(Level, u32)
 
 test "whatever is done, a fault comes back alone before it's let go" (

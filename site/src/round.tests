@@ -27,6 +27,12 @@ test "only the shafts that were read correctly are given away" {
   expect round.suspects() == some([2, 3]) and round.known_before(3) == 2
 }
 
+test "going back to check an earlier step puts the suspicion on that step" {
+  round = round_after([said(:clockwise, 25), said(:clockwise, 300), said(:clockwise, 100)])
+  expect round.stage() == :asking(Question { shaft: 1, reason: :double_check })
+  expect round.suspects() == some([0]) and round.known_before(1) == 0
+}
+
 type Misreading = direction | ratio
 
 // What a learner makes of a shaft, if they get every step of one arrangement wrong in the same way.

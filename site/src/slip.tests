@@ -1,5 +1,5 @@
 import ./fraction { whole }
-import ./step { Planetary }
+import ./step { Member, Planetary }
 
 // B turns at 720 rpm, C at 360 and D at 100.
 fn slip(at: Int, rpm: fraction.Top) -> Slip? {
@@ -16,7 +16,8 @@ expect slip(2, 450) == Slip.planets_counted
 expect slip(2, 77) is none
 
 test "a set is worked out as if its carrier were held" {
-  set = Planetary { sun: 30, planet: 15, held: :ring }
+  (held, rpm) = each((Member.ring, 300), (:sun, 1200))
+  set = Planetary { sun: 30, planet: 15, held }
   train = Train.driven_at(whole(600), [:planetary(set)]) else panic("it turns")
-  expect slip_behind(train, 0, whole(300)) == Slip.carrier_forgotten
+  expect slip_behind(train, 0, whole(rpm)) == Slip.carrier_forgotten
 }

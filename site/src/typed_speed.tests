@@ -40,6 +40,7 @@ test "a slip is refused, and never guessed at" {
 }
 
 expect read_speed("-400") fails Unreadable.signed
+expect read_speed("−400") fails Unreadable.signed
 expect read_speed("4/0") fails Unreadable.too_large
 expect rpm_to_mark("99999999999999999999", whole(400)) fails Unreadable.too_large
 expect rpm_to_mark("100000 * 100000", whole(400)) fails Unreadable.too_large
