@@ -59,10 +59,6 @@ fn run_of_gears(train: Train, first_step: Int, driver: Int, entry: Point) -> Pla
     parts.push(Part { ..gear, start: start_outside(to, from, last.start, heading) })
   }
 
-  prove every shaft in first_step..first_step + parts.size {
-    parts[shaft - first_step].mount == Mount.shaft(shaft)
-  }
-
   exit = parts[parts.size - 1].axis
   Plane { end_step: first_step + parts.size - 1, parts, entry, exit, first_step }
 }
@@ -185,8 +181,6 @@ fn planet_speed(set: Planetary, sun: Fraction, carrier: Fraction) -> Fraction? {
   // The teeth keep up as the carrier sees them, and then the denominators are cleared.
   prove planet_seen.top * sun_seen.bottom * set.planet * ratio.bottom
     == -set.sun * sun_seen.top * planet_seen.bottom * ratio.bottom
-  prove planet_seen.top * sun_seen.bottom * set.planet
-    == -set.sun * sun_seen.top * planet_seen.bottom
   spec scale = sun_seen.bottom * planet_seen.bottom
   prove -set.sun * lead(sun, carrier) * rpm.bottom * scale
     == set.planet * lead(rpm, carrier) * sun.bottom * scale

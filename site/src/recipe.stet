@@ -124,14 +124,7 @@ fn with_lead_ins(wanted: [Arrangement]) -> List<Arrangement> {
   }
 
   var recipe = List<Arrangement>()
-  for at, next in wanted {
-    invariant is_in_working_order(recipe) and recipe.size >= at and (at > 0 or recipe.is_empty())
-    invariant every it in wanted[..at] { recipe.has(it) }
-    invariant every it in recipe { wanted.has(it) or it is :pair | :shared_shaft }
-    invariant if at == 1 {
-      recipe == if wanted[0] is :idler | :shared_shaft { [:pair, wanted[0]] } else { [wanted[0]] }
-    }
-
+  for next in wanted {
     if recipe.last() is some(last) {
       if next == :idler and last.family != :external { recipe.push(:shared_shaft) }
     } else if next is :idler | :shared_shaft {

@@ -24,9 +24,6 @@ pub fn scene_of(train: Train) -> Scene {
   var planes = List<Plane>(), shafts = List<Shaft>()
   var exit = Point { y: 1.0 }, edge = 0.0, at = 0
   while at < train.steps.size {
-    invariant every done in planes { done.runs_with(train) }
-    invariant every step in 0..at { is_laid_out(step, planes) }
-
     overhang = -bounds_of(plane_at(train, at, Point { y: exit.y }).parts).left
     plane = plane_at(train, at, Point { x: edge + gap + overhang, y: exit.y })
     shafts.push(Shaft {

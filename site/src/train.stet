@@ -97,8 +97,10 @@ proof fn has_one_output(
 
   (top, bottom) = (step.ratio().signed_top(), step.ratio().bottom)
 
-  // Each output is its input times the ratio.
+  // The first output is its input times the ratio.
   prove after_a.top * a.bottom * bottom == a.top * after_a.bottom * top
+
+  // So is the second.
   prove after_b.top * b.bottom * bottom == b.top * after_b.bottom * top
 
   // The inputs are equal, so the outputs are too, once their denominators are cleared.
