@@ -19,7 +19,8 @@ been tried only in Chromium.
   as seen from the input end, which is the side that faces you. Zoom in on a long train.
 - Give a speed as `450`, `37.5`, `400/3` or `133 1/3`, or type your working, such as
   `600 * 24/(24 + 60)`. One that's out by less than 1 rpm isn't marked, and you're asked for the
-  exact speed.
+  exact speed. That goes for a calculator's digits too, as long as the answer fits in 120 bytes. A
+  wrong speed with more digits than can be saved is shown as a simple fraction that's near it.
 - **I'm not sure** hands in what you've filled in. A blank counts as wrong.
 - Only the answer about the output is scored. A shaft along the way counts as right if both its
   direction and its speed are. If all of those are right, the last step is blamed.
@@ -30,36 +31,77 @@ been tried only in Chromium.
 
 ## The rules, and how they're checked
 
-**No train is locked, and none has an undetermined output.** It's proved that every shaft of a train
-turns, at exact fractions that agree with the tooth counts of every step, and that no other speeds
-would for that input (`step.stet`, `train.stet`). It's only tested that the generator always finds
-a train, that an idler has the same teeth in both of its meshes, and that no gears touch in the
-drawing but those that should.
+A proof here is about the calls that return. Apart from marking an answer and finding the next
+question, it isn't proved that they do, and only tests show that the page doesn't stop with a panic.
 
-**The animation uses those same speeds.** This is tested. Every part is turned by its exact speed,
-rounded to a float for drawing, and all are slowed by the same factor. On some hundreds of trains, at
-several moments, each tooth has to sit in a gap of the gear that it meets, including the planets'.
+**No train is locked, and none has an undetermined output** (`step.stet`, `train.stet`).
 
-**Direction and ratio are marked separately.** It's proved that each mark is given exactly when that
-part is right, whatever the other part says (`marking.stet`). Reading the typed speed and adding up
-the scores are only tested.
+- Proved: every shaft of a train turns, at exact fractions that agree with the tooth counts of every
+  step, and no other speeds would for that input. An idler is the outside gear that the step before it
+  drove, with the same teeth in both meshes. A ring is larger than its pinion, and planets clear each
+  other.
+- Checked on every call: steps that break that are refused when a train is made.
+- Only tested: the generator always finds a train that isn't refused, and no gears touch in the
+  drawing but those that should.
 
-**A miss is narrowed to the first misread step.** It's proved that each question halves the stretch
-in doubt until one step is left, that no shaft is asked about twice, and that the step that's blamed
-starts at the input or at a shaft that you got right, and ends at one that you got wrong, with no
-wrong answer before it. It's also proved to be your first mistake if you stay wrong from there on, or
-if you misread just one arrangement, even when those slips cancel (`search.stet`). Slips in two
-different arrangements that cancel can still hide the earlier one. Passing the page's answers to the
-search is only tested.
+**The animation uses those same speeds** (`motion.stet`, `plane.stet`, `scene.stet`).
 
-**A misread arrangement comes back, first alone and then among others.** It's proved that a fault
-makes its arrangement the next practice, alone, that only solving it alone moves it on to being among
-others, and that only solving that clears it (`practice.stet`). It's only tested that the drill
-reports faults and successes to that schedule, and that the gearboxes hold what was ordered. An idler
-or a shared shaft is "alone" with the one plain mesh that drives it.
+- Proved: every step is laid out, with a part on each of its shafts. A gear or a ring has its step's
+  tooth count, and each part has the exact speed of the shaft that it belongs on, or stands still if it's held.
+  A planet goes round at the carrier's speed, and spins so that its teeth keep up with both the sun's
+  and the ring's.
+- Only tested: all that's done in floats, which is where the parts are, turning a speed into an angle,
+  and slowing them all by one factor. On some hundreds of trains, at several moments, each tooth has to
+  sit in a gap of the gear that it meets. It's also only tested that no part, such as a planet or a
+  ring's spokes, is left out.
 
-Nothing about the page itself is proved. Its tests read back the questions, marks, working, scores
-and drawings, and compare them with gearboxes that were worked out by hand.
+**Direction and ratio are marked separately** (`marking.stet`, `round.stet`, `scores.stet`,
+`drill.stet`).
+
+- Proved: an answer is marked against the shaft that was asked about, and each mark is given exactly
+  when that part is right, whatever the other part says. The scores count the answer about the output,
+  and an arrangement's slips count the answer about the blamed step. An answer changes nothing once the
+  round is over, or if it names another seed or question than the one that's open.
+
+**A typed speed is taken exactly** (`long_fraction.stet`, `typed_speed.stet`).
+
+- Proved: the sums, products and quotients in typed working are exact. Once the text has been read, a
+  right speed is handed in as right, one that's out by less than 1 rpm is sent back, and no other is
+  handed in as right.
+- Checked on every call: a wrong speed moves by less than 1 rpm when it's shortened to be saved.
+- Only tested: reading the text as numbers and operators, that a wrong speed under a billion is marked
+  and not refused, and that the form is given the speed of the shaft that it asks about.
+
+**A miss is narrowed to the first misread step** (`search.stet`, `round.stet`, `drill.stet`).
+
+- Proved: the output is asked about first, and only a miss leads to more questions. A halfway question
+  is in the middle of the stretch in doubt. No shaft is asked about twice, so there are no more
+  questions than steps, and the one that's being asked about never counts as known. The step that's
+  blamed starts at the input or at a shaft that you got right, and ends at one that you got wrong, with
+  no wrong answer before it. It's your first mistake if you stay wrong from there on, or if you misread
+  just one arrangement, even when those slips cancel along the way. The drill passes each answer to its
+  round, and none of its methods changes the gearbox during a narrowing.
+- Not so: slips in two different arrangements that cancel can still hide the earlier one, and slips that
+  cancel by the output aren't noticed.
+
+**A misread arrangement comes back, first alone and then among others** (`practice.stet`,
+`drill.stet`, `recipe.stet`, `generator.stet`).
+
+- Proved: a fault makes its arrangement the next gearbox, alone, unless you jump to a level, which
+  leaves it due. Whichever of the drill's methods is called, only solving it alone moves it on to being
+  among others, and only solving that clears it. The next gearbox is practice whenever some is due. A
+  gearbox that's ordered alone has just that arrangement, though an idler or a shared shaft comes with
+  the one plain mesh that drives it. One among others has that arrangement, another that isn't a plain
+  mesh, and three steps or more. Apart from the arrangement that's being practiced, no ring or planetary
+  set comes before its level.
+- Only tested: each level's gearboxes have what it's named for, and right answers lead through the
+  levels.
+
+**The page** has one proof, that it only starts over after you've said yes (`app.stet`). All that it
+shows is only tested, as are saving, and passing its buttons' presses to the drill. The tests read back
+the questions, marks, working, scores and drawings, and compare them with gearboxes that were worked out
+by hand. They measure in Chromium which way the arrows point and the gears turn, and they follow the
+rules that are taught to see that those give the right speeds and directions.
 
 ## The code
 
@@ -69,9 +111,9 @@ It's all in site/src, with each file's tests and styles beside it.
 |-|-|
 | Gears and their speeds | fraction, step, train, arrangement |
 | Making gearboxes | recipe, generator |
-| Marking and narrowing | typed_speed, marking, search, round, slip |
+| Marking and narrowing | long_fraction, typed_speed, marking, search, round, slip |
 | What comes next | practice, scores, drill, and state, which saves it |
-| Geometry | part, plane, scene, outline |
+| Geometry | part, plane, scene, outline, and motion, which says how a part has to move |
 | Views | app, levels, bench, drawing, labels, trace, panel, answer_form, verdict, record, chips, and wording for their text |
 
 A saved round is a seed and the answers so far, so a change to the generator changes the gearbox of
