@@ -31,8 +31,8 @@ been tried only in Chromium.
 
 ## The rules, and how they're checked
 
-A proof here is about the calls that return. Apart from marking an answer and finding the next
-question, it isn't proved that they do, and only tests show that the page doesn't stop with a panic.
+A proof here is about the calls that return. Marking an answer in a round and finding its next
+question are proved never to panic. That nothing else does is only tested.
 
 **No train is locked, and none has an undetermined output** (`step.stet`, `train.stet`).
 
@@ -88,7 +88,7 @@ question, it isn't proved that they do, and only tests show that the page doesn'
 `drill.stet`, `recipe.stet`, `generator.stet`).
 
 - Proved: a fault makes its arrangement the next gearbox, alone, unless you jump to a level, which
-  leaves it due. Whichever of the drill's methods is called, only solving it alone moves it on to being
+  leaves it due. Short of starting over, only solving it alone moves it on to being
   among others, and only solving that clears it. The next gearbox is practice whenever some is due. A
   gearbox that's ordered alone has just that arrangement, though an idler or a shared shaft comes with
   the one plain mesh that drives it. One among others has that arrangement, another that isn't a plain
