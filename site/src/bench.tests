@@ -111,3 +111,15 @@ test "the drawing has an arrow on each shaft that's known, and fades the steps t
   expect tab.count(css(".shaft-2 .asked")) == 1
   expect tab.count(css(".face.faded")) == 1 and tab.count(css(".face.faded.shaft-0")) == 1
 }
+
+test "the train doesn't leap ahead when its tab has been hidden" {
+  tab = open_tab("/")
+  answer(tab, :anticlockwise, "320")
+  wait(10s)
+  tab.hide()
+  wait(10m)
+  tab.show()
+  wait(10s)
+  tab.click("Pause")
+  expect text_of(tab, ".stop:first-child .turns") == "6.0 turns"
+}

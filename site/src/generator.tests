@@ -1,3 +1,5 @@
+import codec
+import sha256
 import ./arrangement { arrangements_in }
 import ./recipe { Level }
 import ./samples { sample_trains }
@@ -79,3 +81,18 @@ test "speeds are easy to write, and no two shafts have the same one" {
 
 // The first proposal for this seed has a pinion that turns at 23,040 rpm.
 expect generate(:among(:ring_driving, :rings), 1067).speeds.all(it => it.abs().to_float() <= 5000.0)
+
+// A saved round is an order, a seed and its answers. If this fails, those answers would be marked
+// against a gearbox that the learner never saw, so save the train itself before you change it.
+test "each order and seed give the gearbox that they always have" {
+  var digest = sha256.Sha256()
+  for train in sample_trains(20) {
+    digest.add("\n{train.speeds[0].written()}")
+    for at, arrangement in arrangements_in(train.steps) {
+      ratio = train.steps[at].ratio()
+      digest.add(" {arrangement.name} {ratio.top}/{ratio.bottom}")
+    }
+  }
+
+  expect codec.hex(digest.digest()[..8]) == "a1e95f39db4b1455"
+}
