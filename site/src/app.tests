@@ -1,5 +1,5 @@
 import test_tabs { css, open_tab, role, wait }
-import ./driver { answer, answer_correctly, saved_drill, storage_key, text_of }
+import ./driver { answer, answer_correctly, open_level, saved_drill, storage_key, text_of }
 import ./marking { Direction }
 
 with test_tabs
@@ -54,6 +54,21 @@ test "a miss is narrowed down, explained, and practiced alone and then among oth
     expect text_of(tab, ".eyebrow") == heading
     answer_correctly(tab)
   }
+}
+
+test "two slips that cancel don't leave a later one to take the blame" {
+  // A ring drives a pinion, and then come a planetary set and a mesh of 40 and 45 teeth. This
+  // learner thinks that the first two both reverse, and has the mesh's ratio upside down.
+  tab = open_level(:transmissions, 0)
+  tab.click("I'm not sure")
+  answer(tab, :anticlockwise, "486")
+  expect text_of(tab, ".last-attempt .mark") == "Direction right | Ratio right"
+  answer(tab, :clockwise, "486 * 45/40")
+
+  expect text_of(tab, "#prompt") == "One more check. How does B turn?"
+  answer(tab, :clockwise, "1620")
+  expect text_of(tab, "#prompt") == "It went wrong from A to B"
+  expect text_of(tab, ".next small") == "Ring drives a pinion · alone"
 }
 
 test "a form that's half filled or unreadable isn't marked" {
