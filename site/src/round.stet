@@ -2,7 +2,7 @@
 // and the answers so far, so those are all that has to be saved.
 import ./arrangement { Arrangement, arrangement_of, arrangements_in }
 import ./marking { Answer, Marks, mark }
-import ./search { Finding, Search, finds_the_first_mistake }
+import ./search { Finding, Search }
 import ./train { Train }
 
 pub data Attempt { shaft: Int, answer: Answer, marks: Marks }
@@ -110,11 +110,11 @@ pub fn Round.stage(self) -> Stage {
     @search is some(search) and @is_halfway(search.last_right, question.shaft, search.first_wrong)
   }
 
-  // The step that's blamed leads from a right answer to the earliest wrong one.
+  // Every shaft up to the step that's blamed was answered correctly, and the one after it wasn't.
   claim if result is :traced(fault) {
     0 <= fault.step < @train.steps.size
       and fault.arrangement == arrangement_of(@train.steps[fault.step], fault.step)
-      and @got_right(fault.step)
+      and every shaft in 0..=fault.step { @got_right(shaft) }
       and @attempts.has(fault.attempt)
       and fault.attempt.shaft == fault.step + 1
       and not fault.attempt.marks.are_full()
@@ -215,37 +215,13 @@ pub proof fn asks_once_a_step_at_most(round: Round) {
 }
 
 // Say that a learner would give `beliefs[shaft]` if asked about a shaft, and first goes wrong at
-// step `first`. A round blames that very step if they stay wrong from there on, or if they misread
-// one arrangement wherever it comes, even though those slips may cancel.
+// step `first`. A round never blames any other step, whatever they make of the rest.
 pub proof fn blames_the_first_mistake(round: Round, beliefs: [Answer], first: Size) {
-  spec steps = round.train.steps
-
-  require beliefs.size == steps.size + 1, first < steps.size
+  require beliefs.size == round.train.speeds.size, first < round.train.steps.size
   require every attempt in round.attempts { attempt.answer == beliefs[attempt.shaft] }
   require is_mistaken(round.train, beliefs, first + 1)
-  require every shaft in 0..=first { not is_mistaken(round.train, beliefs, shaft) }
-
-  spec stays_wrong = every shaft in first + 1..beliefs.size {
-    is_mistaken(round.train, beliefs, shaft)
-  }
-
-  spec misread = arrangement_of(steps[first], first)
-  spec misreads_only_that = every at, step in steps {
-    if arrangement_of(step, at) == misread {
-      at >= first
-    } else {
-      is_mistaken(round.train, beliefs, at) or not is_mistaken(round.train, beliefs, at + 1)
-    }
-  }
-
-  claim if (stays_wrong or misreads_only_that) and round.stage() is :traced(fault) {
-    fault.step == first
-  }
-
-  if round.search is some(search) {
-    misses = range_list(0, beliefs.size).map(shaft => is_mistaken(round.train, beliefs, shaft))
-    finds_the_first_mistake(search, misses, first)
-  }
+  require every shaft in 1..=first { not is_mistaken(round.train, beliefs, shaft) }
+  claim if round.stage() is :traced(fault) { fault.step == first }
 }
 
 spec fn is_mistaken(train: Train, beliefs: [Answer], shaft: Int) -> Bool {

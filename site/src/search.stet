@@ -33,9 +33,8 @@ pub fn Search.next_move(self) -> Move {
   claim match result {
     :halfway(shaft) => @is_open(shaft) and 0 <= (@first_wrong - shaft) - (shaft - @last_right) <= 1
     :double_check(shaft) => @is_open(shaft)
-    :found(step) => @shafts[step] == :right
-      and @shafts[step + 1] == :wrong
-      and every shaft in 0..=step { @shafts[shaft] != :wrong }
+    :found(step) => @shafts[step + 1] == :wrong
+      and every shaft in 0..=step { @shafts[shaft] == :right }
   }
 
   if @first_wrong - @last_right > 1 { return :halfway((@last_right + @first_wrong) / 2) }
@@ -75,28 +74,5 @@ pub fn Search.record(edit self, shaft: Size, is_right: Bool) {
     @first_wrong = shaft
     @last_right =
       @shafts[..shaft].find_last_where(it => it == :right) else panic("the input is always right")
-  }
-}
-
-// Say that `misses` tells which shafts a learner would get wrong if asked, and that their first
-// mistake is at step `first`. The search blames that very step if they stay wrong from there on, or
-// if they misread one arrangement wherever it comes, even though those slips may cancel.
-pub proof fn finds_the_first_mistake(search: Search, misses: [Bool], first: Size) {
-  require misses.size == search.shafts.size, first < search.steps.size
-  require every shaft, finding in search.shafts {
-    finding == :unasked or (finding == :wrong) == misses[shaft]
-  }
-
-  require misses[first + 1], every shaft in 0..=first { not misses[shaft] }
-
-  spec stays_wrong = every shaft in first + 1..misses.size { misses[shaft] }
-  spec misread = search.steps[first]
-  spec misreads_only_that = not search.steps[..first].has(misread)
-    and every step, arrangement in search.steps {
-      if not misses[step] and misses[step + 1] { arrangement == misread }
-    }
-
-  claim if (stays_wrong or misreads_only_that) and search.next_move() is :found(step) {
-    step == first
   }
 }

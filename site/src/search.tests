@@ -32,7 +32,7 @@ test "someone who thinks that no mesh reverses is taken back to the first one" {
   expect run([:pair, :idler, :shared_shaft, :ring_driven], [1, 3, 4]) == ([2, 3, 1], 0)
 }
 
-test "whatever the answers, the search ends, and asks nothing twice" (
+test "whatever the answers, the search ends at the first miss, and asks nothing twice" (
   first: Arrangement,
   rest: List<Arrangement>,
   slips: List<u8>,
@@ -41,5 +41,5 @@ test "whatever the answers, the search ends, and asks nothing twice" (
   misses = slips.map(slip => 1 + Int(slip) % steps.size) + [steps.size]
   (asked, step) = run(steps, misses)
   expect Set.of(asked).size == asked.size
-  expect misses.has(step + 1) and not misses.has(step)
+  expect misses.min() == step + 1
 }
