@@ -24,7 +24,8 @@ been tried only in Chromium.
 - **I'm not sure** hands in what you've filled in. A blank counts as wrong.
 - Only the answer about the output is scored. A shaft along the way counts as right if both its
   direction and its speed are. If all of those are right, the last step is blamed.
-- Two slips can cancel, so before a step is blamed you may be asked about an earlier one like it.
+- Two slips can cancel, so before a step is blamed you're asked about any earlier shaft that the
+  halving skipped.
 - Two or three right answers finish a level, and the last level goes on for ever. You can jump to any
   level, except while a miss is being narrowed down. Practice that's due comes after that gearbox.
 - Your place and your record are saved in the browser after each answer, and shared by its tabs.
@@ -77,12 +78,10 @@ question are proved never to panic. That nothing else does is only tested.
 - Proved: the output is asked about first, and only a miss leads to more questions. A halfway question
   is in the middle of the stretch in doubt. No shaft is asked about twice, so there are no more
   questions than steps, and the one that's being asked about never counts as known. The step that's
-  blamed starts at the input or at a shaft that you got right, and ends at one that you got wrong, with
-  no wrong answer before it. It's your first mistake if you stay wrong from there on, or if you misread
-  just one arrangement, even when those slips cancel along the way. The drill passes each answer to its
-  round, and none of its methods changes the gearbox during a narrowing.
-- Not so: slips in two different arrangements that cancel can still hide the earlier one, and slips that
-  cancel by the output aren't noticed.
+  blamed ends at a shaft that you got wrong, and you got every shaft before that one right. So it's
+  your first mistake, however many you make and whether or not they cancel. The drill passes each answer
+  to its round, and none of its methods changes the gearbox during a narrowing.
+- Not so: slips that cancel by the output aren't noticed in that gearbox.
 
 **A misread arrangement comes back, first alone and then among others** (`practice.stet`,
 `drill.stet`, `recipe.stet`, `generator.stet`).

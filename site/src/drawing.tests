@@ -143,6 +143,7 @@ test "the red circle is on the mesh that was misread" {
   answer(tab, :clockwise, "266 2/3")
   answer(tab, :anticlockwise, "160")
   answer(tab, :anticlockwise, "480")
+  answer(tab, :anticlockwise, "200")
   expect text_of(tab, "#prompt") == "It went wrong from E to F"
   circle = tab.bounding_box(css(".fault"))
   expect tab.bounding_box(css(".shaft-label.shaft-4 .badge")).x < circle.x

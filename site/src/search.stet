@@ -40,7 +40,9 @@ pub fn Search.next_move(self) -> Move {
   if @first_wrong - @last_right > 1 { return :halfway((@last_right + @first_wrong) / 2) }
 
   // Two slips can cancel, as two missed reversals do, and leave a shaft right by luck. So before a
-  // step is blamed, the first one like it has to have been read correctly.
+  // step is blamed, every shaft that the halving skipped is asked about. The first step that's like
+  // it is the likeliest, and comes first. A saved answer doesn't name its shaft, so keep this
+  // order.
   suspect = @steps[@last_right]
   earlier = @steps[..@last_right]
   if earlier.find(suspect) is some(step) and @shafts[step + 1] == :unasked {
@@ -52,6 +54,7 @@ pub fn Search.next_move(self) -> Move {
     return :double_check(step + 1)
   }
 
+  if @shafts[..@last_right].find(:unasked) is some(shaft) { return :double_check(shaft) }
   :found(@last_right)
 }
 

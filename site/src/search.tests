@@ -20,7 +20,7 @@ const all_different: List<Arrangement> = [
 expect run([:ring_held], [1]) == ([], 0)
 expect run(all_different, [1, 2, 3, 4, 5, 6]) == ([3, 1], 0)
 expect run(all_different, [3, 4, 5, 6]) == ([3, 1, 2], 2)
-expect run(all_different, [4, 5, 6]) == ([3, 4], 3)
+expect run(all_different, [4, 5, 6]) == ([3, 4, 1, 2], 3)
 
 test "two misread idlers that cancel don't hide the first" {
   expect run([:pair, :idler, :idler, :shared_shaft, :idler], [2, 5]) == ([2, 1], 1)
