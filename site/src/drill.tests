@@ -115,3 +115,36 @@ test "whatever is done, a fault comes back alone before it's let go" (
     expect json.decode<Drill>(json.encode(drill)) == drill
   }
 }
+
+// Returns a drill at `level` that has just dealt `focus` among others.
+fn practicing(focus: Arrangement, level: Level, seed: u32) -> Drill {
+  var practice = Practice()
+  practice.note_fault(focus)
+  practice.note_success(:alone(focus))
+  saved = json.encode(Drill(1)).replace(json.encode(Practice()), json.encode(practice))
+
+  var drill = json.decode<Drill>(saved)
+  drill.choose_level(level, 1)
+  reply(edit drill, true, true)
+  drill.deal_next(seed)
+  expect drill.order == :among(focus, level)
+  drill
+}
+
+// Answers about the output as someone does who has the direction of these arrangements wrong.
+fn reply_misreading(edit drill: Drill, misread: [Arrangement]) {
+  slips = arrangements_in(drill.round().train.steps).count(it => misread.has(it))
+  reply(edit drill, slips % 2 == 0, true)
+}
+
+test "someone who still thinks that a ring reverses doesn't clear their practice at it" {
+  var drill = practicing(:ring_driven, :rings, 1)
+  reply_misreading(edit drill, [:ring_driven, :ring_driving])
+  expect drill.practice.due(:ring_driven) != :nothing
+}
+
+test "nor does someone who still thinks that a shared shaft's mesh doesn't reverse" {
+  var drill = practicing(:shared_shaft, :rings, 2)
+  reply_misreading(edit drill, [:shared_shaft])
+  expect drill.practice.due(:shared_shaft) != :nothing
+}
