@@ -148,3 +148,38 @@ test "nor does someone who still thinks that a shared shaft's mesh doesn't rever
   reply_misreading(edit drill, [:shared_shaft])
   expect drill.practice.due(:shared_shaft) != :nothing
 }
+
+// The ways to have an arrangement's direction wrong: in it alone, or in all that its rule is about.
+fn misreadings_of(focus: Arrangement) -> List<List<Arrangement>> {
+  match focus {
+    :pair => [[focus], [:pair, :idler, :shared_shaft]]
+    :ring_driven | :ring_driving => [[focus], [:ring_driven, :ring_driving]]
+    else => [[focus]]
+  }
+}
+
+test "practice is cleared by someone who has learned its rule, and by nobody else" (
+  focus: Arrangement,
+  level: Level,
+  seed: u32,
+) {
+  dealt = practicing(focus, level, seed)
+  for misread in misreadings_of(focus) + [[]] {
+    var drill = copy dealt
+    reply_misreading(edit drill, misread)
+    expect (drill.practice.due(focus) == :nothing) == misread.is_empty()
+  }
+}
+
+// A level's own gearboxes may have two of a kind, since an even row of idlers is worth learning.
+test "slips may cancel in one gearbox, but not all the way to the last level" (seed: u16) {
+  for misread in Arrangement.all.flat_map(misreadings_of) {
+    var drill = Drill(seed)
+    loop {
+      reply_misreading(edit drill, misread)
+      if drill.round().stage() != :solved { break }
+      expect drill.level != :transmissions
+      drill.deal_next(drill.seed + 1)
+    }
+  }
+}
