@@ -93,8 +93,10 @@ question are proved never to panic. That nothing else does is only tested.
   the one plain mesh that drives it. One among others has that arrangement, another that isn't a plain
   mesh, and three steps or more. Apart from the arrangement that's being practiced, no ring or planetary
   set comes before its level.
-- Only tested: each level's gearboxes have what it's named for, and right answers lead through the
-  levels.
+- Checked at every deal: among others, the arrangement comes just once, and its rule for direction is
+  needed an odd number of times, so that misreading it can't cancel out.
+- Only tested: such a gearbox is always found, each level's gearboxes have what it's named for, right
+  answers lead through the levels, and nobody gets to the last with one rule for direction wrong.
 
 **The page** has one proof, that it only starts over after you've said yes (`app.stet`). All that it
 shows is only tested, as are saving, and passing its buttons' presses to the drill. The tests read back

@@ -1,7 +1,7 @@
 // The whole drill, as it's saved: the gearbox on the bench, and what decides the next one.
 import json { Json }
 import ./arrangement { Arrangement, arrangements_in }
-import ./generator { generate }
+import ./generator { generate, seed_to_deal }
 import ./marking { Answer }
 import ./practice { Due, Practice }
 import ./recipe { Count, Level, Order }
@@ -152,14 +152,12 @@ pub fn Drill.next_order(self) -> Order {
 }
 
 pub fn Drill.deal_next(edit self, seed: u32) {
-  claim identical(
-    self,
-    if (old self).round().is_over() {
-      Drill { ..old self, order: (old self).next_order(), seed, answers: [] }
-    } else {
-      old self
-    },
-  )
+  claim if (old self).round().is_over() {
+    next = (old self).next_order()
+    identical(self, Drill { ..old self, order: next, seed: seed_to_deal(next, seed), answers: [] })
+  } else {
+    identical(self, old self)
+  }
 
   if @round().is_over() { @deal(@next_order(), seed) }
 }
@@ -177,4 +175,6 @@ pub fn Drill.choose_level(edit self, level: Level, seed: u32) {
   @deal(:lesson(level, @passed(level)), seed)
 }
 
-fn Drill.deal(edit self, order: Order, seed: u32) { (@order, @seed, @answers) = (order, seed, []) }
+fn Drill.deal(edit self, order: Order, seed: u32) {
+  (@order, @seed, @answers) = (order, seed_to_deal(order, seed), [])
+}

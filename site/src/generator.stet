@@ -3,7 +3,7 @@
 import random { Rng }
 import ./arrangement { Arrangement, arrangement_of, arrangements_in }
 import ./fraction { Fraction }
-import ./recipe { Order, fills, is_in_working_order, recipe_for }
+import ./recipe { Order, fills, is_in_working_order, recipe_for, tests_its_focus }
 import ./step { Member, Planetary, Step, Teeth }
 import ./train { Train, speed_after }
 
@@ -27,6 +27,19 @@ pub fn generate(order: Order, seed: Int) -> Train {
   }
 
   propose(recipe, edit rng)
+}
+
+// Returns the first seed from `start` on that's worth dealing. `generate` can't pass over the
+// others itself, since a saved round may have one of them.
+pub fn seed_to_deal(order: Order, start: u32) -> u32 {
+  claim tests_its_focus(order, arrangements_in(generate(order, result).steps))
+
+  for offset in 0..200 {
+    seed = start +% u32(offset)
+    if tests_its_focus(order, arrangements_in(generate(order, seed).steps)) { return seed }
+  }
+
+  panic("about one seed in four will do, or more")
 }
 
 fn is_pleasant(speed: Fraction) -> Bool {

@@ -79,6 +79,15 @@ spec fn has_come_to(level: Level, arrangement: Arrangement) -> Bool {
   }
 }
 
+// Two slips of direction cancel. So among others, a focus is only put to the test if it comes once,
+// and its rule for direction is needed an odd number of times.
+pub fn tests_its_focus(order: Order, found: [Arrangement]) -> Bool {
+  :among(focus, _) = order else return true
+  has_family_rule = focus is :pair | :ring_driven | :ring_driving
+  found.count(it => it == focus) == 1
+    and (not has_family_rule or found.count(it => it.family == focus.family) % 2 == 1)
+}
+
 // The first external mesh is a plain one, and an idler is driven by an external mesh.
 pub spec fn is_in_working_order(recipe: [Arrangement]) -> Bool {
   every at, arrangement in recipe {
