@@ -85,6 +85,18 @@ test handed_in {
   "1800*72*64*60*54*48/(54*60*64*72*48)", "1800"        => "1800"
 }
 
+test "a right speed that can be read in two ways is sent back, and not marked wrong" {
+  (text, speed) = each(
+    ("341,333", "341 1/3"),
+    ("600 * 0,625", "375"),
+    ("1.200", "1200"),
+    ("1 000/3", "333 1/3"),
+    ("600 ÷ 30/20", "400"),
+    ("600 / 30/20", "400"),
+  )
+  expect handed_in(text, speed) fails _
+}
+
 // A sum of products of fractions, each of which is written in one of the ways that are accepted.
 data Factor { top: u8, bottom: u8, divides: Bool, is_mixed: Bool } where top > 0 and bottom > 0
 type Product = List<Factor> where it.size <= 2
