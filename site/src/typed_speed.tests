@@ -97,6 +97,58 @@ test "a right speed that can be read in two ways is sent back, and not marked wr
   expect handed_in(text, speed) fails _
 }
 
+table Custom  | thousands: Str | point: Str {
+  plain       | ""             | "."
+  english     | ","            | "."
+  comma       | ""             | ","
+  continental | "."            | ","
+  spaced      | " "            | ","
+}
+
+// Writes `digits`, of which the last `places` come after the point.
+fn Custom.write(self, digits: Int, places: Int = 0) -> Text {
+  units = (digits / 10.pow(places)).with_commas().replace(",", @thousands)
+  if places == 0 {
+    units
+  } else {
+    "{units}{@point}{(digits % 10.pow(places)).zero_pad(places)}"
+  }
+}
+
+type Rpm = Int where 40 <= it <= 1800
+type Teeth = Int where 15 <= it <= 72
+
+test "someone who has the speed right is never marked wrong for how they write it" (
+  input: Rpm,
+  driver: Teeth,
+  driven: Teeth,
+) {
+  speed = fraction.reduced(input * driver, driven) else panic("it fits")
+  for custom in Custom.all {
+    going_in = custom.write(input)
+    exact = [
+      "{custom.write(speed.top)}/{speed.bottom}",
+      "{going_in} * {driver}/{driven}",
+      "{going_in} / {driven} * {driver}",
+      "{going_in} ÷ ({driven}/{driver})",
+    ]
+    var others: List<Text> = ["{going_in} ÷ {driven}/{driver}", "{going_in} / {driven}/{driver}"]
+    for places in 0..=4 {
+      others.push(custom.write(speed.top * 10.pow(places) / speed.bottom, places: places))
+    }
+
+    if driver * 1000 % driven == 0 {
+      others.push("{going_in} * {custom.write(driver * 1000 / driven, places: 3)}")
+    }
+
+    for text in exact + others {
+      rpm = rpm_to_mark(text, speed) catch _ { none }
+      expect (text, rpm else speed) == (text, speed)
+      if custom is :plain | :english and exact.has(text) { expect rpm is not none }
+    }
+  }
+}
+
 // A sum of products of fractions, each of which is written in one of the ways that are accepted.
 data Factor { top: u8, bottom: u8, divides: Bool, is_mixed: Bool } where top > 0 and bottom > 0
 type Product = List<Factor> where it.size <= 2
