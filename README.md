@@ -21,6 +21,8 @@ been tried only in Chromium.
   `600 * 24/(24 + 60)`. One that's out by less than 1 rpm isn't marked, and you're asked for the
   exact speed. That goes for a calculator's digits too, as long as the answer fits in 120 bytes. A
   wrong speed with more digits than can be saved is shown as a simple fraction that's near it.
+- A comma sets off thousands. If it would be the right speed with a decimal comma, as `341,333` is for
+  341 1/3, you're asked to write it again. So you are for `600 / 30/20`, which needs brackets.
 - **I'm not sure** hands in what you've filled in. A blank counts as wrong.
 - Only the answer about the output is scored. A shaft along the way counts as right if both its
   direction and its speed are. If all of those are right, the last step is blamed.
@@ -70,8 +72,8 @@ question are proved never to panic. That nothing else does is only tested.
   right speed is handed in as right, one that's out by less than 1 rpm is sent back, and no other is
   handed in as right.
 - Checked on every call: a wrong speed moves by less than 1 rpm when it's shortened to be saved.
-- Only tested: reading the text as numbers and operators, that a wrong speed under a billion is marked
-  and not refused, and that the form is given the speed of the shaft that it asks about.
+- Only tested: reading the text as numbers and operators, that a right speed isn't marked wrong for its
+  commas, points or spaces, that a wrong speed under a billion is marked and not refused, and that the form is given the speed of the shaft that it asks about.
 
 **A miss is narrowed to the first misread step** (`search.stet`, `round.stet`, `drill.stet`).
 

@@ -9,6 +9,8 @@ pub const longest = 120
 pub table Unreadable | advice: Str {
   malformed          | "Write a number such as 450 or 400/3, or working such as 600 × 20/30."
   signed             | "Leave out the minus sign. The direction is a separate answer."
+  separators         | "Use a point for decimals, and nothing between thousands."
+  bare_fraction      | "Put brackets round a fraction that you divide by, as in 600 / (30/20)."
   too_large          | "That's too long, too large, or divides by zero."
 }
 
@@ -30,6 +32,7 @@ pub fn rpm_to_mark(text: Str, speed: Fraction) -> Fraction? {
     :exact => speed.abs()
     :under_one => none
     :one_or_more => {
+      if is_near_with_decimal_commas(text, speed) { fail Unreadable.separators }
       rpm = typed.shortened() else fail Unreadable.too_large
       proof if rpm.equals(speed.abs()) { long_fraction.is_near_both(typed, rpm, speed) }
       rpm
@@ -37,11 +40,18 @@ pub fn rpm_to_mark(text: Str, speed: Fraction) -> Fraction? {
   }
 }
 
+// Many people write 341,333 for 341.333, and 1.200 for 1200.
+fn is_near_with_decimal_commas(text: Str, speed: Fraction) -> Bool {
+  swapped = text.split(',').map(piece => piece.replace(".", ",")).join(".")
+  typed = read_speed(swapped) catch _ { return false }
+  typed.miss_from(speed) != :one_or_more
+}
+
 pub fn read_speed(text: Str) -> LongFraction {
   if text.size > longest { fail Unreadable.too_large }
   if text.has('-') or text.contains("−") { fail Unreadable.signed }
 
-  plain = text.lower_ascii().replace("×", "*").replace("x", "*").replace("÷", "/")
+  plain = text.lower_ascii().replace("×", "*").replace("x", "*").replace(" / ", "÷")
   var reader = Reader { rest: (plain.trim().strip_suffix("rpm") else plain).trim() }
   speed = reader.sum()
   if not reader.rest.is_empty() { fail Unreadable.malformed }
@@ -69,6 +79,11 @@ fn Reader.product(edit self) -> LongFraction fails Unreadable {
       total = total.times(@factor())
     } else if @skip("/") {
       total = quotient(total, @factor())
+    } else if @skip("÷") {
+      total = quotient(total, @factor())
+
+      // A calculator makes 600 ÷ 30/20 come to 1, but a person who writes that means 400.
+      if @rest.starts_with("/") { fail Unreadable.bare_fraction }
     } else {
       return total
     }
@@ -85,9 +100,10 @@ fn Reader.factor(edit self) -> LongFraction fails Unreadable {
   number = @number()
   if @rest.is_empty() or not @rest[0].is_digit() { return number }
 
-  // Two numbers in a row begin a mixed number, unless they're a slip such as "1 200/3".
+  // Two numbers in a row begin a mixed number, unless they're thousands: "1 200/3" or "1 000/3".
+  if @rest[0] == '0' and @rest.bytes.skip(0, number_symbols) > 1 { fail Unreadable.separators }
   top = @number()
-  if not @skip("/") { fail Unreadable.malformed }
+  if not (@skip("/") or @skip("÷")) { fail Unreadable.malformed }
   part = quotient(top, @number())
   if not part.is_below_one() { fail Unreadable.malformed }
   number.plus(part)

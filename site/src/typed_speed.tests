@@ -16,6 +16,9 @@ expect read("37.5") == "37 1/2"
 expect read(".5") == "1/2"
 expect read("400/3") == "133 1/3"
 expect read("133 1/3") == "133 1/3"
+expect read("133 1 / 3") == "133 1/3"
+expect read("600 * 20 / 30 / 4") == "100"
+expect read("600*20/30/4") == "100"
 expect read("133 1/3 * 3") == "400"
 expect read("600 × 20/30 x 15 ÷ 45") == "133 1/3"
 expect read("840 * 24/(24 + 60)") == "240"
@@ -68,6 +71,8 @@ test handed_in {
   "132", "133 1/3"   => "132"
   "401", "400"       => "401"
   "399", "400"       => "399"
+  "1,200", "400"     => "1200"
+  "37.5", "375"      => "37 1/2"
 }
 
 test "a calculator's digits are a near miss, however many there are" {
