@@ -123,3 +123,14 @@ test "the train doesn't leap ahead when its tab has been hidden" {
   tab.click("Pause")
   expect text_of(tab, ".stop:first-child .turns") == "6.0 turns"
 }
+
+test "at the fastest playback, a ring's teeth don't seem to go backward" {
+  tab = open_alone(:sun_held)
+  answer_correctly(tab)
+  tab.type("Playback speed", "3")
+  wait(100ms)
+
+  // The ring has 66 teeth, and a quarter of a second has 15 frames.
+  degrees = turning(tab, [":nth-child(1 of .face.shaft-0)"], 250ms)[0]
+  expect 0.0 < degrees / 360.0 * 66.0 / 15.0 < 0.5
+}
