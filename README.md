@@ -55,7 +55,8 @@ question are proved never to panic. That nothing else does is only tested.
   and the ring's.
 - Only tested: all that's done in floats, which is where the parts are, turning a speed into an angle,
   and slowing them all by one factor. On some hundreds of trains, at several moments, each tooth has to
-  sit in a gap of the gear that it meets. It's also only tested that no part, such as a planet or a
+  sit in a gap of the gear that it meets, and at 60 frames a second no teeth may move so far that they
+  seem to go backward. It's also only tested that no part, such as a planet or a
   ring's spokes, is left out.
 
 **Direction and ratio are marked separately** (`marking.stet`, `round.stet`, `scores.stet`,

@@ -3,6 +3,7 @@ import icons { Icon }
 import extra/zoomable { Zoomable }
 import ./drawing { Drawing, Emphasis }
 import ./round { Round }
+import ./scene { scene_of }
 import ./trace { Trace }
 import ./train { Train }
 
@@ -52,11 +53,25 @@ pub view Bench(round: Round) {
   <Trace round={round} minutes={@minutes}/>
 }
 
-// Every shaft is slowed by the same round number, until the fastest is easy to follow.
+const watchable_rpm = 20.0
+
+// Teeth that move by half their spacing in a frame seem to go backward. At the fastest notch and 60
+// frames a second, this many a minute move by 0.4.
+const watchable_teeth = 720.0
+
+// Every shaft is slowed by the same round number, until the fastest is easy to follow, and so are
+// the fastest teeth.
 fn usual_slowdown(train: Train) -> F64 {
-  watchable_rpm = 20.0
-  fastest = train.speeds.map(speed => speed.abs().to_float()).max() else panic("a train has shafts")
-  (fastest / watchable_rpm / 10.0).ceil() * 10.0
+  var needed = 0.0
+  for part in scene_of(train).planes.flat_map(plane => copy plane.parts) {
+    rpm = part.rpm.abs().to_float()
+    if part.mount is not none { needed = max(needed, rpm / watchable_rpm) }
+    if part.shape is :gear(teeth) | :ring(teeth) {
+      needed = max(needed, F64(teeth) * rpm / watchable_teeth)
+    }
+  }
+
+  (needed / 10.0).ceil() * 10.0
 }
 
 fn emphasis_for(round: Round) -> Emphasis {

@@ -3,7 +3,6 @@ import ./arrangement { Arrangement }
 import ./driver { answer, answer_correctly, open_alone, text_of }
 import ./generator { generate }
 import ./recipe { Order }
-import ./scene { scene_of }
 
 with test_tabs
 
@@ -46,11 +45,11 @@ test "the train stands still until the fault is found, and then runs at its exac
 }
 
 test "a planetary set's members and planets run at speeds that were worked out by hand" {
-  // These are B's speed and the planets', with A at 1200 rpm.
-  (arrangement, output, planet) = each(
-    (Arrangement.ring_held, 375.0, 375.0 - (1200.0 - 375.0) * 30.0 / 18.0),
-    (:sun_held, 825.0, 825.0 + 825.0 * 30.0 / 18.0),
-    (:carrier_held, -360.0, -1200.0 * 18.0 / 21.0),
+  // These are the slowdown, and then B's speed and the planets', with A at 1200 rpm.
+  (arrangement, slowdown, output, planet) = each(
+    (Arrangement.ring_held, 60.0, 375.0, 375.0 - (1200.0 - 375.0) * 30.0 / 18.0),
+    (:sun_held, 110.0, 825.0, 825.0 + 825.0 * 30.0 / 18.0),
+    (:carrier_held, 60.0, -360.0, -1200.0 * 18.0 / 21.0),
   )
   tab = open_alone(arrangement)
   answer_correctly(tab)
@@ -63,7 +62,7 @@ test "a planetary set's members and planets run at speeds that were worked out b
   ]
   turned = turning(tab, parts, 500ms)
 
-  expect turned[0].is_near(60.0, 2.5)
+  expect turned[0].is_near(3600.0 / slowdown, 150.0 / slowdown)
   for at, rpm in [1200.0, output, 0.0, planet] {
     expect turned[at].is_near(turned[0] * rpm / 1200.0, 0.03)
   }
