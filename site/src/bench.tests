@@ -116,6 +116,7 @@ test "the drawing has an arrow on each shaft that's known, and fades the steps t
 
 test "the train doesn't leap ahead when its tab has been hidden" {
   tab = open_tab("/")
+  tab.set_frame_rate(12)
   answer(tab, :anticlockwise, "320")
   wait(10s)
   tab.hide()
