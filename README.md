@@ -50,7 +50,7 @@ question are proved never to panic. That nothing else does is only tested.
 **The animation uses those same speeds** (`motion.stet`, `plane.stet`, `scene.stet`).
 
 - Proved: every step is laid out, with a part on each of its shafts. A gear or a ring has its step's
-  tooth count, and each part has the exact speed of the shaft that it belongs on, or stands still if it's held.
+  tooth count, a ring is only ever the larger of an internal mesh or a planetary set's own, and each part has the exact speed of the shaft that it belongs on, or stands still if it's held.
   A planet goes round at the carrier's speed, and spins so that its teeth keep up with both the sun's
   and the ring's.
 - Only tested: all that's done in floats, which is where the parts are, turning a speed into an angle,

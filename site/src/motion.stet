@@ -24,10 +24,11 @@ spec fn plays_its_part(train: Train, at: Int, part: Part) -> Bool {
 // Whether step `at` has a part of this shape fixed to this mount.
 spec fn belongs_on(mount: Mount, shape: Shape, step: Step, at: Int) -> Bool {
   match step {
-    :external(driver, driven) | :idler(driver, driven) | :internal(driver, driven) =>
-      shape is :gear(teeth) | :ring(teeth) | :spokes(teeth)
-        and ((mount is :shaft(shaft) and shaft == at and teeth == driver)
-          or (mount is :shaft(shaft) and shaft == at + 1 and teeth == driven))
+    :external(driver, driven) | :idler(driver, driven) =>
+      shape is :gear(teeth) and is_on_its_shaft(mount, teeth, driver, driven, at)
+    :internal(driver, driven) => shape is :gear(teeth) | :ring(teeth) | :spokes(teeth)
+      and (shape is :gear(_)) == (teeth == min(driver, driven))
+      and is_on_its_shaft(mount, teeth, driver, driven, at)
     :planetary(set) => match shape {
       :gear(teeth) => teeth == set.sun and holds(mount, :sun, set, at)
       :ring(teeth) | :spokes(teeth) =>
@@ -35,6 +36,11 @@ spec fn belongs_on(mount: Mount, shape: Shape, step: Step, at: Int) -> Bool {
       :carrier(_) => holds(mount, :carrier, set, at)
     }
   }
+}
+
+spec fn is_on_its_shaft(mount: Mount, teeth: Int, driver: Int, driven: Int, at: Int) -> Bool {
+  mount is :shaft(shaft)
+    and ((shaft == at and teeth == driver) or (shaft == at + 1 and teeth == driven))
 }
 
 // The drive goes in at the sun, and comes out at the carrier. If one of those is held, the ring
