@@ -13,6 +13,18 @@ been tried only in Chromium.
     stet prove          # proves the claims
     stet release        # writes the site to site/dist
 
+## Questions for the owner
+
+- **Should the last step be asked about before it's blamed?** Someone who mistypes the output, and then
+  gets every other shaft right, is given a slip and practice at the last step. The page could ask for
+  the output again, from the shaft before it, and blame nothing if that's right.
+- **May two slips that cancel pass a level's gearbox?** They do, as in a row of two idlers, since only
+  the output is asked about. Another gearbox catches the misreading before the last level. The page
+  could ask about a shaft along the way after a right answer too.
+- **May practice be put off?** Jumping to a level deals its gearbox first, as often as you like, so a
+  misread arrangement can turn up among others before it has come back alone. The levels could stay
+  locked while practice is due.
+
 ## Using it
 
 - The numbers on the drawing are tooth counts, and parts of one color share a shaft. Directions are
@@ -50,9 +62,9 @@ question are proved never to panic. That nothing else does is only tested.
 **The animation uses those same speeds** (`motion.stet`, `plane.stet`, `scene.stet`).
 
 - Proved: every step is laid out, with a part on each of its shafts. A gear or a ring has its step's
-  tooth count, a ring is only ever the larger of an internal mesh or a planetary set's own, and each part has the exact speed of the shaft that it belongs on, or stands still if it's held.
-  A planet goes round at the carrier's speed, and spins so that its teeth keep up with both the sun's
-  and the ring's.
+  tooth count, a ring is only ever the larger of an internal mesh or a planetary set's own, and each
+  part has the exact speed of the shaft that it belongs on, or stands still if it's held. A planet goes
+  round at the carrier's speed, and spins so that its teeth keep up with both the sun's and the ring's.
 - Only tested: all that's done in floats, which is where the parts are, turning a speed into an angle,
   and slowing them all by one factor. On some hundreds of trains, at several moments, each tooth has to
   sit in a gap of the gear that it meets, and at 60 frames a second no teeth may move so far that they
@@ -74,7 +86,8 @@ question are proved never to panic. That nothing else does is only tested.
   handed in as right.
 - Checked on every call: a wrong speed moves by less than 1 rpm when it's shortened to be saved.
 - Only tested: reading the text as numbers and operators, that a right speed isn't marked wrong for its
-  commas, points or spaces, that a wrong speed under a billion is marked and not refused, and that the form is given the speed of the shaft that it asks about.
+  commas, points or spaces, that a plainly wrong speed under a billion is marked and not refused, and
+  that the form is given the speed of the shaft that it asks about.
 
 **A miss is narrowed to the first misread step** (`search.stet`, `round.stet`, `drill.stet`).
 
@@ -99,13 +112,14 @@ question are proved never to panic. That nothing else does is only tested.
 - Checked at every deal: among others, the arrangement comes just once, and its rule for direction is
   needed an odd number of times, so that misreading it can't cancel out.
 - Only tested: such a gearbox is always found, each level's gearboxes have what it's named for, right
-  answers lead through the levels, and nobody gets to the last with one rule for direction wrong.
+  answers lead through the levels, and answers with one rule for direction wrong don't reach the last.
 
-**The page** has one proof, that it only starts over after you've said yes (`app.stet`). All that it
-shows is only tested, as are saving, and passing its buttons' presses to the drill. The tests read back
-the questions, marks, working, scores and drawings, and compare them with gearboxes that were worked out
-by hand. They measure in Chromium which way the arrows point and the gears turn, and they follow the
-rules that are taught to see that those give the right speeds and directions.
+**The page** has one proof, that `state.start_over` is only called after you've said yes (`app.stet`).
+That nothing else in `state.stet` erases your record isn't proved. All that the page shows is only
+tested, as are saving, and passing its buttons' presses to the drill. The tests read back the
+questions, marks, working, scores and drawings, and compare them with gearboxes that were worked out by
+hand. They measure in Chromium which way the arrows point and the gears turn, and they follow the rules
+that are taught to see that those give the right speeds and directions.
 
 ## The code
 
@@ -121,7 +135,8 @@ It's all in site/src, with each file's tests and styles beside it.
 | Views | app, levels, bench, drawing, labels, trace, panel, answer_form, verdict, record, chips, and wording for their text |
 
 A saved round is a seed and the answers so far, so a change to the generator changes the gearbox of
-anyone who's in the middle of one.
+anyone who's in the middle of one. A change to the order of the questions would put their answers to
+other shafts. Tests pin both.
 
 The page uses Stet's look, icons, data_table, zoomable and dialog. It leaves out tabs for the levels,
 since their arrow keys would deal a new gearbox at each press, and shortcuts, since the form already
