@@ -13,18 +13,6 @@ been tried only in Chromium.
     stet prove          # proves the claims
     stet release        # writes the site to site/dist
 
-## Questions for the owner
-
-- **Should the last step be asked about before it's blamed?** Someone who mistypes the output, and then
-  gets every other shaft right, is given a slip and practice at the last step. The page could ask for
-  the output again, from the shaft before it, and blame nothing if that's right.
-- **May two slips that cancel pass a level's gearbox?** They do, as in a row of two idlers, since only
-  the output is asked about. Another gearbox catches the misreading before the last level. The page
-  could ask about a shaft along the way after a right answer too.
-- **May practice be put off?** Jumping to a level deals its gearbox first, as often as you like, so a
-  misread arrangement can turn up among others before it has come back alone. The levels could stay
-  locked while practice is due.
-
 ## Using it
 
 - The numbers on the drawing are tooth counts, and parts of one color share a shaft. Directions are
@@ -36,13 +24,26 @@ been tried only in Chromium.
 - A comma sets off thousands. If it would be the right speed with a decimal comma, as `341,333` is for
   341 1/3, you're asked to write it again. So you are for `600 / 30/20`, which needs brackets.
 - **I'm not sure** hands in what you've filled in. A blank counts as wrong.
-- Only the answer about the output is scored. A shaft along the way counts as right if both its
-  direction and its speed are. If all of those are right, the last step is blamed.
+- Only the first answer about the output is scored. A shaft along the way counts as right if both its
+  direction and its speed are.
+- If all of those are right, you get a second try at the output, from the shaft before it. If either
+  part is wrong, the last step is blamed, for that second answer. If both are right, nothing is blamed
+  and nothing is solved: your record, practice and level stay as they were.
+- There's no second try on a train of one step, or if you first chose the wrong direction, since its
+  mark has given the direction away. The last step is then blamed for the first answer. A verdict that
+  was saved before there were second tries stands.
 - Two slips can cancel, so before a step is blamed you're asked about any earlier shaft that the
   halving skipped.
 - Two or three right answers finish a level, and the last level goes on for ever. You can jump to any
   level, except while a miss is being narrowed down. Practice that's due comes after that gearbox.
 - Your place and your record are saved in the browser after each answer, and shared by its tabs.
+
+## Limits
+
+- Two slips that cancel can pass a level's gearbox, as in a row of two idlers, since only the output is
+  asked about. Someone who has one rule for direction wrong is still caught before the last level.
+- Jumping to a level deals its gearbox first, as often as you like, so it can put practice off. A
+  misread arrangement may then turn up among others before it has come back alone.
 
 ## The rules, and how they're checked
 
