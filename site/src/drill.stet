@@ -16,6 +16,8 @@ pub type Drill {
   pub readonly order: Order,
   pub readonly seed: u32,
   answers: List<Answer>,
+  // This is false if the answers were saved by a version of the page that had no second tries.
+  has_second_tries: Bool = false,
 }
   // Nothing lets a learner off practice but solving that very practice, a stage at a time.
   claim every pub method {
@@ -50,12 +52,22 @@ pub fn Drill.new(seed: u32) -> Drill {
     order: :lesson(:idlers, 0),
     seed,
     answers: [],
+    has_second_tries: true,
   }
 }
 
 pub fn Drill.turn(self) -> Turn { Turn { seed: @seed, answered: @answers.size } }
-pub fn Drill.round(self) -> Round { Round(generate(@order, @seed), @answers) }
 pub fn Drill.passed(self, level: Level) -> Count { @lessons_passed.get(level) else 0 }
+
+pub fn Drill.round(self) -> Round {
+  claim @has_second_tries or not result.is_on_second_try()
+
+  var round = Round(generate(@order, @seed), @answers)
+
+  // That version blamed the last step here, and counted the slip. So the first answer stands.
+  if not @has_second_tries and round.is_on_second_try() { round.answer(@answers[0]) }
+  round
+}
 
 // An answer to a question that has gone, as one from another tab may be, changes nothing.
 pub fn Drill.answer(edit self, turn: Turn, answer: Answer) {
@@ -77,15 +89,30 @@ pub fn Drill.answer(edit self, turn: Turn, answer: Answer) {
 
   claim if is_taken { are_scores_updated(old @scores, @scores, @round()) }
 
+  // A second try earns nothing. At best, it changes nothing but the round.
+  claim if before.is_on_second_try() {
+    @scores.totals() == (old @scores).totals()
+      and @level == old @level
+      and identical(@lessons_passed, old @lessons_passed)
+      and every it: Arrangement {
+        @practice.due(it) == (old @practice).due(it) or @practice.due(it) == :alone
+      }
+  }
+
+  claim if @round().stage() == :recovered {
+    identical(@scores, old @scores) and identical(@practice, old @practice)
+  }
+
   var round = @round()
   if turn != @turn() or round.is_over() { return }
 
   round.answer(answer)
   @answers.push(answer)
+  @has_second_tries = true
   if @answers.size == 1 { @scores.note_output(round.attempts[0].marks) }
 
   match round.stage() {
-    :asking(_) => {}
+    :asking(_) | :recovered => {}
     :solved => {
       @scores.note_solved(arrangements_in(round.train.steps))
       @practice.note_success(@order)
@@ -110,7 +137,7 @@ spec fn is_practice_updated(was: Practice, now: Practice, round: Round, order: O
   }
 }
 
-// The totals count the answer about the output, and a slip counts the one about the blamed step.
+// The totals count the first answer, and a slip counts the last one about the blamed step.
 spec fn are_scores_updated(was: Scores, now: Scores, round: Round) -> Bool {
   require not round.attempts.is_empty()
 

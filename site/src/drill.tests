@@ -183,3 +183,45 @@ test "slips may cancel in one gearbox, but not all the way to the last level" (s
     }
   }
 }
+
+// Misses the output's speed, and then gets every other shaft right.
+fn reach_second_try(edit drill: Drill) {
+  reply(edit drill, true, false)
+  while drill.round().stage() is :asking(question) and question.reason != :second_try {
+    reply(edit drill, true, true)
+  }
+}
+
+test "a right second try doesn't score, pass a level's gearbox or move practice on" (
+  focus: Arrangement,
+  level: Level,
+  seed: u32,
+) {
+  var lesson = Drill(1), alone = Drill(1)
+  lesson.choose_level(level, seed)
+  miss_from(edit alone, 2)
+
+  for dealt in [lesson, alone, practicing(focus, level, seed)] {
+    var drill = copy dealt
+    reach_second_try(edit drill)
+    missed = drill
+    drill.choose_level(:rings, 1)
+    drill.deal_next(1)
+    expect drill == missed
+
+    reply(edit drill, true, true)
+    expect drill.round().stage() == :recovered
+    expect drill == Drill { ..dealt, scores: missed.scores, answers: drill.answers }
+    expect drill.scores.ratios == dealt.scores.ratios and drill.next_order() == dealt.order
+  }
+}
+
+test "two tabs take the second try, and only the first counts" {
+  var drill = Drill(1)
+  reach_second_try(edit drill)
+  seen_by_both = drill.turn()
+  reply(edit drill, true, true)
+  after_first = drill
+  drill.answer(seen_by_both, Answer { direction: none, rpm: none })
+  expect drill == after_first
+}

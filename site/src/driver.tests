@@ -19,6 +19,11 @@ pub fn answer(tab: BrowserTab, direction: Direction, speed: Str) {
 
 pub fn text_of(tab: BrowserTab, selector: Str) -> Text { tab.texts(css(selector)).join(" | ") }
 
+// The figures in one row of the record. Plain mesh is the first, and Idler gear the second.
+pub fn figures(tab: BrowserTab, row: Int) -> Text {
+  text_of(tab, "tbody tr:nth-of-type({row}) td:nth-child(n + 3)")
+}
+
 pub fn open_level(level: Level, seed: u32) -> BrowserTab {
   var drill = Drill(0)
   drill.choose_level(level, seed)
@@ -37,7 +42,7 @@ pub fn open_alone(focus: Arrangement) -> BrowserTab {
   open_saved(json.encode(drill).replace(json.encode(drill.order), json.encode(Order.alone(focus))))
 }
 
-fn open_saved(saved: Str) -> BrowserTab {
+pub fn open_saved(saved: Str) -> BrowserTab {
   tab = open_tab("/")
   tab.store(:local, storage_key, saved)
   tab.reload()

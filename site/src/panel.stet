@@ -4,7 +4,7 @@ import ./arrangement { arrangements_in }
 import ./chips { Letter, Mark }
 import ./round { Attempt, Question }
 import ./state
-import ./verdict { Solved, Traced }
+import ./verdict { Recovered, Solved, Traced }
 import ./wording
 
 pub view Panel() {
@@ -13,6 +13,7 @@ pub view Panel() {
     match state.round.stage() {
       :asking(question) => <Asking question={question}/>
       :solved => <Solved/>
+      :recovered => <Recovered/>
       :traced(fault) => <Traced fault={fault}/>
     }
   </section>
@@ -35,12 +36,14 @@ view Asking(question: Question) {
         :output => "How does the output "
         :halfway => "Try halfway. How does "
         :double_check => "One more check. How does "
+        :second_try => "Once more. How does the output "
       }
       <Letter shaft={question.shaft}/>
       " turn?"
     </h2>
     <p class="given">
       if question.reason == :double_check { "Two slips can cancel out, so go back a little. " }
+      if question.reason == :second_try { "Only the last step is left. " }
       <Letter shaft={@from}/>
       " turns "
       <strong>{wording.motion(state.round.train.speeds[@from])}</strong>

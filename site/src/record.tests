@@ -1,12 +1,7 @@
-import test_tabs { BrowserTab, css, open_tab }
-import ./driver { answer, answer_correctly, text_of }
+import test_tabs { css, open_tab }
+import ./driver { answer, answer_correctly, figures, text_of }
 
 with test_tabs
-
-// The figures in one row of the table.
-fn figures(tab: BrowserTab, row: Int) -> Text {
-  text_of(tab, "tbody tr:nth-of-type({row}) td:nth-child(n + 3)")
-}
 
 test "direction and ratio have their own scores, and a slip is put down to its arrangement" {
   tab = open_tab("/")

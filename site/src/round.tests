@@ -73,3 +73,39 @@ test "a learner who misreads one arrangement is led to its first step" {
     }
   }
 }
+
+// Returns the round after `first` about the output, and the right answer about every other shaft.
+fn rest_right_after(first: Answer) -> Round {
+  round_after([first, said(:clockwise, 300), said(:anticlockwise, 100), said(:anticlockwise, 400)])
+}
+
+test "the output is asked about again from the shaft before it, and isn't given away" {
+  round = rest_right_after(
+    each(
+      said(:anticlockwise, 52),
+      Answer { direction: :anticlockwise, rpm: none },
+      Answer { direction: none, rpm: whole(25) },
+      Answer { direction: none, rpm: none },
+    )
+  )
+  expect round.stage() == :asking(Question { shaft: 4, reason: :second_try })
+  expect round.is_narrowing() and not round.is_known(4)
+  expect round.suspects() == some([3]) and round.known_before(4) == 3
+}
+
+test "there's no second try once the wrong direction has been chosen" {
+  first = each(said(:clockwise, 25), said(:clockwise, 52))
+  expect rest_right_after(first).stage() is :traced(fault)
+    and fault.step == 3
+    and fault.attempt.answer == first
+}
+
+test "a second try that's wrong in either part is blamed, and there's no third" {
+  second =
+    each(said(:clockwise, 25), said(:anticlockwise, 400), Answer { direction: none, rpm: none })
+  var round = rest_right_after(said(:anticlockwise, 52))
+  round.answer(second)
+  round.answer(said(:anticlockwise, 25))
+  expect round.stage() is :traced(fault) and fault.step == 3 and fault.attempt.answer == second
+  expect round.suspects() is none
+}

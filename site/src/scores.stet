@@ -8,7 +8,7 @@ import ./recipe { Count }
 pub data Tally { solved: Count = 0, direction_slips: Count = 0, ratio_slips: Count = 0 }
 pub Tally is Json
 
-// Only the answer about a gearbox's output is scored, and not those that narrow a miss down.
+// Only the first answer about a gearbox's output is scored, and not those that follow a miss.
 pub type Scores {
   pub readonly gearboxes: Count = 0,
   pub readonly directions: Count = 0,

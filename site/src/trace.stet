@@ -32,9 +32,13 @@ view Stop(round: Round, shaft: Int, minutes: F64) {
     if round.is_over() {
       <small class="turns">"{(speed.abs().to_float() * minutes).to_fixed(1)} turns"</small>
     }
-    if round.attempt_at(shaft) is some(attempt) {
+    if round.last_attempt_at(shaft) is some(attempt) {
       <small class={if attempt.marks.are_full() { "right" } else { "wrong" }}>
-        {outcome(attempt)}
+        if round.second_try == attempt and attempt.marks.are_full() {
+          "right on second try"
+        } else {
+          {outcome(attempt)}
+        }
       </small>
     }
   </li>

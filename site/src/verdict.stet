@@ -10,10 +10,21 @@ import ./train { Train, shaft_name }
 import ./wording
 
 pub view Solved() {
+  <WholeWorking title="Right on both counts"/>
+  <Next/>
+}
+
+pub view Recovered() {
+  <WholeWorking title="Each step was read correctly"/>
+  <p class="rule">"No step is blamed, but only a first answer can solve a gearbox."</p>
+  <Next/>
+}
+
+view WholeWorking(title: Str) {
   train = state.round.train
 
   <hgroup>
-    <h2 id="prompt" tabindex="-1">"Right on both counts"</h2>
+    <h2 id="prompt" tabindex="-1">{title}</h2>
     <p class="summary">
       <Letter shaft={train.output_shaft()}/>
       " turns "
@@ -29,7 +40,6 @@ pub view Solved() {
     <Mark part="Ratio" is_right/>
     <p class="working">{wording.whole_working(train)}</p>
   </div>
-  <Next/>
 }
 
 pub view Traced(fault: Fault) {
