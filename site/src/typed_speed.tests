@@ -102,6 +102,14 @@ test "a right speed that can be read in two ways is sent back, and not marked wr
   expect handed_in(text, speed) fails _
 }
 
+test handed_in {
+  "1200 * (1 - 30/96)", "825" => "825"
+  "1200 − 300 − 75", "825"    => "825"
+  "1200 - 300 + 75", "825"    => "975"
+  "266-2/3", "265 1/3"        => "265 1/3"
+  "266-2/3", "400"            => "265 1/3"
+}
+
 table Custom  | thousands: Str | point: Str {
   plain       | ""             | "."
   english     | ","            | "."
