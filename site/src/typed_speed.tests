@@ -55,7 +55,7 @@ test "a speed reads back as it's written" (top: fraction.Top, bottom: fraction.B
 }
 
 test "no mixture of symbols panics" (keys: List<u8>, anything: Text) {
-  symbols = ["0", "7", "999999", " ", ".", ",", "/", "×", "+", "(", ")", "é"]
+  symbols = ["0", "7", "999999", " ", ".", ",", "/", "×", "+", "-", "−", "(", ")", "é"]
   _ = rpm_to_mark(keys.map(key => symbols[Int(key) % symbols.size]).join(""), whole(7)) catch _ {}
   _ = rpm_to_mark(anything, whole(7)) catch _ {}
 }
@@ -144,6 +144,8 @@ test "someone who has the speed right is never marked wrong for how they write i
       "{going_in} * {driver}/{driven}",
       "{going_in} / {driven} * {driver}",
       "{going_in} ÷ ({driven}/{driver})",
+      "{going_in} * ({driver + driven}/{driven} - 1)",
+      "{going_in} * (100 − {100 * driven - driver}/{driven})",
     ]
     var others: List<Text> = ["{going_in} ÷ {driven}/{driver}", "{going_in} / {driven}/{driver}"]
     for places in 0..=4 {
@@ -162,14 +164,43 @@ test "someone who has the speed right is never marked wrong for how they write i
   }
 }
 
-// A sum of products of fractions, each of which is written in one of the ways that are accepted.
+// A hyphen may join a mixed number, in working that has a real subtraction too.
+test "nor for a hyphen in a mixed number" (units: Rpm, sun: Teeth, ring: Teeth) {
+  for (top, bottom) in [(1, 2), (1, 3), (2, 3)] {
+    going_in = fraction.reduced(units * bottom + top, bottom) else panic("it fits")
+    speed = fraction.reduced(ring, sun + ring)?.times(going_in) else panic("it fits")
+    for custom in Custom.all {
+      for hyphen in ["-", "−", " - "] {
+        mixed = "{custom.write(units)}{hyphen}{top}/{bottom}"
+        expect handed_in(mixed, going_in.written()) fails _
+        for text in [
+          "{mixed} * {ring}/{sun + ring}",
+          "{mixed} * (1{hyphen}{sun}/{sun + ring})",
+          "{mixed} - {mixed} * {sun}/{sun + ring}",
+        ] {
+          rpm = rpm_to_mark(text, speed) catch _ { none }
+          expect (text, rpm else speed) == (text, speed)
+        }
+      }
+    }
+  }
+}
+
+// Products of fractions, each of which is written in one of the ways that are accepted, to add and
+// subtract.
 data Factor { top: u8, bottom: u8, divides: Bool, is_mixed: Bool } where top > 0 and bottom > 0
 type Product = List<Factor> where it.size <= 2
-type Products = List<Product> where 1 <= it.size <= 2
+type Terms = List<(Operator, Product)> where 1 <= it.size <= 3
 
-test "working is worth what plain arithmetic says" (products: Products) {
-  var terms = List<Text>(), top = 0, bottom = 1
-  for product in products {
+table Operator | symbol: Str | sign: Int {
+  plus         | " + "       | 1
+  hyphen       | " - "       | -1
+  minus        | "−"         | -1
+}
+
+test "working is worth what plain arithmetic says, unless it goes below zero" (terms: Terms) {
+  var text = "999", top = i128(999), bottom = i128(1), has_gone_below_zero = false
+  for (operator, product) in terms {
     var term = "1.5", term_top = 3, term_bottom = 2
     for factor in product {
       (a, b) = (factor.top, factor.bottom)
@@ -179,11 +210,19 @@ test "working is worth what plain arithmetic says" (products: Products) {
       term_bottom *= if factor.divides { a } else { b }
     }
 
-    terms.push(term)
-    (top, bottom) = (top * term_bottom + term_top * bottom, bottom * term_bottom)
+    text += "{operator.symbol}{term}"
+    (top, bottom) = (top * term_bottom + operator.sign * term_top * bottom, bottom * term_bottom)
+    if top < 0 { has_gone_below_zero = true }
   }
 
-  typed = read_speed(terms.join(" + "))
-  (plain_top, plain_bottom) = (Nat.from_u64(u64(top)), Nat.from_u64(u64(bottom)))
+  if has_gone_below_zero {
+    expect read_speed(text) fails Unreadable.signed
+    return
+  }
+
+  typed = read_speed(text)
+  (plain_top, plain_bottom) = (natural(top), natural(bottom))
   expect typed.top.mul(plain_bottom) == plain_top.mul(typed.bottom)
 }
+
+fn natural(number: i128) -> Nat { Nat.parse_decimal("{number}") else panic("it's negative") }
