@@ -18,11 +18,14 @@ been tried only in Chromium.
 - The numbers on the drawing are tooth counts, and parts of one color share a shaft. Directions are
   as seen from the input end, which is the side that faces you. Zoom in on a long train.
 - Give a speed as `450`, `37.5`, `400/3` or `133 1/3`, or type your working, such as
-  `600 * 24/(24 + 60)`. One that's out by less than 1 rpm isn't marked, and you're asked for the
+  `1200 * (1 - 30/96)`. One that's out by less than 1 rpm isn't marked, and you're asked for the
   exact speed. That goes for a calculator's digits too, as long as the answer fits in 120 bytes. A
   wrong speed with more digits than can be saved is shown as a simple fraction that's near it.
 - A comma sets off thousands. If it would be the right speed with a decimal comma, as `341,333` is for
-  341 1/3, you're asked to write it again. So you are for `600 / 30/20`, which needs brackets.
+  341 1/3, you're asked to write it again. So you are for `600 / 30/20`, which needs brackets, and for
+  `266-2/3` if the speed is 266 2/3. A wrong speed that subtracts more than eight fractions has too many
+  such readings to try, and is sent back too.
+- Subtract with `-` or `−`. A leading minus, or a subtraction that goes below zero, is sent back.
 - **I'm not sure** hands in what you've filled in. A blank counts as wrong.
 - Only the first answer about the output is scored. A shaft along the way counts as right if both its
   direction and its speed are.
@@ -82,12 +85,12 @@ question are proved never to panic. That nothing else does is only tested.
 
 **A typed speed is taken exactly** (`long_fraction.stet`, `typed_speed.stet`).
 
-- Proved: the sums, products and quotients in typed working are exact. Once the text has been read, a
+- Proved: the sums, differences, products and quotients in typed working are exact. Once the text has been read, a
   right speed is handed in as right, one that's out by less than 1 rpm is sent back, and no other is
   handed in as right.
 - Checked on every call: a wrong speed moves by less than 1 rpm when it's shortened to be saved.
 - Only tested: reading the text as numbers and operators, that a right speed isn't marked wrong for its
-  commas, points or spaces, that a plainly wrong speed under a billion is marked and not refused, and
+  commas, points, hyphens or spaces, that a plainly wrong speed under a billion is marked and not refused, and
   that the form is given the speed of the shaft that it asks about.
 
 **A miss is narrowed to the first misread step** (`search.stet`, `round.stet`, `drill.stet`).

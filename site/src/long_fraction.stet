@@ -32,6 +32,21 @@ pub fn LongFraction.plus(self, other: LongFraction) -> LongFraction {
   }
 }
 
+// Returns none if that would go below zero.
+pub fn LongFraction.minus(self, other: LongFraction) -> LongFraction? {
+  spec exact_top = @top.value() * other.bottom.value() - other.top.value() * @bottom.value()
+  claim (result is none) == (exact_top < 0)
+  claim if result is some(difference) {
+    difference.top.value() == exact_top
+      and difference.bottom.value() == @bottom.value() * other.bottom.value()
+  }
+
+  LongFraction {
+    top: try @top.mul(other.bottom).checked_sub(other.top.mul(@bottom)),
+    bottom: @bottom.mul(other.bottom),
+  }
+}
+
 pub fn LongFraction.times(self, other: LongFraction) -> LongFraction {
   claim result.top.value() == @top.value() * other.top.value()
   claim result.bottom.value() == @bottom.value() * other.bottom.value()

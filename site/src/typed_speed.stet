@@ -2,7 +2,7 @@
 // 600 × 24/(24 + 60). The drill is about reading gears, so the page does the arithmetic.
 import big { Nat }
 import ./fraction { Fraction }
-import ./long_fraction { LongFraction }
+import ./long_fraction { LongFraction, Miss }
 
 pub const longest = 120
 
@@ -11,6 +11,7 @@ pub table Unreadable | advice: Str {
   signed             | "Leave out the minus sign. The direction is a separate answer."
   separators         | "Use a point for decimals, and nothing between thousands."
   bare_fraction      | "Put brackets round a fraction that you divide by, as in 600 / (30/20)."
+  hyphen             | "Write a mixed number with a space and no hyphen, as in 133 1/3."
   too_large          | "That's too long, too large, or divides by zero."
 }
 
@@ -21,7 +22,7 @@ pub fn rpm_to_mark(text: Str, speed: Fraction) -> Fraction? {
   claim if read_speed(text) returns typed {
     match typed.miss_from(speed) {
       :exact => succeeds and result is some(rpm) and rpm.equals(speed.abs())
-      :under_one => succeeds and result is none
+      :under_one => fails or result is none
       // Shortening a wrong speed never makes it right.
       :one_or_more => fails or (result is some(rpm) and not rpm.equals(speed.abs()))
     }
@@ -30,9 +31,17 @@ pub fn rpm_to_mark(text: Str, speed: Fraction) -> Fraction? {
   typed = read_speed(text)
   match typed.miss_from(speed) {
     :exact => speed.abs()
-    :under_one => none
+    :under_one => {
+      if mixed_readings(text).any(it => miss_of(it, speed) == :exact) { fail Unreadable.hyphen }
+      none
+    }
     :one_or_more => {
-      if is_near_with_decimal_commas(text, speed) { fail Unreadable.separators }
+      if is_near(with_decimal_commas(text), speed) { fail Unreadable.separators }
+      if mixed_readings(text)
+          .any(it => is_near(it, speed) or is_near(with_decimal_commas(it), speed)) {
+        fail Unreadable.hyphen
+      }
+
       rpm = typed.shortened() else fail Unreadable.too_large
       proof if rpm.equals(speed.abs()) { long_fraction.is_near_both(typed, rpm, speed) }
       rpm
@@ -40,18 +49,47 @@ pub fn rpm_to_mark(text: Str, speed: Fraction) -> Fraction? {
   }
 }
 
+// Returns none if the text can't be read.
+fn miss_of(text: Str, speed: Fraction) -> Miss? {
+  typed = read_speed(text) catch _ { return none }
+  typed.miss_from(speed)
+}
+
+fn is_near(text: Str, speed: Fraction) -> Bool { miss_of(text, speed) is some(:exact | :under_one) }
+
 // Many people write 341,333 for 341.333, and 1.200 for 1200.
-fn is_near_with_decimal_commas(text: Str, speed: Fraction) -> Bool {
-  swapped = text.split(',').map(piece => piece.replace(".", ",")).join(".")
-  typed = read_speed(swapped) catch _ { return false }
-  typed.miss_from(speed) != :one_or_more
+fn with_decimal_commas(text: Str) -> Text {
+  text.split(',').map(piece => piece.replace(".", ",")).join(".")
+}
+
+// Each minus before a fraction doubles the ways to read a text.
+const most_readings = 256
+
+// Some write 266-2/3 for 266 2/3, and may subtract a fraction in the same working. This returns the
+// text with each choice of one or more of those minus signs as spaces.
+fn mixed_readings(text: Str) -> List<Text> {
+  plain = text.replace("−", "-")
+  pieces = plain.split('-').list()
+  var readings: List<Text> = [pieces[0]]
+  for piece in pieces[1..] {
+    joints: List<Str> = if begins_with_fraction(piece.trim()) { ["-", " "] } else { ["-"] }
+    readings = readings.flat_map(start => joints.map(joint => "{start}{joint}{piece}"))
+    if readings.size > most_readings { fail Unreadable.too_large }
+  }
+
+  readings[1..].list()
+}
+
+fn begins_with_fraction(text: Str) -> Bool {
+  after_number = text[text.bytes.skip(0, number_symbols)..].trim()
+  after_number.starts_with("/") or after_number.starts_with("÷")
 }
 
 pub fn read_speed(text: Str) -> LongFraction {
   if text.size > longest { fail Unreadable.too_large }
-  if text.has('-') or text.contains("−") { fail Unreadable.signed }
 
-  plain = text.lower_ascii().replace("×", "*").replace("x", "*").replace(" / ", "÷")
+  plain =
+    text.lower_ascii().replace("×", "*").replace("x", "*").replace("−", "-").replace(" / ", "÷")
   var reader = Reader { rest: (plain.trim().strip_suffix("rpm") else plain).trim() }
   speed = reader.sum()
   if not reader.rest.is_empty() { fail Unreadable.malformed }
@@ -68,8 +106,15 @@ fn Reader.skip(edit self, symbol: Str) -> Bool {
 
 fn Reader.sum(edit self) -> LongFraction fails Unreadable {
   var total = @product()
-  while @skip("+") { total = total.plus(@product()) }
-  total
+  loop {
+    if @skip("+") {
+      total = total.plus(@product())
+    } else if @skip("-") {
+      total = total.minus(@product()) else fail Unreadable.signed
+    } else {
+      return total
+    }
+  }
 }
 
 fn Reader.product(edit self) -> LongFraction fails Unreadable {
@@ -91,6 +136,7 @@ fn Reader.product(edit self) -> LongFraction fails Unreadable {
 }
 
 fn Reader.factor(edit self) -> LongFraction fails Unreadable {
+  if @skip("-") { fail Unreadable.signed }
   if @skip("(") {
     inner = @sum()
     if not @skip(")") { fail Unreadable.malformed }

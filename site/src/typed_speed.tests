@@ -44,6 +44,8 @@ test "a slip is refused, and never guessed at" {
 
 expect read_speed("-400") fails Unreadable.signed
 expect read_speed("−400") fails Unreadable.signed
+expect read_speed("600 * -2/3") fails Unreadable.signed
+expect read_speed("30 - 96 + 900") fails Unreadable.signed
 expect read_speed("4/0") fails Unreadable.too_large
 expect rpm_to_mark("99999999999999999999", whole(400)) fails Unreadable.too_large
 expect rpm_to_mark("100000 * 100000", whole(400)) fails Unreadable.too_large
@@ -108,6 +110,19 @@ test handed_in {
   "1200 - 300 + 75", "825"    => "975"
   "266-2/3", "265 1/3"        => "265 1/3"
   "266-2/3", "400"            => "265 1/3"
+}
+
+test "a mixed number with a hyphen is sent back with advice about that" {
+  (text, speed) = each(("266-2/3", "266 2/3"), ("341-1/3", "341 1/3"), ("1.066-2/3", "1066 2/3"))
+  expect handed_in(text, speed) fails Unreadable.hyphen
+}
+
+expect handed_in("320 - 1/3", "320") == "ask again"
+
+test "a wrong speed is marked, unless there are too many ways to read it" {
+  expect handed_in("900{"-1/2".repeat(8)}", "320") == "896"
+  expect handed_in("900{"-1/2".repeat(each(9, 29))}", "320") fails Unreadable.too_large
+  expect handed_in("900{"-1/2".repeat(29)}", "885 1/2") == "885 1/2"
 }
 
 table Custom  | thousands: Str | point: Str {
@@ -199,7 +214,7 @@ table Operator | symbol: Str | sign: Int {
 }
 
 test "working is worth what plain arithmetic says, unless it goes below zero" (terms: Terms) {
-  var text = "999", top = i128(999), bottom = i128(1), has_gone_below_zero = false
+  var text = "4", top = i128(4), bottom = i128(1), has_gone_below_zero = false
   for (operator, product) in terms {
     var term = "1.5", term_top = 3, term_bottom = 2
     for factor in product {
