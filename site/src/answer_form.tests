@@ -16,3 +16,12 @@ test "a speed below zero is sent back unmarked" {
     == ["Leave out the minus sign. The direction is a separate answer."]
   expect text_of(tab, ".score") == "Direction 0 of 0 | Ratio 0 of 0"
 }
+
+test "not being sure hands in half-finished working as a blank, with the direction" {
+  tab = open_tab("/")
+  tab.click("Anticlockwise")
+  tab.type("How fast?", "900 * 16/")
+  tab.click("I'm not sure")
+  expect text_of(tab, ".last-attempt .mark") == "Direction right | Ratio wrong"
+  expect text_of(tab, "#prompt") == "Try halfway. How does B turn?"
+}
