@@ -26,7 +26,9 @@ been tried only in Chromium.
   `266-2/3` if the speed is 266 2/3. A wrong speed that subtracts more than eight fractions has too many
   such readings to try, and is sent back too.
 - Subtract with `-` or `−`. A leading minus, or a subtraction that goes below zero, is sent back.
-- **I'm not sure** hands in what you've filled in. A blank counts as wrong.
+- **I'm not sure** hands in what you've filled in. A blank counts as wrong, and so does working that
+  lacks a number or a closing bracket, or text with no digits. Anything else that Check would send back
+  may be a right speed, so it's sent back here too.
 - Only the first answer about the output is scored. A shaft along the way counts as right if both its
   direction and its speed are.
 - If all of those are right, you get a second try at the output, from the shaft before it. If either

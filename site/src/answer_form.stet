@@ -2,7 +2,7 @@
 import ./chips { Arrow }
 import ./fraction { Fraction }
 import ./marking { Answer, Direction }
-import ./typed_speed { read_speed, rpm_to_mark }
+import ./typed_speed { is_unfinished, read_speed, rpm_to_mark }
 import ./wording
 
 // `speed` is the true one, which is only used to catch an answer that has been rounded.
@@ -22,11 +22,15 @@ pub view AnswerForm(speed: Fraction, on.answer: Answer) {
   }
 
   // Sends whatever has been filled in, so that a part that's known still earns its mark.
-  fn send() {
-    if @typed.is_blank() {
-      return on.answer(Answer { direction: @direction, rpm: none })
+  fn give_up() {
+    if is_unfinished(@typed) {
+      on.answer(Answer { direction: @direction, rpm: none })
+    } else {
+      send()
     }
+  }
 
+  fn send() {
     rpm = rpm_to_mark(@typed, speed) catch unreadable {
       @problem = unreadable.advice
       return
@@ -73,7 +77,7 @@ pub view AnswerForm(speed: Fraction, on.answer: Answer) {
     if @problem is some(message) { <p class="alert warning" role="alert">{message}</p> }
     <div class="buttons">
       <button class="primary">"Check"</button>
-      <button type="button" class="ghost" on.click={send()}>"I'm not sure"</button>
+      <button type="button" class="ghost" on.click={give_up()}>"I'm not sure"</button>
     </div>
   </form>
 }

@@ -31,6 +31,7 @@ test "wherever the working is left off, not being sure hands it in" {
   set_time_limit(120s)
   working = each("1200 x (1 − 30 / 96)", "(266 2/3) ÷ 4.5 + 9")
   tab = open_alone(:sun_held)
+  tab.set_frame_rate(4)
   unanswered = tab.stored(:local, storage_key) else panic("it was saved")
   var typed = ""
   for key in working.chars {

@@ -85,12 +85,39 @@ fn begins_with_fraction(text: Str) -> Bool {
   after_number.starts_with("/") or after_number.starts_with("÷")
 }
 
+// Whether a number or a closing bracket is still to come. Other text that can't be read, such as
+// -320 or 37,5, may be a right speed.
+pub fn is_unfinished(text: Str) -> Bool {
+  words = in_plain_symbols(text).replace("÷", "/").words().list().map(word => Text(word))
+  symbols = words.join("").into_bytes()
+  if not symbols.any(it => it.is_digit()) { return true }
+  if symbols.any(it => it is 'a'..='z') { return false }
+
+  for at, symbol in symbols {
+    is_last_or_gap = symbols.get(at + 1) is none | some('*' | '/' | ')' | '?')
+    if symbol is '+' | '-' | '*' | '/' | '(' and is_last_or_gap { return true }
+  }
+
+  // A mixed number may stop short, as "266 2" does. With three digits, it might be thousands.
+  if words is [.., units, top] and units[units.size - 1].is_digit() {
+    if top.size < 3 and top.parse_digits(10) is not none { return true }
+  }
+
+  symbols.count(it => it == '(') > symbols.count(it => it == ')')
+}
+
+// Gives each operator one spelling, and drops the unit.
+fn in_plain_symbols(text: Str) -> Text {
+  plain =
+    text.lower_ascii().replace("×", "*").replace("x", "*").replace("−", "-").replace(" / ", "÷")
+  (plain.trim().strip_suffix("rpm") else plain).trim()
+}
+
 pub fn read_speed(text: Str) -> LongFraction {
   if text.size > longest { fail Unreadable.too_large }
 
-  plain =
-    text.lower_ascii().replace("×", "*").replace("x", "*").replace("−", "-").replace(" / ", "÷")
-  var reader = Reader { rest: (plain.trim().strip_suffix("rpm") else plain).trim() }
+  plain = in_plain_symbols(text)
+  var reader = Reader { rest: plain }
   speed = reader.sum()
   if not reader.rest.is_empty() { fail Unreadable.malformed }
   speed
