@@ -148,6 +148,18 @@ test "a damaged save starts the drill afresh" {
   expect text_of(tab, "#prompt") == "Right on both counts"
 }
 
+const lost_notice = "Your saved record couldn't be read, so the drill has started afresh."
+
+test "a damaged save is owned up to until the next answer, and a first visit has no notice" {
+  tab = open_tab("/")
+  expect not tab.is_visible(lost_notice)
+  tab.store(:local, storage_key, `{"level":`)
+  tab.reload()
+  expect tab.is_visible(lost_notice) and text_of(tab, ".teeth") == "16 | 30 | 32 | 45"
+  answer(tab, :anticlockwise, "230")
+  expect not tab.is_visible(lost_notice)
+}
+
 test "the longest train fits a phone, and so does its verdict" {
   tab = open_tab("/")
   tab.resize(360, 740)
