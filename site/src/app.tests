@@ -1,5 +1,9 @@
+import json
 import test_tabs { css, open_tab, role, wait }
-import ./driver { answer, answer_correctly, open_level, saved_drill, storage_key, text_of }
+import ./drill { Drill }
+import ./driver {
+  answer, answer_correctly, open_level, open_saved, saved_drill, storage_key, text_of,
+}
 import ./marking { Direction }
 
 with test_tabs
@@ -158,6 +162,35 @@ test "a damaged save is owned up to until the next answer, and a first visit has
   expect tab.is_visible(lost_notice) and text_of(tab, ".teeth") == "16 | 30 | 32 | 45"
   answer(tab, :anticlockwise, "230")
   expect not tab.is_visible(lost_notice)
+}
+
+test "however a save is damaged, and whatever comes first, only an answer ends the notice" {
+  set_time_limit(120s)
+  whole = json.encode(Drill(7))
+  damaged = each("", "null", whole[..whole.size - 1], whole.replace("7", "-7"))
+  is_storage_full = each(false, true)
+  tab = open_saved(damaged)
+  tab.set_storage_full(is_storage_full)
+  answer(tab, :anticlockwise, "319.9")
+  expect tab.is_visible(lost_notice)
+  tab.click("Rings")
+  expect tab.is_visible(lost_notice)
+  tab.reload()
+  expect tab.is_visible(lost_notice)
+
+  tab.click("I'm not sure")
+  expect not tab.is_visible(lost_notice)
+  tab.click("Start over")
+  tab.click("Erase")
+  expect not tab.is_visible(lost_notice)
+}
+
+test "an answer in one tab ends the notice in another" {
+  (one, other) = (open_saved("\{"), open_tab("/"))
+  other.click("Rings")
+  expect one.is_visible(lost_notice) and other.is_visible(lost_notice)
+  one.click("I'm not sure")
+  expect not one.is_visible(lost_notice) and not other.is_visible(lost_notice)
 }
 
 test "the longest train fits a phone, and so does its verdict" {
