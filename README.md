@@ -41,7 +41,8 @@ been tried only in Chromium.
   halving skipped.
 - Two or three right answers finish a level, and the last level goes on for ever. You can jump to any
   level, except while a miss is being narrowed down. Practice that's due comes after that gearbox.
-- Your place and your record are saved in the browser after each answer, and shared by its tabs.
+- Your place and your record are saved in the browser after each answer, and shared by its tabs. If
+  they can't be read, the drill starts afresh, and says so until your next answer.
 
 ## Limits
 

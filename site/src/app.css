@@ -4,6 +4,7 @@ header { display: flex; flex-wrap: wrap; align-items: center; justify-content: s
 h1 { display: flex; align-items: center; gap: 0.5rem; font-size: 1.4rem; font-weight: 800; }
 hgroup p { margin: 0; font-size: 0.85rem; }
 h1 :global(svg) { width: 1.7rem; height: 1.7rem; color: var(--primary-text); }
+.alert { margin: 0; }
 
 .workshop {
   display: grid;

@@ -19,6 +19,11 @@ view Page() {
       </hgroup>
       <Levels/>
     </header>
+    if state.has_lost_record {
+      <p class="alert warning" role="status">
+        "Your saved record couldn't be read, so the drill has started afresh."
+      </p>
+    }
     <div class="workshop">
       <Bench key={state.drill.seed} round={state.round}/>
       <Panel/>

@@ -18,6 +18,7 @@ pub type Drill {
   answers: List<Answer>,
   // This is false if the answers were saved by a version of the page that had no second tries.
   has_second_tries: Bool = false,
+  pub readonly replaces_lost_record: Bool = false,
 }
   // Nothing lets a learner off practice but solving that very practice, a stage at a time.
   claim every pub method {
@@ -201,6 +202,8 @@ pub fn Drill.choose_level(edit self, level: Level, seed: u32) {
   @level = level
   @deal(:lesson(level, @passed(level)), seed)
 }
+
+pub fn Drill.note_lost_record(edit self) { @replaces_lost_record = true }
 
 fn Drill.deal(edit self, order: Order, seed: u32) {
   (@order, @seed, @answers) = (order, seed_to_deal(order, seed), [])

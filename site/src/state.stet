@@ -13,6 +13,13 @@ live saved = storage.slot("which-way-how-fast", Drill(first_seed))
 pub live drill = @saved.value
 pub live round = @drill.round()
 
+// Whether to say that the saved record couldn't be read. That lasts until the next answer.
+pub live has_lost_record = if @saved.found is some(found) {
+  found.replaces_lost_record and found.scores.gearboxes == 0
+} else {
+  @saved.is_unreadable
+}
+
 pub fn answer(turn: Turn, given: Answer) { @saved.change(it => it.answer(turn, given)) }
 
 pub fn deal_next() {
@@ -22,7 +29,13 @@ pub fn deal_next() {
 
 pub fn choose_level(level: Level) {
   seed = new_seed()
-  @saved.change(it => it.choose_level(level, seed))
+
+  // This saves over any damaged text, so the drill has to remember it.
+  was_lost = @has_lost_record
+  @saved.change(it => {
+    if was_lost { it.note_lost_record() }
+    it.choose_level(level, seed)
+  })
 }
 
 pub fn start_over() { @saved.set(Drill(new_seed())) }
