@@ -24,6 +24,14 @@ test "direction and ratio have their own scores, and a slip is put down to its a
   expect figures(tab, 1) == "2 | 0 | 0 | Clear" and figures(tab, 2) == "2 | 1 | 0 | Clear"
 }
 
+test "an arrangement that was read correctly in a missed gearbox isn't solved yet" {
+  tab = open_tab("/")
+  answer(tab, :anticlockwise, "230")
+  answer(tab, :anticlockwise, "480")
+  answer(tab, :clockwise, "512")
+  expect figures(tab, 1) == "0 | 0 | 0 | Not solved yet"
+}
+
 test "starting over asks first" {
   tab = open_tab("/")
   answer(tab, :anticlockwise, "320")
