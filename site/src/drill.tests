@@ -4,7 +4,7 @@ import ./practice { Due }
 import ./scores { Tally }
 
 // Answers the open question, with each part right or left blank.
-fn reply(edit drill: Drill, direction: Bool, ratio: Bool) {
+pub fn reply(edit drill: Drill, direction: Bool, ratio: Bool) {
   round = drill.round()
   :asking(question) = round.stage() else return
   speed = round.train.speeds[question.shaft]

@@ -1,4 +1,6 @@
 import test_tabs { css, open_tab }
+import ./drill { reply }
+import ./recipe { Level }
 import ./driver { answer, answer_correctly, figures, text_of }
 
 with test_tabs
@@ -56,4 +58,25 @@ test "each arrangement has a row, with its own rule" {
   tab = open_tab("/")
   expect tab.texts(css("tbody td:nth-child(1)")) == Arrangement.all.map(it => Text(it.title))
   expect tab.texts(css("tbody td:nth-child(2)")) == Arrangement.all.map(wording.rule)
+}
+
+test "after any answers, a standing says just what its row's count and the practice bear out" (
+  level: Level,
+  seed: u32,
+  are_right: List<Bool>,
+) {
+  var drill = Drill(seed)
+  drill.choose_level(level, seed)
+  for is_right in are_right {
+    reply(edit drill, true, is_right)
+    drill.deal_next(drill.seed +% 1)
+  }
+
+  for arrangement in Arrangement.all {
+    row = row_for(drill, arrangement)
+    expect row.standing.starts_with("Due") == (drill.practice.due(arrangement) != :nothing)
+    if not row.is_due {
+      expect row.standing == if row.solved == 0 { "Not solved yet" } else { "Clear" }
+    }
+  }
 }
