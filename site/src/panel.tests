@@ -37,7 +37,7 @@ test "a right second try blames nothing and solves nothing, and the train runs" 
   expect text_of(tab, ".stop .right, .stop .wrong") == "right | right | right on second try"
   expect tab.count(css(".fault, .faulty, .passed")) == 0
   expect text_of(tab, ".score") == "Direction 1 of 1 | Ratio 0 of 1"
-  for row in [1, 2] { expect figures(tab, row) == "0 | 0 | 0 | Not met yet" }
+  for row in [1, 2] { expect figures(tab, row) == "0 | 0 | 0 | Not solved yet" }
 
   at_first = tab.attribute(css(".face.shaft-3"), "transform")
   wait(200ms)
@@ -52,7 +52,8 @@ test "a wrong second try is the answer that's explained and counted" {
   answer(tab, :anticlockwise, "450 * 45/32")
   expect text_of(tab, "#prompt") == "It went wrong from C to D"
   expect text_of(tab, ".slip") == "You said 632 13/16 rpm. That's the ratio upside down."
-  expect figures(tab, 1) == "0 | 0 | 0 | Not met yet" and figures(tab, 2) == "0 | 0 | 1 | Due alone"
+  expect figures(tab, 1) == "0 | 0 | 0 | Not solved yet"
+    and figures(tab, 2) == "0 | 0 | 1 | Due alone"
 }
 
 test "after the wrong direction, the last step is blamed with no further question" {

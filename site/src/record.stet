@@ -32,7 +32,7 @@ fn row_for(drill: Drill, arrangement: Arrangement) -> Row {
     standing: match drill.practice.due(arrangement) {
       :alone => "Due alone"
       :among => "Due among others"
-      :nothing => if tally is none { "Not met yet" } else { "Clear" }
+      :nothing => if tally is none { "Not solved yet" } else { "Clear" }
     },
     is_due: drill.practice.due(arrangement) != :nothing,
   }

@@ -8,7 +8,7 @@ with test_tabs
 test "direction and ratio have their own scores, and a slip is put down to its arrangement" {
   tab = open_tab("/")
   expect text_of(tab, ".score") == "Direction 0 of 0 | Ratio 0 of 0"
-  expect figures(tab, 2) == "0 | 0 | 0 | Not met yet"
+  expect figures(tab, 2) == "0 | 0 | 0 | Not solved yet"
 
   answer(tab, :clockwise, "320")
   answer(tab, :anticlockwise, "480")
