@@ -1,6 +1,6 @@
 import test_tabs { BoundingBox, BrowserTab, css, open_tab }
 import ./arrangement { Arrangement }
-import ./driver { answer, open_alone, text_of }
+import ./driver { answer, open_alone, open_level, text_of }
 
 with test_tabs
 
@@ -74,4 +74,16 @@ test "the line from an idler's letter leads toward that idler" {
     line = place_of(tab, css(".shaft-label.shaft-{shaft} .leader"))
     expect (line - hub).length() < (letter - hub).length()
   }
+}
+
+// The size of each tooth count's type on the screen. Its pill is 10.5 high where that's 8.
+fn count_sizes(tab: BrowserTab) -> List<F64> {
+  tab.bounding_boxes(css(".teeth rect")).map(pill => pill.height * 8.0 / 10.5)
+}
+
+test "on a phone, a transmission's tooth counts are 11 px high, and the page stays put" {
+  tab = open_level(:transmissions, 1)
+  tab.resize(390, 800)
+  expect count_sizes(tab).size == 10 and count_sizes(tab).all(size => size >= 11.0)
+  expect not tab.overflows_horizontally(css("html"))
 }
