@@ -37,9 +37,12 @@ pub fn open_level(level: Level, seed: u32) -> BrowserTab {
 //     ring_held      a sun of 30, planets of 18 and a ring of 66     B   375
 //     sun_held       the same set                                    B   825
 //     carrier_held   a sun of 18, planets of 21 and a ring of 60     B  -360
-pub fn open_alone(focus: Arrangement) -> BrowserTab {
-  drill = Drill(1)
-  open_saved(json.encode(drill).replace(json.encode(drill.order), json.encode(Order.alone(focus))))
+pub fn open_alone(focus: Arrangement) -> BrowserTab { open_saved(saved_at(:alone(focus), 1)) }
+
+// The save of a new drill that has just been dealt this gearbox.
+pub fn saved_at(order: Order, seed: u32) -> Text {
+  drill = Drill(seed)
+  json.encode(drill).replace(json.encode(drill.order), json.encode(order))
 }
 
 pub fn open_saved(saved: Str) -> BrowserTab {

@@ -1,6 +1,7 @@
 import test_tabs { BoundingBox, BrowserTab, css, open_tab }
 import ./arrangement { Arrangement }
-import ./driver { answer, open_alone, open_level, text_of }
+import ./driver { answer, open_alone, open_level, saved_at, storage_key, text_of }
+import ./samples { every_order }
 
 with test_tabs
 
@@ -86,4 +87,21 @@ test "on a phone, a transmission's tooth counts are 11 px high, and the page sta
   tab.resize(390, 800)
   expect count_sizes(tab).size == 10 and count_sizes(tab).all(size => size >= 11.0)
   expect not tab.overflows_horizontally(css("html"))
+}
+
+test "on a phone, every kind of gearbox has tooth counts that can be read, and none overlap" {
+  set_time_limit(120s)
+  tab = open_tab("/")
+  tab.resize(390, 800)
+  for seed, order in every_order() {
+    tab.store(:local, storage_key, saved_at(order, u32(seed)))
+    expect (order, count_sizes(tab).filter(size => size < 11.0)) == (order, [])
+    expect not tab.overflows_horizontally(css("html"))
+
+    pills = tab.bounding_boxes(css(".teeth rect"))
+    letters = tab.bounding_boxes(css(".shaft-label .badge"))
+    for at, pill in pills {
+      expect (order, (pills[..at] + letters).count(other => other.overlaps(pill))) == (order, 0)
+    }
+  }
 }
