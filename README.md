@@ -16,7 +16,9 @@ been tried only in Chromium.
 ## Using it
 
 - The numbers on the drawing are tooth counts, and parts of one color share a shaft. Directions are
-  as seen from the input end, which is the side that faces you. Zoom in on a long train.
+  as seen from the input end, which is the side that faces you. Zoom in on a long train. On a phone,
+  tooth counts are at least 11 px high, and a train that doesn't fit scrolls sideways, says so, and
+  moves to the shaft or the step that a miss has led to.
 - Give a speed as `450`, `37.5`, `400/3` or `133 1/3`, or type your working, such as
   `1200 * (1 - 30/96)`. One that's out by less than 1 rpm isn't marked, and you're asked for the
   exact speed. That goes for a calculator's digits too, as long as the answer fits in 120 bytes. A
@@ -139,7 +141,7 @@ It's all in site/src, with each file's tests and styles beside it.
 | Marking and narrowing | long_fraction, typed_speed, marking, search, round, slip |
 | What comes next | practice, scores, drill, and state, which saves it |
 | Geometry | part, plane, scene, outline, and motion, which says how a part has to move |
-| Views | app, levels, bench, drawing, labels, trace, panel, answer_form, verdict, record, chips, and wording for their text |
+| Views | app, levels, bench, viewer, drawing, labels, trace, panel, answer_form, verdict, record, chips, and wording for their text |
 
 A saved round is a seed and the answers so far, so a change to the generator changes the gearbox of
 anyone who's in the middle of one. A change to the order of the questions would put their answers to

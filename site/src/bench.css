@@ -1,7 +1,7 @@
 .stage {
   grid-area: stage;
   display: grid;
-  grid-template-rows: 1fr auto;
+  grid-template: 1fr auto / minmax(0, 1fr);
   align-items: center;
   background:
     linear-gradient(rgb(255 255 255 / 0.03) 1px, transparent 1px) center / 28px 28px,

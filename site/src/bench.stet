@@ -1,11 +1,11 @@
 // The gearbox that's being read. It stands still until the round is over, and then it runs.
 import icons { Icon }
-import extra/zoomable { Zoomable }
 import ./drawing { Drawing, Emphasis }
 import ./round { Round }
 import ./scene { scene_of }
 import ./trace { Trace }
 import ./train { Train }
+import ./viewer { Viewer }
 
 // How many times slower than usual each notch of the slider is.
 const notches = [4.0, 2.0, 1.0, 0.5]
@@ -34,9 +34,9 @@ pub view Bench(round: Round) {
   }
 
   <div id="stage" class="stage dark">
-    <Zoomable label="Gearbox">
+    <Viewer emphasis={@emphasis}>
       <Drawing train={round.train} emphasis={@emphasis} minutes={@minutes}/>
-    </Zoomable>
+    </Viewer>
     <div class="controls">
       if round.is_over() {
         <button class="plain" on.click={@is_playing = not @is_playing}>

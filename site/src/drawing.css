@@ -5,6 +5,11 @@
   .drawing { height: min(74vw, 25rem); padding-bottom: 2rem; }
 }
 
+/* On a phone a unit of the drawing gets at least a pixel, so that its numbers can be read. */
+@media (width < 44rem) {
+  .drawing { min-width: var(--width); min-height: calc(var(--height) + 2rem); }
+}
+
 .part { --metal: var(--paint); }
 .part.faded { --metal: color-mix(in oklab, var(--paint) 22%, var(--stage)); }
 .part path { fill: var(--metal); fill-rule: evenodd; stroke-linejoin: round; transition: fill 0.3s; }

@@ -31,6 +31,8 @@ pub view Drawing(train: Train, emphasis: Emphasis, minutes: F64) {
     role="img"
     aria-label={wording.description(train)}
     style.--label-size={max(@width / 520.0, @height / 270.0)}
+    style.--width="{@width}px"
+    style.--height="{@height}px"
   >
     <g transform="scale({squash} 1)">
       // The output is the furthest away, so it's painted first.

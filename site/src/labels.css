@@ -1,7 +1,8 @@
 /* Labels keep their size on the screen, until they'd be so large that they hid the gears. */
 .label { scale: min(var(--label-size), 1.15); }
 @media (width < 44rem) {
-  .label { scale: min(var(--label-size) * 2, 1.55); }
+  /* A unit is at least a pixel here, so a tooth count is over 11 px. */
+  .label { scale: clamp(1.4, var(--label-size) * 2, 1.55); }
 }
 
 text { font-size: 8px; font-weight: 700; text-anchor: middle; dominant-baseline: central; }

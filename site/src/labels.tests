@@ -101,7 +101,15 @@ test "on a phone, every kind of gearbox has tooth counts that can be read, and n
     pills = tab.bounding_boxes(css(".teeth rect"))
     letters = tab.bounding_boxes(css(".shaft-label .badge"))
     for at, pill in pills {
-      expect (order, (pills[..at] + letters).count(other => other.overlaps(pill))) == (order, 0)
+      expect (order, pills[..at].count(other => other.overlaps(pill))) == (order, 0)
+      expect (order, letters.count(letter => touches(pill, letter))) == (order, 0)
     }
   }
+}
+
+// A pill's ends and a letter's badge are round, so the corners of their boxes may cross.
+fn touches(pill: BoundingBox, badge: BoundingBox) -> Bool {
+  between = middle(pill) - middle(badge)
+  across = max(between.x.abs() - (pill.width - pill.height) / 2.0, 0.0)
+  across.hypot(between.y) < (pill.height + badge.height) / 2.0
 }

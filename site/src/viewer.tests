@@ -1,0 +1,108 @@
+import test_tabs { BoundingBox, BrowserTab, becomes_true, css, open_blank_tab, open_tab, wait }
+import ./driver { answer, open_level, saved_at, storage_key }
+import ./marking { Direction }
+
+with test_tabs
+
+const hint = "Scroll sideways for the rest"
+
+// This is the transmission of five steps that drawing.tests works out.
+fn open_on_phone() -> BrowserTab {
+  tab = open_blank_tab()
+  tab.add_touch_screen()
+  tab.resize(390, 800)
+  tab.store(:local, storage_key, saved_at(:lesson(:transmissions, 0), 1))
+  tab.visit("/")
+  tab
+}
+
+fn is_in_frame(tab: BrowserTab, box: BoundingBox) -> Bool {
+  frame = tab.bounding_box(css(".zoomable-frame"))
+  frame.x <= box.x
+    and box.x + box.width <= frame.x + frame.width
+    and frame.y <= box.y
+    and box.y + box.height <= frame.y + frame.height
+}
+
+fn shows(tab: BrowserTab, selector: Str) -> Bool {
+  is_in_frame(tab, tab.bounding_box(css(selector)))
+}
+
+fn swipe(tab: BrowserTab, from: F64, to: F64) {
+  tab.finger_down(css("#stage"), from, 120.0)
+  tab.finger_move(css("#stage"), to, 120.0)
+  tab.finger_up()
+  wait(200ms)
+}
+
+test "on a phone, a finger brings every tooth count into view, and the page doesn't move" {
+  tab = open_on_phone()
+  expect shows(tab, ".shaft-0 .badge") and not shows(tab, ".shaft-5 .badge")
+
+  var seen = Set<Int>()
+  for _ in 0..3 {
+    for at, pill in tab.bounding_boxes(css(".teeth rect")) {
+      if is_in_frame(tab, pill) { seen.add(at) }
+    }
+
+    swipe(tab, 300.0, 80.0)
+  }
+
+  expect seen.size == 10 and shows(tab, ".shaft-5 .badge")
+  expect not tab.overflows_horizontally(css("html"))
+}
+
+test "the drawing says that it scrolls, just when it does" {
+  tab = open_level(:transmissions, 1)
+  expect not tab.is_visible(hint)
+  tab.resize(390, 800)
+  wait(100ms)
+  expect tab.is_visible(hint)
+
+  short = open_tab("/", browser: "another")
+  short.resize(390, 800)
+  wait(100ms)
+  expect not short.is_visible(hint) and not short.overflows_horizontally(css("#scroller"))
+}
+
+test "the drawing scrolls to each shaft that a miss leads to, and then to the fault" {
+  tab = open_on_phone()
+  answer(tab, :anticlockwise, "341 1/3")
+  for (direction, speed) in [
+    (Direction.clockwise, "266 2/3"),
+    (:anticlockwise, "160"),
+    (:anticlockwise, "480"),
+    (:anticlockwise, "200"),
+  ] {
+    expect shows(tab, ".asked")
+    answer(tab, direction, speed)
+  }
+
+  expect shows(tab, ".fault") and not shows(tab, ".shaft-0 .badge")
+  tab.click("Next gearbox")
+  expect shows(tab, ".shaft-0 .badge")
+}
+
+test "once it's zoomed in, a finger pans to the edge of what was in view" {
+  tab = open_on_phone()
+  tab.click("Zoom in")
+  wait(1s)
+  expect not shows(tab, ".shaft-0 .badge") and not tab.is_visible(hint)
+  swipe(tab, 60.0, 340.0)
+  expect shows(tab, ".shaft-0 .badge")
+}
+
+test "the arrow keys scroll it too" {
+  tab = open_on_phone()
+  tab.press_in(css("#scroller"), "right")
+  expect becomes_true(5s, () => tab.bounding_box(css(".drawing")).x < 0.0)
+}
+
+test "a pinch still zooms in" {
+  tab = open_on_phone()
+  width = tab.bounding_box(css(".drawing")).width
+  tab.finger_down(css("#stage"), 150.0, 120.0)
+  tab.finger_down(css("#stage"), 210.0, 120.0, finger: 2)
+  tab.finger_move(css("#stage"), 330.0, 120.0, finger: 2)
+  expect tab.bounding_box(css(".drawing")).width > 2.0 * width
+}
