@@ -149,3 +149,9 @@ test "the red circle is on the mesh that was misread" {
   expect tab.bounding_box(css(".shaft-label.shaft-4 .badge")).x < circle.x
   expect circle.x < tab.bounding_box(css(".teeth", text: "45")).x
 }
+
+test "the rod that drives a set's ring stops short of its held sun" {
+  tab = open_alone(:sun_held)
+  rod = tab.bounding_box(css(".rod.shaft-0"))
+  expect rod.x + rod.width < tab.bounding_box(css(".face.held")).x
+}
