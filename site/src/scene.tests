@@ -124,3 +124,16 @@ test "the circle round a faulty planetary set takes in all of it" {
     }
   }
 }
+
+// A rod comes in at the front, so it seems to drive whatever it's drawn over.
+test "a rod never ends over a gear that it doesn't drive" (order: Order, seed: u32) {
+  scene = scene_of(generate(order, seed))
+  for plane in scene.planes {
+    end = scene.shafts[plane.first_step].to
+    for part in plane.parts {
+      if part.shape is :gear(_) and part.mount != Mount.shaft(plane.first_step) {
+        expect (end - part.center_at(0.0)).length() > part.shape.outer_radius()
+      }
+    }
+  }
+}
