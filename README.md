@@ -16,7 +16,8 @@ been tried only in Chromium.
 ## Using it
 
 - The numbers on the drawing are tooth counts, and parts of one color share a shaft. Directions are
-  as seen from the input end, which is the side that faces you. Zoom in on a long train. On a phone,
+  as seen from the input end, which is the side that faces you. If a set's sun is held, its rod ends in a
+  fork that drives the ring. Zoom in on a long train. On a phone,
   tooth counts are at least 11 px high, and a train that doesn't fit scrolls sideways, says so, and
   moves to the shaft or the step that a miss has led to.
 - Give a speed as `450`, `37.5`, `400/3` or `133 1/3`, or type your working, such as

@@ -1,6 +1,6 @@
 // Draws a train as it's seen from the input end, and a little to one side.
 import ./labels { PlaneLabels, ShaftLabel }
-import ./outline { outline }
+import ./outline { fork_arms, outline }
 import ./part { Mount, Part, polar }
 import ./plane { Plane }
 import ./scene { Bounds, Scene, Shaft, scene_of }
@@ -98,8 +98,30 @@ view PlaneParts(plane: Plane, steps: List<Int>?, minutes: F64) {
     </g>
   }
   for at, part in @toothed + @in_front key at {
-    <Slice part={part} steps={steps} minutes={minutes}/>
+    if part.shape is :spokes(ring) and part.stand_off > 0.0 {
+      <Fork part={part} ring={ring} steps={steps} minutes={minutes}/>
+    } else {
+      <Slice part={part} steps={steps} minutes={minutes}/>
+    }
   }
+}
+
+// The spokes that reach from a ring to a hub in front of it.
+view Fork(part: Part, ring: Int, steps: List<Int>?, minutes: F64) {
+  <g
+    class="part face fork {paint(part.mount)}"
+    class.faded={is_faded(part, steps)}
+    transform="translate({part.axis.x} {part.axis.y})"
+  >
+    for at, path in fork_arms(ring, part.stand_off, part.angle_at(minutes)) key at {
+      <path d={path}/>
+    }
+    <circle class="hub" cx={-part.stand_off} r="7"/>
+  </g>
+}
+
+fn is_faded(part: Part, steps: List<Int>?) -> Bool {
+  steps is some(shown) and not part.steps.any(step => shown.has(step))
 }
 
 view Slice(
@@ -110,7 +132,6 @@ view Slice(
   is_backing: Bool = false,
 ) {
   live path = outline(part.shape)
-  live is_faded = steps is some(shown) and not part.steps.any(step => shown.has(step))
   live center = part.center_at(minutes)
 
   <g
@@ -118,7 +139,7 @@ view Slice(
     class.side={is_side}
     class.backing={is_backing}
     class.face={not is_side and not is_backing}
-    class.faded={@is_faded}
+    class.faded={is_faded(part, steps)}
     transform="translate({@center.x.to_fixed(2)} {@center.y.to_fixed(2)}) rotate({part.angle_at(minutes).to_fixed(2)})"
   >
     <path d={@path}/>

@@ -155,3 +155,20 @@ test "the rod that drives a set's ring stops short of its held sun" {
   rod = tab.bounding_box(css(".rod.shaft-0"))
   expect rod.x + rod.width < tab.bounding_box(css(".face.held")).x
 }
+
+test "a fork joins that rod to the ring's rim, clear of the sun, and turns with the ring" {
+  tab = open_alone(:sun_held)
+  (rod, hub) = (tab.bounding_box(css(".rod.shaft-0")), tab.bounding_box(css(".fork .hub")))
+  (sun, on_rim) = (tab.bounding_box(css(".face.held")), tab.bounding_box(css(".teeth", text: "66")))
+  [lower, upper] = tab.bounding_boxes(css(".fork.shaft-0 path")) else panic("it has two arms")
+  expect hub.x < rod.x + rod.width < hub.x + hub.width < sun.x - sun.width / 2.0
+  expect lower.overlaps(hub) and upper.overlaps(hub)
+  expect on_rim.y < upper.y < on_rim.y + on_rim.height and upper.overlaps(on_rim)
+  expect lower.height.is_near(upper.height, 0.1) and lower.y > upper.y + sun.height
+
+  // Clockwise takes the upper arm's tip to the right, and leaves the hub where it is.
+  answer(tab, :clockwise, "825")
+  wait(500ms)
+  expect tab.bounding_boxes(css(".fork path"))[1].width > upper.width + 40.0
+  expect tab.bounding_box(css(".fork .hub")).x == hub.x
+}

@@ -15,7 +15,7 @@ view At(place: Point, children: view()) {
 }
 
 pub view PlaneLabels(train: Train, plane: Plane, minutes: F64) {
-  if train.steps[plane.first_step] is :planetary(set) { <HeldLabel set={set} axis={plane.entry}/> }
+  if train.steps[plane.first_step] is :planetary(set) { <HeldLabel set={set} axis={plane.exit}/> }
   for at, part in plane.parts key at {
     // The planets are all alike, so only the first is labeled.
     if part.orbit is some(orbit) and orbit.start != first_planet { continue }

@@ -46,6 +46,18 @@ fn spoke(radius: F64, angle: F64) -> Text {
   "M{corners.map(written).join("L")}Z"
 }
 
+// Spokes whose hub stands off from their ring make a fork. That isn't flat, so it's drawn afresh at
+// each `angle`, as a path for each of its two arms.
+pub fn fork_arms(ring: Int, stand_off: F64, angle: F64) -> List<Text> {
+  hub = Point { x: -stand_off }
+  [0.0, 180.0].map(turn => {
+    end = polar(F64(ring) + rim_width * 0.6, angle + turn)
+    across = (end - hub).angle() + 90.0
+    (wide, narrow) = (polar(3.0, across), polar(2.0, across))
+    "M{[hub + wide, end + narrow, end - narrow, hub - wide].map(written).join("L")}Z"
+  })
+}
+
 fn circle(center: Point, radius: F64) -> Text {
   (left, right) = (center - Point { x: radius }, center + Point { x: radius })
   arc = "A{radius.to_fixed(2)} {radius.to_fixed(2)} 0 0 0 "

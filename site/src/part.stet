@@ -40,7 +40,8 @@ pub data Part {
   rpm: Fraction,
   start: F64 = 0.0,  // The angle of its first tooth before the train has moved.
   orbit: Orbit? = none,
-  steps: List<Int>,  // The steps that it takes part in.
+  stand_off: F64 = 0.0,  // How far in front of the plane, and so to the left, it meets its shaft.
+  steps: List<Int>,      // The steps that it takes part in.
 }
 
 // `minutes` is how long the gearbox has run at its real speed.

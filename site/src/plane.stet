@@ -106,10 +106,15 @@ fn ring_and_pinion(train: Train, at: Int, driver: Int, driven: Int, entry: Point
   Plane { parts, entry, exit, first_step: at, end_step: at + 1 }
 }
 
-fn planetary_set(train: Train, at: Int, set: Planetary, axis: Point) -> Plane {
+fn planetary_set(train: Train, at: Int, set: Planetary, entry: Point) -> Plane {
   proved require train.steps.get(at) == Step.planetary(set)
   claim result.runs_with(train)
   claim result.first_step == at and result.end_step == at + 1
+
+  // A rod that ended in the middle would seem to drive the sun. So if it drives the ring, it stops
+  // clear of the set, and the ring's spokes reach out to it as a fork, which starts upright.
+  stand_off = if set.input() == :ring { F64(set.ring()) + 44.0 } else { 0.0 }
+  axis = entry + Point { x: stand_off }
 
   sun = member(train, at, set, :sun, axis)
   carrier = member(train, at, set, :carrier, axis)
@@ -117,6 +122,7 @@ fn planetary_set(train: Train, at: Int, set: Planetary, axis: Point) -> Plane {
   ring = Part {
     ..member(train, at, set, :ring, axis),
     start: start_inside(set.ring(), set.planet, planets[0].start, first_planet),
+    stand_off,
   }
 
   prove keeps_up(-set.sun, sun.rpm, set.ring(), ring.rpm, carrier.rpm) by { cases set.held }
@@ -130,8 +136,8 @@ fn planetary_set(train: Train, at: Int, set: Planetary, axis: Point) -> Plane {
   var parts: List<Part> = [carrier, ring, sun]
   parts.append(planets)
   if set.output() == :ring { parts.insert(0, spokes) }
-  if set.input() == :ring { parts.push(spokes) }
-  Plane { parts, entry: axis, exit: axis, first_step: at, end_step: at + 1 }
+  if set.input() == :ring { parts.push(Part { ..spokes, start: 90.0 }) }
+  Plane { parts, entry, exit: axis, first_step: at, end_step: at + 1 }
 }
 
 fn member(train: Train, at: Int, set: Planetary, which: Member, axis: Point) -> Part {

@@ -103,7 +103,7 @@ fn bounds_of(parts: [Part]) -> Bounds {
   for part in parts {
     radius = part.shape.outer_radius()
     bounds = Bounds {
-      left: min(bounds.left, part.axis.x - radius),
+      left: min(bounds.left, part.axis.x - max(radius, part.stand_off + 6.0)),
       top: min(bounds.top, part.axis.y - radius),
       right: max(bounds.right, part.axis.x + radius),
       bottom: max(bounds.bottom, part.axis.y + radius),

@@ -56,7 +56,8 @@ test "each part turns at its shaft's exact speed, about that shaft" {
       match part.mount {
         some(:shaft(shaft)) => {
           expect part.rpm == train.speeds[shaft]
-          expect part.axis == scene.shafts[shaft].from or part.axis == scene.shafts[shaft].to
+          expect part.axis == scene.shafts[shaft].from
+            or part.axis == scene.shafts[shaft].to + Point { x: part.stand_off }
         }
         some(:casing) => expect part.rpm.top == 0
         none => expect part.orbit is not none
@@ -120,7 +121,7 @@ test "the circle round a faulty planetary set takes in all of it" {
     for plane in scene.planes {
       :planetary(set) = train.steps[plane.first_step] else continue
       (center, radius) = scene.circle_round(plane.first_step)
-      expect center == plane.entry and F64(set.ring()) < radius < F64(set.ring()) + 20.0
+      expect center == plane.exit and F64(set.ring()) < radius < F64(set.ring()) + 20.0
     }
   }
 }
