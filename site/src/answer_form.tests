@@ -63,3 +63,9 @@ test "Check still sends half-finished working back" {
   answer(tab, :anticlockwise, "900 * 16/")
   expect tab.has_text(role(:alert), "Write a number")
 }
+
+test "the working with the most readings is marked" {
+  tab = open_tab("/")
+  answer(tab, :anticlockwise, "900.123456{"-1234567/7654321".repeat(2)}{"-12345/765431".repeat(6)}")
+  expect text_of(tab, ".last-attempt .mark") == "Direction right | Ratio wrong"
+}
