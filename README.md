@@ -16,10 +16,10 @@ been tried only in Chromium.
 ## Using it
 
 - The numbers on the drawing are tooth counts, and parts of one color share a shaft. Directions are
-  as seen from the input end, which is the side that faces you. If a set's sun is held, its rod ends in a
-  fork that drives the ring. Zoom in on a long train. On a phone,
-  tooth counts are at least 11 px high, and a train that doesn't fit scrolls sideways, says so, and
-  moves to the shaft or the step that a miss has led to.
+  as seen from the input end, which is the side that faces you. If a set's sun is held, its rod ends
+  in a fork that drives the ring.
+- Zoom in on a long train. On a phone, tooth counts are at least 11 px high, and a train that doesn't
+  fit scrolls sideways, says so, and moves to the shaft or the step that a miss has led to.
 - Give a speed as `450`, `37.5`, `400/3` or `133 1/3`, or type your working, such as
   `1200 * (1 - 30/96)`. One that's out by less than 1 rpm isn't marked, and you're asked for the
   exact speed. That goes for a calculator's digits too, as long as the answer fits in 120 bytes. A
@@ -31,12 +31,12 @@ been tried only in Chromium.
 - Subtract with `-` or `−`. A leading minus, or a subtraction that goes below zero, is sent back.
 - **I'm not sure** hands in what you've filled in. A blank counts as wrong, and so does working that
   lacks a number or a closing bracket, or text with no digits. Anything else that Check would send back
-  may be a right speed, so it's sent back here too.
+  is sent back here too, since it may be a right speed.
 - Only the first answer about the output is scored. A shaft along the way counts as right if both its
   direction and its speed are.
 - If all of those are right, you get a second try at the output, from the shaft before it. If either
   part is wrong, the last step is blamed, for that second answer. If both are right, nothing is blamed
-  and nothing is solved: your record, practice and level stay as they were.
+  and nothing is solved: no slip is counted, and practice and the level stay where they were.
 - There's no second try on a train of one step, or if you first chose the wrong direction, since its
   mark has given the direction away. The last step is then blamed for the first answer. A verdict that
   was saved before there were second tries stands.
@@ -85,28 +85,36 @@ question are proved never to panic. That nothing else does is only tested.
 `drill.stet`).
 
 - Proved: an answer is marked against the shaft that was asked about, and each mark is given exactly
-  when that part is right, whatever the other part says. The scores count the answer about the output,
-  and an arrangement's slips count the answer about the blamed step. An answer changes nothing once the
-  round is over, or if it names another seed or question than the one that's open.
+  when that part is right, whatever the other part says. The scores count the first answer about the
+  output, and an arrangement's slips count the last answer about the blamed step. An answer changes
+  nothing once the round is over, or if it names another seed or question than the one that's open.
+- Proved: a second try never earns a mark in the totals, passes a level's gearbox or moves practice on,
+  and a right one leaves the whole record as it was.
 
 **A typed speed is taken exactly** (`long_fraction.stet`, `typed_speed.stet`).
 
-- Proved: the sums, differences, products and quotients in typed working are exact. Once the text has been read, a
-  right speed is handed in as right, one that's out by less than 1 rpm is sent back, and no other is
-  handed in as right.
+- Proved: the sums, differences, products and quotients in typed working are exact. Once the text has
+  been read, a right speed is handed in as right, one that's out by less than 1 rpm is sent back, and no
+  other is handed in as right.
 - Checked on every call: a wrong speed moves by less than 1 rpm when it's shortened to be saved.
 - Only tested: reading the text as numbers and operators, that a right speed isn't marked wrong for its
-  commas, points, hyphens or spaces, that a plainly wrong speed under a billion is marked and not refused, and
-  that the form is given the speed of the shaft that it asks about.
+  commas, points, hyphens or spaces, that a plainly wrong speed under a billion is marked and not
+  refused, that "I'm not sure" takes no text that can be read for a blank, and that the form is given
+  the speed of the shaft that it asks about.
 
 **A miss is narrowed to the first misread step** (`search.stet`, `round.stet`, `drill.stet`).
 
 - Proved: the output is asked about first, and only a miss leads to more questions. A halfway question
-  is in the middle of the stretch in doubt. No shaft is asked about twice, so there are no more
-  questions than steps, and the one that's being asked about never counts as known. The step that's
-  blamed ends at a shaft that you got wrong, and you got every shaft before that one right. So it's
-  your first mistake, however many you make and whether or not they cancel. The drill passes each answer
-  to its round, and none of its methods changes the gearbox during a narrowing.
+  is in the middle of the stretch in doubt. No shaft is asked about twice, but for one second try at the
+  output, and the one that's being asked about never counts as known. The step that's blamed ends at a
+  shaft that your last answer got wrong, and you got every shaft before that one right. So it's your
+  first mistake, however many you make and whether or not they cancel. The drill passes each answer to
+  its round, and none of its methods changes the gearbox during a narrowing or its second try.
+- Proved: you get a second try exactly when you missed the output without choosing the wrong direction,
+  and then got every other shaft right, of which there's at least one. A missed gearbox ends with
+  nothing blamed only if that try is right in both parts.
+- Only tested: a verdict that was saved before there were second tries stands, and its slip isn't
+  counted again.
 - Not so: slips that cancel by the output aren't noticed in that gearbox.
 
 **A misread arrangement comes back, first alone and then among others** (`practice.stet`,
@@ -128,7 +136,8 @@ question are proved never to panic. That nothing else does is only tested.
 That nothing else in `state.stet` erases your record isn't proved. All that the page shows is only
 tested, as are saving, and passing its buttons' presses to the drill. The tests read back the
 questions, marks, working, scores and drawings, and compare them with gearboxes that were worked out by
-hand. They measure in Chromium which way the arrows point and the gears turn, and they follow the rules
+hand. They measure in Chromium which way the arrows point and the gears turn, and how large the tooth
+counts are on a phone, and they follow the rules
 that are taught to see that those give the right speeds and directions.
 
 ## The code
@@ -146,7 +155,8 @@ It's all in site/src, with each file's tests and styles beside it.
 
 A saved round is a seed and the answers so far, so a change to the generator changes the gearbox of
 anyone who's in the middle of one. A change to the order of the questions would put their answers to
-other shafts. Tests pin both.
+other shafts, and a new question at the end would open a finished round again, which is what the
+drill's `has_second_tries` prevents. Tests pin all three.
 
 The page uses Stet's look, icons, data_table, zoomable and dialog. It leaves out tabs for the levels,
 since their arrow keys would deal a new gearbox at each press, and shortcuts, since the form already
