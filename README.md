@@ -1,9 +1,9 @@
 # Which Way, How Fast
 
-A drill in reading gear trains. It draws a gearbox, with idlers, shared shafts, internal rings and
-in the end planetary sets, and asks which way the output turns and how fast. After a miss it asks
-about a shaft halfway along, and narrows in until it finds the step that misled you. Then it explains
-that step and runs the gearbox. The arrangement comes back alone, and then among others.
+A drill in reading gear trains. It draws a gearbox, with idlers, shared shafts, internal rings,
+planetary sets and in the end gear changes, and asks which way the output turns and how fast. After a
+miss it asks about a shaft halfway along, and narrows in until it finds the step that misled you. Then
+it explains that step and runs the gearbox. The arrangement comes back alone, and then among others.
 
 It's a web page with no server, written in Stet. Stet's pages are experimental, and this one has
 been tried only in Chromium.
@@ -18,7 +18,7 @@ been tried only in Chromium.
 - The numbers on the drawing are tooth counts, and parts of one color share a shaft. Directions are
   as seen from the input end, which is the side that faces you. If a set's sun is held, its rod ends
   in a fork that drives the ring.
-- Zoom in on a long train. On a phone, tooth counts are at least 11 px high, and a train that doesn't
+- Zoom in on a long train. At any width, tooth counts are at least 11 px high, and a train that doesn't
   fit scrolls sideways, says so, and moves to the shaft or the step that a miss has led to.
 - Give a speed as `450`, `37.5`, `400/3` or `133 1/3`, or type your working, such as
   `1200 * (1 - 30/96)`. One that's out by less than 1 rpm isn't marked, and you're asked for the
@@ -42,10 +42,31 @@ been tried only in Chromium.
   was saved before there were second tries stands.
 - Two slips can cancel, so before a step is blamed you're asked about any earlier shaft that the
   halving skipped.
-- Two or three right answers finish a level, and the last level goes on for ever. You can jump to any
-  level, except while a miss is being narrowed down. Practice that's due comes after that gearbox.
+- Two to four right answers finish a level, and the last, Gear changes, goes on for ever. You can jump
+  to any level, except while a miss is being narrowed down. Practice that's due comes after that gearbox.
 - Your place and your record are saved in the browser after each answer, and shared by its tabs. If
   they can't be read, the drill starts afresh, and says so until your next answer.
+
+## Gear changes
+
+- A change is one step, with two or three routes between the same two shafts. Each has a gear fixed to
+  the driving shaft and a loose one on the driven shaft, and a collar locks just one loose gear.
+- A gear lever has 1st and 2nd, and may have R. A range lever has Low and High. 2nd is faster than 1st,
+  and High than Low. Forward pairs have the same total of teeth. R's two gears total at least five
+  fewer, and its idler, which has no letter, reaches both.
+- A gearbox's positions are at least 1 rpm apart, whatever their directions, at the output and at every
+  other shaft after a lever that differs.
+- While a question is open, only the collars show what's engaged. So a change that has an R offers both
+  hints wherever its collar is, and practice at either arrangement is headed "Gear change or reverse".
+- A change in R is the arrangement Reverse gear, and any other is Gear change. A wrong speed that
+  another of its routes would give is named as that, ahead of any other slip.
+- After the verdict the routes are named, and you can move the levers. That changes no mark, and isn't
+  saved. The marks under the drawing and the red circle are hidden until the levers are back, and the
+  turns are counted afresh at each move. The gearbox is slowed alike in every position.
+- The level's gearboxes have 1st and 2nd with one other step, then R too, then a range after that
+  lever, and then a final drive as well. About a third of those that have an R are dealt in it.
+- Outside those, a change only comes as the arrangement that's being practiced. Gear change may then
+  have any kind of lever, in a forward position.
 
 ## Limits
 
