@@ -1,5 +1,5 @@
 import test_tabs { css, open_tab, wait }
-import ./driver { answer, answer_correctly, open_alone, open_level, text_of }
+import ./driver { answer, answer_correctly, figures, open_alone, open_level, open_saved, text_of }
 
 with test_tabs
 
@@ -52,4 +52,20 @@ test "choosing a level again deals another gearbox" {
   wait(1s)
   tab.click("Transmissions")
   expect text_of(tab, ".teeth") != first
+}
+
+// The page saved this when it had five levels. Five transmissions are solved, and the sixth was
+// missed, with C then read correctly. A to F turn at -1200, -480, 341 1/3, -512, 426 2/3 and -160.
+const five_level_save = `{"level":"transmissions","practice":{"alone":[],"among":[]},"scores":{"gearboxes":6,"directions":6,"ratios":5,"tallies":[["idler",{"solved":5,"direction_slips":0,"ratio_slips":0}],["shared_shaft",{"solved":5,"direction_slips":0,"ratio_slips":0}],["ring_driving",{"solved":3,"direction_slips":0,"ratio_slips":0}],["ring_held",{"solved":3,"direction_slips":0,"ratio_slips":0}],["pair",{"solved":2,"direction_slips":0,"ratio_slips":0}],["ring_driven",{"solved":1,"direction_slips":0,"ratio_slips":0}],["carrier_held",{"solved":2,"direction_slips":0,"ratio_slips":0}],["sun_held",{"solved":2,"direction_slips":0,"ratio_slips":0}]]},"lessons_passed":[["transmissions",5]],"order":{"lesson":["transmissions",5]},"seed":45,"answers":[{"direction":"anticlockwise"},{"direction":"clockwise","rpm":{"top":1024,"bottom":3}}],"has_second_tries":true,"replaces_lost_record":false}`
+
+test "a save from before there were gear changes keeps its gearbox, question and record" {
+  tab = open_saved(five_level_save)
+  expect text_of(tab, ".eyebrow") == "Transmissions · 2 of 4"
+  expect text_of(tab, ".teeth") == "60 | 24 | 32 | 45 | 30 | 36 | 48 | 18 | 15"
+  expect text_of(tab, "#prompt") == "Try halfway. How does D turn?"
+  expect text_of(tab, ".given") == "C turns clockwise at 341 1/3 rpm, seen from the input end."
+  expect text_of(tab, ".score") == "Direction 6 of 6 | Ratio 5 of 6"
+  for at, solved in [2, 5, 5, 1, 3, 3, 2, 2] {
+    expect figures(tab, at + 1) == "{solved} | 0 | 0 | Clear"
+  }
 }
