@@ -1,5 +1,6 @@
 .stage {
   grid-area: stage;
+  container-type: inline-size;
   display: grid;
   grid-template: 1fr auto / minmax(0, 1fr);
   align-items: center;

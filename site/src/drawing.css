@@ -1,13 +1,21 @@
-.drawing { display: block; width: 100%; height: clamp(20rem, 100svh - 17.5rem, 36rem); user-select: none; }
+/* A unit of the drawing gets at least a pixel, so that its numbers can be read. The padding keeps the
+   zoom buttons and the hint to scroll off the gears. */
+.drawing {
+  --room: clamp(20rem, 100svh - 17.5rem, 36rem);
+  display: block;
+  width: 100%;
+  min-width: var(--width);
+  height: var(--room);
+  min-height: calc(var(--height) + 2rem);
+  padding-bottom: 2rem;
+  user-select: none;
 
-@media (width < 60rem) {
-  /* The padding keeps the zoom buttons off the gears. */
-  .drawing { height: min(74vw, 25rem); padding-bottom: 2rem; }
+  /* tan(atan2(a, b)) divides one length by another, which not every browser's calc can. */
+  --units-per-pixel: min(1, max(tan(atan2(var(--width), 100cqw)), tan(atan2(var(--height), var(--room) - 2rem))));
 }
 
-/* On a phone a unit of the drawing gets at least a pixel, so that its numbers can be read. */
-@media (width < 44rem) {
-  .drawing { min-width: var(--width); min-height: calc(var(--height) + 2rem); }
+@media (width < 60rem) {
+  .drawing { --room: min(74vw, 25rem); }
 }
 
 .part { --metal: var(--paint); }

@@ -1,5 +1,6 @@
-/* Labels keep their size on the screen, until they'd be so large that they hid the gears. */
-.label { scale: min(var(--label-size), 1.15); }
+/* Labels keep their size on the screen, until they'd be so large that they hid the gears. But a tooth
+   count is 8 units high, and never shrinks to 11 px. */
+.label { scale: max(min(var(--label-size), 1.15), 1.4 * var(--units-per-pixel)); }
 @media (width < 44rem) {
   /* A unit is at least a pixel here, so a tooth count is over 11 px. */
   .label { scale: clamp(1.4, var(--label-size) * 2, 1.55); }

@@ -89,10 +89,13 @@ test "on a phone, a transmission's tooth counts are 11 px high, and the page sta
   expect not tab.overflows_horizontally(css("html"))
 }
 
-test "on a phone, every kind of gearbox has tooth counts that can be read, and none overlap" {
-  set_time_limit(120s)
+test "at any width, every kind of gearbox has tooth counts that can be read, and none overlap" {
+  set_time_limit(240s)
+
+  // At 960 px the panel moves beside the drawing, and a short window leaves that least room.
+  (width, height) = each((390, 800), (768, 1024), (960, 500), (1280, 800))
   tab = open_tab("/")
-  tab.resize(390, 800)
+  tab.resize(width, height)
   for seed, order in every_order() {
     tab.store(:local, storage_key, saved_at(order, u32(seed)))
     expect (order, count_sizes(tab).filter(size => size < 11.0)) == (order, [])

@@ -1,4 +1,4 @@
-// The frame round the drawing. It zooms, and on a phone it scrolls along a train that doesn't fit.
+// The frame round the drawing. It zooms, and it scrolls along a train that doesn't fit.
 import browser { HTMLElement, ResizeObserver }
 import icons { Icon }
 import page

@@ -106,3 +106,12 @@ test "a pinch still zooms in" {
   tab.finger_move(css("#stage"), 330.0, 120.0, finger: 2)
   expect tab.bounding_box(css(".drawing")).width > 2.0 * width
 }
+
+test "in a wider window, a long train says that it scrolls too, and a wheel brings in its output" {
+  tab = open_level(:transmissions, 1)
+  tab.resize(1024, 768)
+  wait(100ms)
+  expect tab.is_visible(hint) and not shows(tab, ".shaft-5 .badge")
+  tab.scroll_by(css("#scroller"), 400.0, 0.0)
+  expect becomes_true(5s, () => shows(tab, ".shaft-5 .badge"))
+}
