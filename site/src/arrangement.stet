@@ -20,7 +20,7 @@ pub Arrangement is Json
 // After the first step, an external mesh starts from a second gear on the shaft that was driven.
 pub fn arrangement_of(step: Step, position: Int) -> Arrangement {
   match step {
-    :external(_, _) => if position == 0 { :pair } else { :shared_shaft }
+    :external(_, _) | :change(_) => if position == 0 { :pair } else { :shared_shaft }
     :idler(_, _) => :idler
     :internal(driver, driven) => if driver < driven { :ring_driven } else { :ring_driving }
     :planetary(set) => match set.held {

@@ -164,7 +164,7 @@ view Markings(part: Part) {
       <circle class={if bolt == 0 { "dab" } else { "bolt" }} cx={place.x} cy={place.y} r="1.4"/>
     }
     :spokes(_) => <circle class="hub" r="5.6"/>
-    :carrier(_) => {}
+    :carrier(_) | :collar => {}
   }
 }
 
@@ -173,6 +173,7 @@ pub fn paint(mount: Mount?) -> HtmlName {
   match mount {
     some(:shaft(number)) => "shaft-{number}"
     some(:casing) => "held"
+    some(:loose | :stub) => "loose"
     none => "planet"
   }
 }

@@ -56,8 +56,8 @@ test "each gear is drawn with its own teeth, and each shaft has a rod" {
 
 const style_sheet: [u8] = embed "../style.css"
 
-test "no two shafts are painted alike, or like a planet or what's held" {
-  paints = List.filled_by(7, shaft => "shaft-{shaft}") + ["planet", "held"]
+test "no two shafts are painted alike, or like a planet, a loose gear or what's held" {
+  paints = List.filled_by(7, shaft => "shaft-{shaft}") + ["planet", "held", "loose"]
   colors = paints.map(paint => {
     (_, some(rest)) = style_sheet.cut_bytes(".{paint} \{ --paint: ") else panic("it has no color")
     rest.cut(';').0.utf8_lossy()

@@ -1,4 +1,5 @@
 // What it means for a part to move as its train does. The layout claims this of every part.
+import ./change { Change }
 import ./fraction { Fraction }
 import ./part { Mount, Part, Shape }
 import ./step { Member, Planetary, Step }
@@ -13,6 +14,7 @@ pub spec fn moves_with(train: Train, part: Part) -> Bool {
 spec fn plays_its_part(train: Train, at: Int, part: Part) -> Bool {
   require 0 <= at < train.steps.size
 
+  if train.steps[at] is :change(change) { return is_in_change(train, at, change, part) }
   match part.mount {
     some(mount) => part.orbit is none
       and belongs_on(mount, part.shape, train.steps[at], at)
@@ -34,7 +36,9 @@ spec fn belongs_on(mount: Mount, shape: Shape, step: Step, at: Int) -> Bool {
       :ring(teeth) | :spokes(teeth) =>
         teeth == set.sun + 2 * set.planet and holds(mount, :ring, set, at)
       :carrier(_) => holds(mount, :carrier, set, at)
+      :collar => false
     }
+    :change(_) => false
   }
 }
 
@@ -48,6 +52,7 @@ spec fn is_on_its_shaft(mount: Mount, teeth: Int, driver: Int, driven: Int, at: 
 spec fn holds(mount: Mount, member: Member, set: Planetary, at: Int) -> Bool {
   match mount {
     :casing => member == set.held
+    :loose | :stub => false
     :shaft(shaft) => member != set.held
       and shaft
         == if member == :sun or (member == :ring and set.held == :sun) { at } else { at + 1 }
@@ -58,7 +63,43 @@ spec fn is_speed_of(train: Train, mount: Mount, rpm: Fraction) -> Bool {
   match mount {
     :shaft(shaft) => 0 <= shaft < train.speeds.size and identical(rpm, train.speeds[shaft])
     :casing => rpm.top == 0
+    :loose | :stub => false
   }
+}
+
+// Each gear of each route keeps up with the driving shaft. The collar is at the engaged route,
+// whose loose gear turns just as the driven shaft does.
+spec fn is_in_change(train: Train, at: Int, change: Change, part: Part) -> Bool {
+  require 0 <= at < train.steps.size
+
+  (input, output) = (train.speeds[at], train.speeds[at + 1])
+  part.orbit is none
+    and part.route is some(position)
+    and change.route(position) is some(route)
+    and match part.mount {
+      some(:shaft(shaft)) => if part.shape == :collar {
+        shaft == at + 1 and position == change.engaged and identical(part.rpm, output)
+      } else {
+        shaft == at and part.shape == :gear(route.driver) and identical(part.rpm, input)
+      }
+      some(:stub) => route.idler is some(idler)
+        and part.shape == :gear(idler)
+        and meshes(-route.driver, input, idler, part.rpm)
+      some(:loose) => part.shape == :gear(route.driven)
+        and meshes(
+          if route.idler is none { -route.driver } else { route.driver },
+          input,
+          route.driven,
+          part.rpm,
+        )
+        and (position != change.engaged or part.rpm.equals(output))
+      else => false
+    }
+}
+
+// The teeth of two gears go by at the same rate. `teeth` is negative if they turn opposite ways.
+pub spec fn meshes(teeth: Int, rpm: Fraction, other_teeth: Int, other_rpm: Fraction) -> Bool {
+  teeth * rpm.top * other_rpm.bottom == other_teeth * other_rpm.top * rpm.bottom
 }
 
 // A planet's pin goes round with the carrier, and its teeth keep up with the sun's and the ring's.

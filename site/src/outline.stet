@@ -7,7 +7,7 @@ pub fn outline(shape: Shape) -> Text {
     :gear(teeth) => toothed_edge(teeth, 1.0) + lightening_holes(F64(teeth))
     :ring(teeth) => circle(Point {}, shape.outer_radius()) + toothed_edge(teeth, -1.0)
     :spokes(ring) => List.filled_by(3, at => spoke(F64(ring), 120.0 * F64(at))).join("")
-    :carrier(_) => circle(Point {}, shape.outer_radius())
+    :carrier(_) | :collar => circle(Point {}, shape.outer_radius())
   }
 }
 

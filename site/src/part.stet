@@ -1,5 +1,6 @@
 // One rigid part of a gearbox, and where it is at any moment. A gear's pitch radius is its number
 // of teeth, so that all teeth are the same size. Angles are in degrees, clockwise from the right.
+import ./change { Position }
 import ./fraction { Fraction }
 
 pub data Point { x: F64 = 0.0, y: F64 = 0.0 }
@@ -16,19 +17,27 @@ pub fn Point.angle(self) -> F64 { @y.atan2(@x).to_degrees() }
 pub const tooth_height = 2.0
 pub const rim_width = 9.0
 
-// Spokes join a ring to its shaft, and a carrier is the plate that the planets are pinned to.
-pub type Shape = gear(teeth: Int) | ring(teeth: Int) | spokes(ring: Int) | carrier(orbit: Int)
+// Spokes join a ring to its shaft, and a carrier is the plate that the planets are pinned to. A
+// collar turns with its shaft, and locks the loose gear that it's up against.
+pub type Shape =
+  | gear(teeth: Int)
+  | ring(teeth: Int)
+  | spokes(ring: Int)
+  | carrier(orbit: Int)
+  | collar
 
 pub fn Shape.outer_radius(self) -> F64 {
   match self {
     :gear(teeth) => F64(teeth) + tooth_height
     :ring(teeth) | :spokes(teeth) => F64(teeth) + rim_width
     :carrier(orbit) => F64(orbit) + 7.0
+    :collar => 12.0
   }
 }
 
-// What a part is fixed to.
-pub type Mount = shaft(Int) | casing
+// What a part is fixed to. In a gear change, a `loose` gear turns freely round the driven shaft,
+// and R's idler round a `stub` of its own.
+pub type Mount = shaft(Int) | casing | loose | stub
 
 // A planet turns on a pin, which the carrier takes round the set's axis.
 pub data Orbit { radius: F64, start: F64, rpm: Fraction, carrier: Mount }
@@ -40,6 +49,7 @@ pub data Part {
   rpm: Fraction,
   start: F64 = 0.0,  // The angle of its first tooth before the train has moved.
   orbit: Orbit? = none,
+  route: Position? = none,
   stand_off: F64 = 0.0,  // How far in front of the plane, and so to the left, it meets its shaft.
   steps: List<Int>,      // The steps that it takes part in.
 }

@@ -1,12 +1,14 @@
 // Lays out the gears that lie in one plane: a run of external gears, a ring and its pinion, or a
-// planetary set. The drive comes in at the front, and leaves at the back.
+// planetary set. The drive comes in at the front, and leaves at the back. A gear change counts as
+// one plane too, though its routes stand side by side.
 import ./fraction { Fraction }
 import ./motion { keeps_up, lead, moves_with, planet_keeps_up_with_ring }
 import ./part { Mount, Orbit, Part, Point, Shape, polar, start_inside, start_outside }
+import ./routes { gear_change }
 import ./step { Member, Planetary, Step, planet_count }
 import ./train { Train }
 
-// The parts are listed from the back to the front.
+// The parts are listed from the back to the front, or in a gear change a route at a time.
 pub data Plane { parts: List<Part>, entry: Point, exit: Point, first_step: Int, end_step: Int }
 
 // Every part moves as the train does, and each shaft that the plane's steps join has a part on it.
@@ -25,10 +27,11 @@ pub fn plane_at(train: Train, at: Int, entry: Point) -> Plane {
     :external(driver, _) | :idler(driver, _) => run_of_gears(train, at, driver, entry)
     :internal(driver, driven) => ring_and_pinion(train, at, driver, driven, entry)
     :planetary(set) => planetary_set(train, at, set, entry)
+    :change(change) => gear_change(train, at, change, entry)
   }
 }
 
-fn on_shaft(train: Train, shaft: Int, shape: Shape, axis: Point, step: Int) -> Part {
+pub fn on_shaft(train: Train, shaft: Int, shape: Shape, axis: Point, step: Int) -> Part {
   Part { shape, mount: :shaft(shaft), axis, rpm: train.speeds[shaft], steps: [step] }
 }
 

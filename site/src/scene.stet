@@ -1,6 +1,6 @@
 // An exploded view of a whole train. Its planes stand in a row from left to right, each one behind
 // the last, and the shafts that they share run between them.
-import ./part { Part, Point, polar }
+import ./part { Mount, Part, Point, polar }
 import ./plane { Plane, plane_at }
 import ./train { Train }
 
@@ -81,10 +81,15 @@ fn room_at(place: Point, plane: Plane, idler: Int) -> F64 {
 }
 
 // Returns the center and radius of a circle round the place where a step's teeth meet. For a
-// planetary set that's all of it.
+// planetary set that's all of it. In a change it's on the engaged route, and in R round the idler.
 pub fn Scene.circle_round(self, step: Int) -> (Point, F64) {
   parts = @planes.flat_map(plane => plane.parts.filter(part => part.steps.has(step)))
-  gears = parts.filter(part => part.shape is :gear(_))
+  engaged = parts.first_where(part => part.shape == :collar)?.route
+  gears = parts.filter(part => part.shape is :gear(_) and part.route == engaged)
+  if gears.first_where(gear => gear.mount == Mount.stub) is some(idler) {
+    return (idler.axis, idler.shape.outer_radius() + 5.0)
+  }
+
   :gear(teeth) = gears[0].shape else panic("it was chosen as a gear")
 
   heading = if parts.first_where(part => part.shape is :ring(_)) is some(ring) {

@@ -1,5 +1,6 @@
+import ./change { Position }
 import ./generator { generate }
-import ./part { Mount, Shape }
+import ./part { Shape }
 import ./recipe { Order }
 import ./samples { sample_trains }
 
@@ -10,7 +11,7 @@ fn teeth_round(part: Part, teeth: Int, heading: F64, minutes: F64) -> F64 {
 
 // Returns whether two parts mesh. If they do, it expects a tooth of one to be in a gap of the
 // other, and if they don't, it expects them to be well apart.
-fn expect_mesh_or_clearance(a: Part, b: Part, minutes: F64) -> Bool {
+pub fn expect_mesh_or_clearance(a: Part, b: Part, minutes: F64) -> Bool {
   between = b.center_at(minutes) - a.center_at(minutes)
   heading = between.angle()
   (clearance, offset) = match (a.shape, b.shape) {
@@ -56,9 +57,16 @@ test "each part turns at its shaft's exact speed, about that shaft" {
       match part.mount {
         some(:shaft(shaft)) => {
           expect part.rpm == train.speeds[shaft]
-          expect part.axis == scene.shafts[shaft].from
-            or part.axis == scene.shafts[shaft].to + Point { x: part.stand_off }
+          expect if part.route is none {
+            part.axis == scene.shafts[shaft].from
+              or part.axis == scene.shafts[shaft].to + Point { x: part.stand_off }
+          } else {
+            // A change's routes stand in a row along its shafts.
+            part.axis.y == scene.shafts[shaft].from.y
+          }
         }
+        some(:loose) => expect part.axis.y == scene.shafts[part.steps[0] + 1].from.y
+        some(:stub) => expect part.route == Position.reverse
         some(:casing) => expect part.rpm.top == 0
         none => expect part.orbit is not none
       }

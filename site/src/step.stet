@@ -1,5 +1,6 @@
-// A step carries the drive from one shaft to the next, through a mesh or a planetary set.
-// Speeds are signed, and clockwise is positive.
+// A step carries the drive from one shaft to the next, through a mesh, a planetary set or a gear
+// change. Speeds are signed, and clockwise is positive.
+import ./change { Change }
 
 pub type Teeth = Int where 12 <= it <= 96
 
@@ -29,12 +30,14 @@ pub type Step =
   | idler(driver: Teeth, driven: Teeth)
   | internal(driver: Teeth, driven: Teeth)
   | planetary(Planetary)
+  | change(Change)
 
 // The teeth of the gear that the step drives. A planetary set has no single such gear.
 pub fn Step.last_gear(self) -> Teeth? {
   match self {
     :external(_, driven) | :idler(_, driven) | :internal(_, driven) => driven
     :planetary(_) => none
+    :change(change) => change.engaged_route().driven
   }
 }
 
@@ -49,6 +52,7 @@ pub fn Step.can_follow(self, previous: Step?) -> Bool {
     :internal(driver, driven) => driver != driven
     // Much larger planets would touch each other.
     :planetary(set) => set.planet <= 4 * set.sun
+    :change(change) => change.can_be_made()
   }
 }
 
@@ -80,6 +84,10 @@ pub fn Step.ratio(self) -> Ratio {
       :carrier => Ratio { reverses: true, top: set.sun, bottom: set.ring() }
       :sun => Ratio { reverses: false, top: set.ring(), bottom: set.sun + set.ring() }
     }
+    :change(change) => {
+      route = change.engaged_route()
+      Ratio { reverses: route.idler is none, top: route.driver, bottom: route.driven }
+    }
   }
 }
 
@@ -94,6 +102,14 @@ pub spec fn teeth_agree(step: Step, input: Int, output: Int) -> Bool {
       :carrier => planets_agree(set, input, 0, output)
       :sun => planets_agree(set, 0, output, input)
     }
+    // The other routes' loose gears are free to turn at any speed, so they demand nothing. An idler
+    // passes the teeth on at the same rate, and the other way.
+    :change(change) => change.route(change.engaged) is some(route)
+      and if route.idler is none {
+        route.driver * input + route.driven * output == 0
+      } else {
+        route.driver * input == route.driven * output
+      }
   }
 }
 

@@ -1,5 +1,6 @@
 // A gear train: a row of shafts, with one step from each to the next. Shaft 0 is the input, and
 // step n joins shaft n to shaft n + 1.
+import ./change { fits_its_shafts }
 import ./fraction { Fraction }
 import ./step { Planetary, Step, teeth_agree }
 
@@ -21,6 +22,7 @@ pub spec fn can_be_built(steps: [Step]) -> Bool {
         at > 0 and steps[at - 1] is :external(_, driven) | :idler(_, driven) and driven == driver
       :internal(driver, driven) => driver != driven
       :planetary(set) => planets_are_apart(set)
+      :change(change) => fits_its_shafts(change)
     }
   }
 }

@@ -1,3 +1,4 @@
+import ./change { Position, range_in, tractor_in, with_reverse }
 import ./step { Member }
 
 fn speeds(rpm: fraction.Top, steps: [Step]) -> List<Text> {
@@ -26,6 +27,18 @@ test "a set with a sun of 24 and a ring of 60 has a ratio for each member that's
   expect speeds(840, [set_holding(:sun)]) == ["840", "600"]
 }
 
+test "a gear change drives through the route that its collar is at" {
+  (gear, range, expected) = each(
+    (Position.first, Position.low, "1200, -600, 200"),
+    (:first, :high, "1200, -600, 1000"),
+    (:second, :low, "1200, -1050, 350"),
+    (:second, :high, "1200, -1050, 1750"),
+    (:reverse, :low, "1200, 500, -166 2/3"),
+    (:reverse, :high, "1200, 500, -833 1/3"),
+  )
+  expect tractor_in(gear, range).speeds.map(speed => speed.written()).join(", ") == expected
+}
+
 fn is_refused(steps: [Step]) -> Bool { Train.driven_at(fraction.whole(600), steps) is none }
 
 test "an idler has to be the outside gear that the step before it drove" {
@@ -35,10 +48,12 @@ test "an idler has to be the outside gear that the step before it drove" {
   expect is_refused([:external(20, 30), :idler(30, 40), :idler(30, 16)])
   expect is_refused([:internal(60, 30), :idler(30, 40)])
   expect is_refused([set_holding(:ring), :idler(24, 40)])
+  expect is_refused([:change(range_in(:low)), :idler(48, 40)])
 }
 
 test "gears that would jam are refused" {
   expect is_refused([:internal(30, 30)])
+  expect is_refused([:change(with_reverse(20, 20, 38, :first))])
   expect is_refused([:planetary(Planetary { sun: 12, planet: 96, held: :ring })])
 }
 

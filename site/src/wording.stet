@@ -1,5 +1,6 @@
 // Puts trains, and the rules for reading them, into words.
 import ./arrangement { Arrangement }
+import ./change { Change, Position }
 import ./fraction { Fraction }
 import ./marking { direction_of }
 import ./recipe { Order }
@@ -88,5 +89,16 @@ fn step_description(step: Step, at: Int) -> Text {
       "A ring of {driver} teeth on {from} drives a pinion of {driven} on {to}."
     :planetary(set) => "A planetary set has a sun of {set.sun} teeth, planets of {set.planet} and a ring of {set.ring()}, "
       + "with its {set.input().name} on {from}, its {set.output().name} on {to} and its {set.held.name} held."
+    :change(change) => {
+      routes = change.positions().map(position => route_description(change, position, from, to))
+      "A gear change has {routes.size} routes from {from} to {to}. {routes.join(" ")}"
+    }
   }
+}
+
+fn route_description(change: Change, position: Position, from: Str, to: Str) -> Text {
+  route = change.route(position) else panic("each position has a route")
+  through = if route.idler is some(teeth) { " through an idler of {teeth}" } else { "" }
+  lock = if position == change.engaged { ", and the collar locks that one to {to}" } else { "" }
+  "A gear of {route.driver} teeth on {from} drives a loose one of {route.driven} on {to}{through}{lock}."
 }

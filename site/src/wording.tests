@@ -1,4 +1,5 @@
 import ./arrangement { arrangement_of }
+import ./change { tractor_in }
 import ./generator { generate }
 import ./samples { sample_trains }
 import ./step { Member, Planetary }
@@ -45,6 +46,10 @@ fn teeth_by_name(step: Step) -> List<(Str, Int)> {
     ]
     :internal(one, other) => [("pinion", min(one, other)), ("ring", max(one, other))]
     :planetary(set) => [("sun", set.sun), ("ring", set.sun + set.planet + set.planet)]
+    :change(change) => [
+      ("driver", change.engaged_route().driver),
+      ("driven", change.engaged_route().driven),
+    ]
   }
 }
 
@@ -98,4 +103,17 @@ test "an arrangement's title and description say which part drives, and which is
   )
   expect arrangement.title == title
   expect description(generate(:alone(arrangement), 1)).ends_with(ending)
+}
+
+test "a change's description gives every route, and says which gear is locked" {
+  expect description(tractor_in(:second, :low))
+    == [
+      "A gear train. A gear change has 3 routes from A to B.",
+      "A gear of 20 teeth on A drives a loose one of 40 on B.",
+      "A gear of 28 teeth on A drives a loose one of 32 on B, and the collar locks that one to B.",
+      "A gear of 15 teeth on A drives a loose one of 36 on B through an idler of 20.",
+      "A gear change has 2 routes from B to C.",
+      "A gear of 16 teeth on B drives a loose one of 48 on C, and the collar locks that one to C.",
+      "A gear of 40 teeth on B drives a loose one of 24 on C.",
+    ].join(" ")
 }

@@ -1,0 +1,71 @@
+// Lays out a gear change. Its two shafts run one above the other, and its routes stand along them.
+import ./change { Change, Position, Route }
+import ./fraction { Fraction }
+import ./motion { meshes, moves_with }
+import ./part { Part, Point, polar, start_outside, tooth_height }
+import ./plane { Plane, on_shaft }
+import ./train { Train }
+import ./step
+
+// The length of bare shaft between two routes.
+const gap = 24.0
+
+pub fn gear_change(train: Train, at: Int, change: Change, entry: Point) -> Plane {
+  proved require train.steps.get(at) == step.Step.change(change)
+  claim result.runs_with(train)
+  claim result.first_step == at and result.end_step == at + 1
+
+  across = Point { y: F64(if entry.y > 0.0 { -change.span() } else { change.span() }) }
+  var parts = List<Part>(), axis = entry, edge: F64? = none
+  for position in change.positions() {
+    route = change.route(position) else panic("each position has a route")
+    reach = F64(max(route.driver, route.driven)) + tooth_height
+    if edge is some(x) { axis.x = x + gap + reach }
+    edge = axis.x + reach
+
+    parts.append(gears_of(train, at, position, route, axis, across))
+    if position == change.engaged {
+      parts.push(Part { ..on_shaft(train, at + 1, :collar, axis + across, at), route: position })
+    }
+  }
+
+  Plane { parts, entry, exit: axis + across, first_step: at, end_step: at + 1 }
+}
+
+// The gear on the driving shaft, any idler, and the loose gear, which is `across` from the first.
+fn gears_of(
+  train: Train,
+  at: Int,
+  position: Position,
+  route: Route,
+  axis: Point,
+  across: Point,
+) -> List<Part> {
+  driver = Part { ..on_shaft(train, at, :gear(route.driver), axis, at), route: position }
+  loose_axis = axis + across
+  teeth = route.idler
+    else return [driver, Part { ..driven_by(driver, route.driven, loose_axis), mount: :loose }]
+
+  idler = Part {
+    ..driven_by(driver, teeth, axis + idler_offset(route, teeth, across.y)),
+    mount: :stub,
+  }
+
+  [driver, idler, Part { ..driven_by(idler, route.driven, loose_axis), mount: :loose }]
+}
+
+// Every route is in mesh, so a gear's speed comes from the one before it, wherever the collar is.
+fn driven_by(driver: Part, teeth: step.Teeth, axis: Point) -> Part {
+  :gear(driver_teeth) = driver.shape else panic("only a gear can drive")
+  rpm = fraction.reduced(-driver.rpm.top * driver_teeth, driver.rpm.bottom * teeth)
+    else panic("a speed is too large to hold")
+  start = start_outside(teeth, driver_teeth, driver.start, (axis - driver.axis).angle())
+  Part { ..driver, shape: :gear(teeth), axis, rpm, start }
+}
+
+// The idler is where it touches both gears. R comes last, so there's room for it on the right.
+fn idler_offset(route: Route, idler: Int, across: F64) -> Point {
+  (from_driver, from_driven) = (F64(route.driver + idler), F64(idler + route.driven))
+  y = (from_driver * from_driver - from_driven * from_driven + across * across) / (2.0 * across)
+  Point { x: (from_driver * from_driver - y * y).sqrt(), y }
+}
