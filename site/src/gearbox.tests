@@ -1,0 +1,38 @@
+import ./change { pair, range_in, tractor_in, with_reverse }
+
+fn train_at(rpm: fraction.Top, steps: [Step]) -> Train {
+  Train.driven_at(fraction.whole(rpm), steps) else panic("it turns")
+}
+
+test "two levers give every pair of their positions, and a train with none has just itself" {
+  trains = every_position(tractor_in(:second, :low)) else panic("they all turn")
+  expect trains.map(train => train.speeds[2].written())
+    == ["200", "1000", "350", "1750", "-166 2/3", "-833 1/3"]
+  expect can_be_dealt(tractor_in(:second, :low))
+
+  plain = train_at(600, [:external(20, 20)])
+  expect every_position(plain) == some([plain]) and can_be_dealt(plain)
+}
+
+test "a lever moves its own collar, and no other" {
+  expect shifted(tractor_in(:second, :low), 0, :reverse) == tractor_in(:reverse, :low)
+  expect shifted(tractor_in(:second, :low), 1, :high) == tractor_in(:second, :high)
+}
+
+test "an R that gives 1st's speed the other way can't be dealt, wherever the collar is" {
+  change = with_reverse(16, 20, 32, each(Position.first, :second, :reverse))
+  expect change.can_be_made() and not can_be_dealt(train_at(1200, [:change(change)]))
+}
+
+test "nor can two levers whose ratios make up for each other" {
+  gears = Change { slow: pair(16, 48), fast: pair(40, 24), engaged: :first }
+  expect not can_be_dealt(train_at(1200, [:change(gears), :change(range_in(:low))]))
+}
+
+test "routes have to be 1 rpm apart where they meet, and still be at the output" {
+  // These routes are 3/8 of the input's speed apart.
+  change = Step.change(Change { slow: pair(20, 40), fast: pair(28, 32), engaged: :first })
+  expect can_be_dealt(train_at(8, [change, :external(16, 48)]))
+  expect not can_be_dealt(train_at(7, [change, :external(16, 48)]))
+  expect not can_be_dealt(train_at(2, [change, :external(48, 16)]))
+}
