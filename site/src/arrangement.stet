@@ -2,7 +2,7 @@
 import json { Json }
 import ./step { Step }
 
-pub type Family = external | internal | planetary
+pub type Family = external | internal | planetary | change
 
 pub table Arrangement | title: Str                | family: Family {
   pair                | "Plain mesh"              | :external
@@ -13,6 +13,8 @@ pub table Arrangement | title: Str                | family: Family {
   ring_held           | "Planetary, ring held"    | :planetary
   carrier_held        | "Planetary, carrier held" | :planetary
   sun_held            | "Planetary, sun held"     | :planetary
+  gear_change         | "Gear change"             | :change
+  reverse_gear        | "Reverse gear"            | :change
 }
 
 pub Arrangement is Json
@@ -20,7 +22,7 @@ pub Arrangement is Json
 // After the first step, an external mesh starts from a second gear on the shaft that was driven.
 pub fn arrangement_of(step: Step, position: Int) -> Arrangement {
   match step {
-    :external(_, _) | :change(_) => if position == 0 { :pair } else { :shared_shaft }
+    :external(_, _) => if position == 0 { :pair } else { :shared_shaft }
     :idler(_, _) => :idler
     :internal(driver, driven) => if driver < driven { :ring_driven } else { :ring_driving }
     :planetary(set) => match set.held {
@@ -28,6 +30,7 @@ pub fn arrangement_of(step: Step, position: Int) -> Arrangement {
       :carrier => :carrier_held
       :sun => :sun_held
     }
+    :change(change) => if change.engaged == :reverse { :reverse_gear } else { :gear_change }
   }
 }
 

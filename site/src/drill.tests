@@ -38,7 +38,7 @@ test "right answers lead through every level, and the last goes on" {
   }
 
   expect levels == [0, 0, 1, 1, 1, 2, 2, 2, 3, 3, 3, 4, 4, 4, 4, 4, 4]
-  expect Arrangement.all.all(it => drill.scores.tally(it) is not none)
+  expect Arrangement.all.all(it => it.family == :change or drill.scores.tally(it) is not none)
 }
 
 test "after a miss comes the arrangement alone, then among others, then the lesson again" {
@@ -172,8 +172,8 @@ test "practice is cleared by someone who has learned its rule, and by nobody els
 }
 
 // A level's own gearboxes may have two of a kind, since an even row of idlers is worth learning.
-test "slips may cancel in one gearbox, but not all the way to the last level" (seed: u16) {
-  for misread in Arrangement.all.flat_map(misreadings_of) {
+test "slips may cancel in one gearbox, but not all the way to Transmissions" (seed: u16) {
+  for misread in Arrangement.all.filter(it => it.family != :change).flat_map(misreadings_of) {
     var drill = Drill(seed)
     loop {
       reply_misreading(edit drill, misread)

@@ -2,8 +2,10 @@
 // with. That the train turns is up to the Train type, which can't hold one that doesn't.
 import random { Rng }
 import ./arrangement { Arrangement, arrangement_of, arrangements_in }
+import ./change { Change, Position, Route }
 import ./fraction { Fraction }
-import ./recipe { Order, fills, is_in_working_order, recipe_for, tests_its_focus }
+import ./gearbox { can_be_dealt, every_position, positions_of }
+import ./recipe { Gate, Order, fills, is_in_working_order, recipe_for, tests_its_focus }
 import ./step { Member, Planetary, Step, Teeth }
 import ./train { Train, speed_after }
 
@@ -13,20 +15,23 @@ const pinions: List<Teeth> = [16, 18, 20, 24]
 const rings: List<Teeth> = [54, 60, 64, 72]
 const suns: List<Teeth> = [18, 20, 21, 24, 27, 30, 32, 36]
 const planets: List<Teeth> = [15, 16, 18, 21, 24]
+const spans: List<Int> = [54, 56, 60, 64, 72]
+const reverse_pinions: List<Teeth> = [15, 16, 18, 20]
 
 pub fn generate(order: Order, seed: Int) -> Train {
   claim fills(order, arrangements_in(result.steps))
+  claim can_be_dealt(result)
 
   var rng = random.new(seed)
   recipe = recipe_for(order, edit rng)
 
   // Each step is chosen without a thought for the next, so an early choice can leave no good one.
-  for _ in 0..30 {
+  for tries in 0..200 {
     train = propose(recipe, edit rng)
-    if train.speeds.all(is_pleasant) { return train }
+    if can_be_dealt(train) and (tries >= 30 or is_pleasant_throughout(train)) { return train }
   }
 
-  propose(recipe, edit rng)
+  panic("most proposals can be dealt")
 }
 
 // Returns the first seed from `start` on that's worth dealing. `generate` can't pass over the
@@ -42,6 +47,11 @@ pub fn seed_to_deal(order: Order, start: u32) -> u32 {
   panic("about one seed in four will do, or more")
 }
 
+// If only the engaged routes gave round numbers, those would give the collars' places away.
+fn is_pleasant_throughout(train: Train) -> Bool {
+  every_position(train) is some(trains) and trains.all(it => it.speeds.all(is_pleasant))
+}
+
 fn is_pleasant(speed: Fraction) -> Bool {
   speed.bottom <= 3 and 40.0 <= speed.abs().to_float() <= 5000.0
 }
@@ -55,16 +65,17 @@ fn propose(recipe: [Arrangement], edit rng: Rng) -> Train {
   // Trains of plain gears keep to whole speeds, and the others may have halves and thirds.
   largest_bottom = if recipe.all(it => it.family == :external) { 1 } else { 3 }
 
-  var steps = List<Step>(), speeds: List<Fraction> = [input]
+  // Each position of the levers so far has a run of speeds.
+  var steps = List<Step>(), runs: List<List<Fraction>> = [[input]]
   for at, arrangement in recipe {
     invariant steps.size == at
       and every done in 0..at { arrangement_of(steps[done], done) == recipe[done] }
 
-    var choices = candidates(arrangement, steps.last())
+    var choices = candidates(arrangement, steps, edit rng)
     rng.shuffle(edit choices)
-    step = choices.min_by(choice => awkwardness(choice, speeds, largest_bottom))
+    step = choices.min_by(choice => worst_awkwardness(choice, runs, largest_bottom))
       else panic("no gears fit this arrangement")
-    speeds.push(next_speed(step, speeds))
+    runs = runs.flat_map(speeds => positions_of(step).map(it => speeds + [next_speed(it, speeds)]))
     steps.push(step)
   }
 
@@ -86,12 +97,23 @@ fn awkwardness(step: Step, speeds: [Fraction], largest_bottom: Int) -> (Bool, In
   (speeds.has(speed), max(speed.bottom, largest_bottom), excess)
 }
 
-fn candidates(arrangement: Arrangement, previous: Step?) -> List<Step> {
+fn worst_awkwardness(step: Step, runs: [List<Fraction>], largest_bottom: Int) -> (Bool, Int, Int) {
+  var worst = (false, 0, 0)
+  for position in positions_of(step) {
+    for speeds in runs {
+      worst = max(worst, awkwardness(position, speeds, largest_bottom))
+    }
+  }
+
+  worst
+}
+
+fn candidates(arrangement: Arrangement, earlier: [Step], edit rng: Rng) -> List<Step> {
   claim every step in result {
     arrangement_of(step, if arrangement == :pair { 0 } else { 1 }) == arrangement
   }
 
-  last_gear = previous?.last_gear()
+  last_gear = earlier.last()?.last_gear()
   match arrangement {
     // A second gear with the same teeth as the first would act just as an idler does.
     :pair | :shared_shaft => gears
@@ -106,6 +128,12 @@ fn candidates(arrangement: Arrangement, previous: Step?) -> List<Step> {
     :ring_held => planetary_sets(:ring)
     :carrier_held => planetary_sets(:carrier)
     :sun_held => planetary_sets(:sun)
+    :gear_change => {
+      gate = Gate.all[rng.below(Gate.all.size)]
+      forward: List<Position> = if gate == :range { [:low, :high] } else { [:first, :second] }
+      gear_changes(gate, forward[rng.below(2)], edit rng)
+    }
+    :reverse_gear => gear_changes(:with_reverse, :reverse, edit rng)
   }
 }
 
@@ -120,4 +148,39 @@ fn planetary_sets(held: Member) -> List<Step> {
   }
 
   sets
+}
+
+// The shafts' distance and R's idler are drawn first, to keep the list short.
+fn gear_changes(gate: Gate, engaged: Position, edit rng: Rng) -> List<Step> {
+  proved require engaged != :reverse or gate == :with_reverse
+  claim every step in result { step is :change(change) and change.engaged == engaged }
+
+  span = spans[rng.below(spans.size)]
+  idler = pinions[rng.below(pinions.size)]
+  pairs = gears
+    .filter_map(driven => Route { driver: try Teeth.of(span - driven), driven })
+    .filter(pair => 16 <= pair.driver <= 48)
+
+  var changes = List<Step>()
+  for slow in pairs.filter(pair => pair.driver < pair.driven) {
+    for fast in pairs.filter(pair => pair.driver > slow.driver) {
+      if gate != :with_reverse {
+        changes.push(:change(Change { slow, fast, engaged }))
+        continue
+      }
+
+      for back in reverse_routes(span, idler) {
+        changes.push(:change(Change { slow, fast, reverse: back, engaged }))
+      }
+    }
+  }
+
+  changes
+}
+
+// R is slow, and leaves more room than it has to, so that its two gears are seen not to touch.
+fn reverse_routes(span: Int, idler: Teeth) -> List<Route> {
+  reverse_pinions
+    .flat_map(driver => gears.map(driven => Route { driver, idler, driven }))
+    .filter(back => back.driven >= back.driver + 10 and 9 <= span - back.driver - back.driven <= 20)
 }

@@ -2,7 +2,7 @@ import codec
 import sha256
 import ./arrangement { arrangements_in }
 import ./recipe { Level }
-import ./samples { sample_trains }
+import ./samples { every_order, sample_trains }
 
 test "any order and seed give a train that follows its recipe" (order: Order, seed: Int) {
   var rng = random.new(seed)
@@ -46,6 +46,27 @@ test "practice brings in nothing else that the learner hasn't come to" {
   }
 }
 
+test "a gear change only comes early as the arrangement that's being practiced" (
+  order: Order,
+  seed: Int,
+) {
+  changes = arrangements_in(generate(order, seed).steps).filter(it => it.family == :change)
+  expect changes == match order {
+    :alone(focus) | :among(focus, _) if focus.family == :change => [focus]
+    else => []
+  }
+}
+
+test "practice at a gear change has every kind of lever, in each of its forward positions" {
+  seen = Set.of(List.filled_by(60, seed => {
+    [:change(change)] = generate(:alone(:gear_change), seed).steps else panic("it isn't alone")
+    "{change.engaged.title} of {change.positions().size}"
+  }))
+
+  expect seen.map(it => copy it).sorted()
+    == ["1st of 2", "1st of 3", "2nd of 2", "2nd of 3", "High of 2", "Low of 2"]
+}
+
 test "each level's gearboxes have what it's named for" (number: recipe.Count, seed: Int) {
   for level in Level.all {
     found = arrangements_in(generate(:lesson(level, number), seed).steps)
@@ -70,8 +91,8 @@ test "an idler drives with the teeth that it was driven by" {
   }
 }
 
-test "speeds are easy to write, and no two shafts have the same one" {
-  for train in sample_trains(30) {
+test "in every position, speeds are easy to write, and no two shafts have the same one" {
+  for train in sample_trains(30).flat_map(it => every_position(it) else panic("one is locked")) {
     expect Set.of(train.speeds.map(speed => speed.abs())).size == train.speeds.size
     for speed in train.speeds {
       expect speed.bottom <= 3 and 40.0 <= speed.abs().to_float() <= 5000.0
@@ -82,11 +103,9 @@ test "speeds are easy to write, and no two shafts have the same one" {
 // The first proposal for this seed has a pinion that turns at 23,040 rpm.
 expect generate(:among(:ring_driving, :rings), 1067).speeds.all(it => it.abs().to_float() <= 5000.0)
 
-// A saved round is an order, a seed and its answers. If this fails, those answers would be marked
-// against a gearbox that the learner never saw, so save the train itself before you change it.
-test "each order and seed give the gearbox that they always have" {
+fn digest_of(orders: [Order]) -> Text {
   var digest = sha256.Sha256()
-  for train in sample_trains(20) {
+  for train in orders.flat_map(order => List.filled_by(20, seed => generate(order, seed))) {
     digest.add("\n{train.speeds[0].written()}")
     for at, arrangement in arrangements_in(train.steps) {
       ratio = train.steps[at].ratio()
@@ -94,5 +113,16 @@ test "each order and seed give the gearbox that they always have" {
     }
   }
 
-  expect codec.hex(digest.digest()[..8]) == "a1e95f39db4b1455"
+  codec.hex(digest.digest()[..8])
+}
+
+fn came_with_changes(order: Order) -> Bool {
+  order is :alone(focus) | :among(focus, _) and focus.family == :change
+}
+
+// A saved round is an order, a seed and its answers. If this fails, those answers would be marked
+// against a gearbox that the learner never saw, so save the train itself before you change it.
+test "each order and seed give the gearbox that they always have" {
+  expect digest_of(every_order().filter(order => not came_with_changes(order)))
+    == "a1e95f39db4b1455"
 }

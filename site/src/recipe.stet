@@ -55,7 +55,7 @@ fn Level.companions(self) -> List<Arrangement> {
   match self {
     :idlers | :shafts => [:idler, :shared_shaft]
     :rings => [:idler, :shared_shaft, :ring_driven, :ring_driving]
-    :planets | :transmissions => Arrangement.all.filter(other => other != :pair)
+    :planets | :transmissions => Arrangement.all.filter(other => other != :pair and other.family != :change)
   }
 }
 
@@ -75,9 +75,12 @@ spec fn has_come_to(level: Level, arrangement: Arrangement) -> Bool {
   match level {
     :idlers | :shafts => arrangement.family == :external
     :rings => arrangement.family != :planetary
-    :planets | :transmissions => true
+    :planets | :transmissions => arrangement.family != :change
   }
 }
+
+// The routes that a gear change has, wherever its collar is.
+pub type Gate = two_speeds | with_reverse | range
 
 // Two slips of direction cancel. So among others, a focus is only put to the test if it comes once,
 // and its rule for direction is needed an odd number of times.

@@ -42,3 +42,10 @@ test "every route is always in mesh, and R's two gears only meet through its idl
 
   expect meshes == 6
 }
+
+test "the circle round a faulty R takes in both of its idler's meshes" {
+  train = tractor_in(:reverse, :low)
+  (center, radius) = scene_of(train).circle_round(0)
+  expect parts_of(train).filter(it => it.mount == Mount.stub).map(it => it.axis) == [center]
+  expect 22.0 < radius < 30.0
+}

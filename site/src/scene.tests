@@ -45,7 +45,11 @@ test "the gears that should mesh do so at every moment, and no others touch" {
       }
     }
 
-    expect meshes == train.steps.sum(step => if step is :planetary(_) { 6 } else { 1 })
+    expect meshes == train.steps.sum(step => match step {
+      :planetary(_) => 6
+      :change(change) => if change.reverse is none { 2 } else { 4 }
+      else => 1
+    })
   }
 }
 
@@ -105,10 +109,11 @@ test "the circle round a faulty mesh is on the pitch circles of both of its gear
   for train in sample_trains(2) {
     scene = scene_of(train)
     for at, step in train.steps {
-      if step is :planetary(_) { continue }
+      engaged = if step is :change(change) { change.engaged } else { none }
+      if step is :planetary(_) or engaged == Position.reverse { continue }
       (center, _) = scene.circle_round(at)
       for part in scene.planes.flat_map(plane => plane.parts.filter(it => it.steps.has(at))) {
-        if part.shape is :gear(teeth) | :ring(teeth) {
+        if part.shape is :gear(teeth) | :ring(teeth) and part.route == engaged {
           expect (center - part.axis).length().is_near(F64(teeth), 0.001)
         }
       }

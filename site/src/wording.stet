@@ -58,6 +58,8 @@ pub table direction_rule(arrangement: Arrangement) -> Str {
   :ring_held                    => "The planets walk round the ring, and take the carrier the same way as the sun."
   :carrier_held                 => "The planets are idlers that stay put, so the ring turns against the sun."
   :sun_held                     => "The planets roll round the sun, and take the carrier the same way as the ring."
+  :gear_change                  => "Only the pair that the collar locks carries the drive, and its two gears turn opposite ways."
+  :reverse_gear                 => "An idler in the locked route adds a mesh, so the two shafts turn the same way."
 }
 
 pub table ratio_rule(arrangement: Arrangement) -> Str {
@@ -69,6 +71,8 @@ pub table ratio_rule(arrangement: Arrangement) -> Str {
   :ring_held    => "Multiply by sun ÷ (sun + ring), in teeth."
   :carrier_held => "Multiply by sun ÷ ring, in teeth."
   :sun_held     => "Multiply by ring ÷ (sun + ring), in teeth."
+  :gear_change  => "Multiply by driver ÷ driven, in teeth, for the locked pair. The other loose gears only spin."
+  :reverse_gear => "Multiply by driver ÷ driven, in teeth, for the locked route. Its idler's teeth cancel."
 }
 
 // All that the drawing shows, for someone who can't see it.
