@@ -16,5 +16,5 @@
 .shaft-5 { --paint: #f591bd; }
 .shaft-6 { --paint: #55d9d0; }
 .planet { --paint: #d5dade; }
-.loose { --paint: #a39d92; }
+.loose { --paint: #938e85; }
 .held { --paint: #66737b; }

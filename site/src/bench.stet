@@ -46,7 +46,12 @@ pub view Bench(round: Round) {
         <input type="range" aria-label="Playback speed" min="0" max="3" value={edit @notch}/>
         <span class="slowdown">"1/{@slowdown.to_fixed(0)} of real speed"</span>
       } else {
-        <span>"Numbers are tooth counts. Parts that are painted alike share a shaft."</span>
+        <span>
+          "Numbers are tooth counts. Parts that are painted alike share a shaft."
+          if round.train.steps.any(step => step is :change(_)) {
+            " In a gear change, gray gears spin freely unless the white-edged collar locks them."
+          }
+        </span>
       }
     </div>
   </div>

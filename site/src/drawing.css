@@ -27,6 +27,7 @@
 
 .groove { fill: none; stroke: black; stroke-opacity: 0.16; stroke-width: 0.7; }
 .hub { fill: color-mix(in oklab, var(--metal) 62%, black); }
+.bore { fill: var(--stage); }
 .pin { fill: var(--paint); stroke: rgb(0 0 0 / 0.55); stroke-width: 0.7; }
 .bolt { fill: black; opacity: 0.28; }
 .dab { fill: white; }

@@ -1,8 +1,8 @@
 // Draws a train as it's seen from the input end, and a little to one side.
+import ./change_drawing { ChangeParts }
 import ./labels { PlaneLabels, ShaftLabel }
 import ./outline { fork_arms, outline }
 import ./part { Mount, Part, polar }
-import ./plane { Plane }
 import ./scene { Bounds, Scene, Shaft, scene_of }
 import ./train { Train }
 import ./wording
@@ -38,7 +38,11 @@ pub view Drawing(train: Train, emphasis: Emphasis, minutes: F64) {
       // The output is the furthest away, so it's painted first.
       <Rod shaft={@scene.shafts[train.output_shaft()]} number={train.output_shaft()}/>
       for plane in @scene.planes.reversed() key plane.first_step {
-        <PlaneParts plane={plane} steps={emphasis.steps} minutes={minutes}/>
+        if train.steps[plane.first_step] is :change(_) {
+          <ChangeParts plane={plane} steps={emphasis.steps} minutes={minutes}/>
+        } else {
+          <PlaneParts parts={plane.parts} steps={emphasis.steps} minutes={minutes}/>
+        }
         <Rod shaft={@scene.shafts[plane.first_step]} number={plane.first_step}/>
       }
       if emphasis.faulty is some(step) { <FaultRing scene={@scene} step={step}/> }
@@ -69,7 +73,7 @@ view FaultRing(scene: Scene, step: Int) {
   </g>
 }
 
-view Rod(shaft: Shaft, number: Int) {
+pub view Rod(shaft: Shaft, number: Int) {
   (from, to) = (shaft.from, shaft.to)
 
   <g class="rod shaft-{number}">
@@ -80,10 +84,10 @@ view Rod(shaft: Shaft, number: Int) {
 
 // A part gets its thickness from copies of its outline, stacked behind its face. The gears' teeth
 // are in each other's gaps, so all of their sides are painted before any of their faces.
-view PlaneParts(plane: Plane, steps: List<Int>?, minutes: F64) {
-  live toothed = plane.parts.filter(part => part.shape is :gear(_) | :ring(_))
-  live behind = plane.parts[..plane.parts.find(@toothed[0]) else 0].list()
-  live in_front = plane.parts[@behind.size + @toothed.size..].list()
+pub view PlaneParts(parts: List<Part>, steps: List<Int>?, minutes: F64) {
+  live toothed = parts.filter(part => part.shape is :gear(_) | :ring(_))
+  live behind = parts[..parts.find(@toothed[0]) else 0].list()
+  live in_front = parts[@behind.size + @toothed.size..].list()
 
   for at, part in @behind key at {
     <g transform="translate(4 0)">
@@ -120,7 +124,7 @@ view Fork(part: Part, ring: Int, steps: List<Int>?, minutes: F64) {
   </g>
 }
 
-fn is_faded(part: Part, steps: List<Int>?) -> Bool {
+pub fn is_faded(part: Part, steps: List<Int>?) -> Bool {
   steps is some(shown) and not part.steps.any(step => shown.has(step))
 }
 
@@ -155,6 +159,9 @@ view Markings(part: Part) {
       <circle class="dab" cx={F64(teeth) - 7.5} r="1.7"/>
       if part.orbit is some(orbit) {
         <circle class="pin {paint(orbit.carrier)}" r="4.6"/>
+      } else if part.mount is some(:loose | :stub) {
+        <circle class="bore" r="6.5"/>
+        if part.mount == Mount.stub { <circle class="pin held" r="4"/> }
       } else {
         <circle class="hub" r="5.6"/>
       }

@@ -20,14 +20,30 @@ pub view PlaneLabels(train: Train, plane: Plane, minutes: F64) {
     // The planets are all alike, so only the first is labeled.
     if part.orbit is some(orbit) and orbit.start != first_planet { continue }
     match part.shape {
-      :gear(teeth) => <ToothCount teeth={teeth} place={part.center_at(minutes) + below_hub(part)}/>
+      :gear(teeth) => <ToothCount
+        teeth={teeth}
+        place={part.center_at(minutes) + beside_hub(part, plane)}
+      />
       :ring(teeth) => <ToothCount teeth={teeth} place={part.axis + on_rim(part, plane)}/>
       else => {}
     }
   }
 }
 
-fn below_hub(gear: Part) -> Point { Point { y: min(gear.shape.outer_radius() * 0.55, 12.0) } }
+// A count goes below its gear's hub. In a change the counts spread away from the meshes, and a
+// loose gear's leaves room for the collar.
+pub fn beside_hub(gear: Part, plane: Plane) -> Point {
+  near = min(gear.shape.outer_radius() * 0.55, 12.0)
+  if gear.route is none { return Point { y: near } }
+  toward_driven = if plane.exit.y > plane.entry.y { 1.0 } else { -1.0 }
+  distance = match gear.mount {
+    some(:loose) => 24.0
+    some(:stub) => near
+    else => -near
+  }
+
+  Point { y: toward_driven * distance }
+}
 
 // A ring's count goes on the side away from its pinion, so that the two aren't mixed up.
 fn on_rim(ring: Part, plane: Plane) -> Point {

@@ -103,7 +103,9 @@ test "at any width, every kind of gearbox has tooth counts that can be read, and
 
     pills = tab.bounding_boxes(css(".teeth rect"))
     letters = tab.bounding_boxes(css(".shaft-label .badge"))
+    collars = if tab.count(css(".collar")) > 0 { tab.bounding_boxes(css(".collar")) } else { [] }
     for at, pill in pills {
+      expect (order, collars.count(collar => collar.overlaps(pill))) == (order, 0)
       expect (order, pills[..at].count(other => other.overlaps(pill))) == (order, 0)
       expect (order, letters.count(letter => touches(pill, letter))) == (order, 0)
     }

@@ -31,7 +31,7 @@ pub fn Shape.outer_radius(self) -> F64 {
     :gear(teeth) => F64(teeth) + tooth_height
     :ring(teeth) | :spokes(teeth) => F64(teeth) + rim_width
     :carrier(orbit) => F64(orbit) + 7.0
-    :collar => 12.0
+    :collar => 14.0
   }
 }
 

@@ -55,7 +55,8 @@ fn Level.companions(self) -> List<Arrangement> {
   match self {
     :idlers | :shafts => [:idler, :shared_shaft]
     :rings => [:idler, :shared_shaft, :ring_driven, :ring_driving]
-    :planets | :transmissions => Arrangement.all.filter(other => other != :pair and other.family != :change)
+    :planets | :transmissions =>
+      Arrangement.all.filter(other => other != :pair and other.family != :change)
   }
 }
 

@@ -2,7 +2,7 @@
 import ./change { Change, Position, Route }
 import ./fraction { Fraction }
 import ./motion { meshes, moves_with }
-import ./part { Part, Point, polar, start_outside, tooth_height }
+import ./part { Mount, Part, Point, start_outside, tooth_height }
 import ./plane { Plane, on_shaft }
 import ./train { Train }
 import ./step
@@ -68,4 +68,19 @@ fn idler_offset(route: Route, idler: Int, across: F64) -> Point {
   (from_driver, from_driven) = (F64(route.driver + idler), F64(idler + route.driven))
   y = (from_driver * from_driver - from_driven * from_driven + across * across) / (2.0 * across)
   Point { x: (from_driver * from_driver - y * y).sqrt(), y }
+}
+
+pub data RouteParts { position: Position, gears: List<Part>, loose: Part, collar: Part? }
+
+// Sorts a plane's parts into its routes, from the input's side. Only a gear change has any.
+pub fn routes_in(plane: Plane) -> List<RouteParts> {
+  Position.all.filter_map(position => {
+    parts = plane.parts.filter(part => part.route == position)
+    RouteParts {
+      position,
+      gears: parts.filter(part => part.shape != :collar),
+      loose: try parts.first_where(part => part.mount == Mount.loose),
+      collar: parts.first_where(part => part.shape == :collar),
+    }
+  })
 }

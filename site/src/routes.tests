@@ -1,5 +1,7 @@
 import ./change { tractor_in }
-import ./part { Mount }
+import ./drawing { squash }
+import ./generator { generate }
+import ./labels { beside_hub }
 import ./scene { expect_mesh_or_clearance, scene_of }
 
 fn parts_of(train: Train) -> List<Part> {
@@ -48,4 +50,15 @@ test "the circle round a faulty R takes in both of its idler's meshes" {
   (center, radius) = scene_of(train).circle_round(0)
   expect parts_of(train).filter(it => it.mount == Mount.stub).map(it => it.axis) == [center]
   expect 22.0 < radius < 30.0
+}
+
+// At its largest, a count's pill is 24.8 by 16.3 on the drawing.
+test "whatever teeth a change is dealt, no two of its counts overlap" (seed: u32) {
+  plane = scene_of(generate(:alone(:reverse_gear), seed)).planes[0]
+  places = plane.parts.filter(it => it.shape != :collar).map(it => it.axis + beside_hub(it, plane))
+  for at, place in places {
+    for other in places[..at] {
+      expect (place.x - other.x).abs() * squash > 24.8 or (place.y - other.y).abs() > 16.3
+    }
+  }
 }
