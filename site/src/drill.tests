@@ -32,13 +32,13 @@ fn miss_from(edit drill: Drill, first_wrong: Int) {
 
 test "right answers lead through every level, and the last goes on" {
   var drill = Drill(1), levels = List<Int>()
-  for _ in 0..17 {
+  for _ in 0..25 {
     levels.push(Int(drill.level))
     solve(edit drill)
   }
 
-  expect levels == [0, 0, 1, 1, 1, 2, 2, 2, 3, 3, 3, 4, 4, 4, 4, 4, 4]
-  expect Arrangement.all.all(it => it.family == :change or drill.scores.tally(it) is not none)
+  expect levels == [0, 0, 1, 1, 1, 2, 2, 2, 3, 3, 3, 4, 4, 4, 4, 5, 5, 5, 5, 5, 5, 5, 5, 5, 5]
+  expect Arrangement.all.all(it => drill.scores.tally(it) is not none)
 }
 
 test "after a miss comes the arrangement alone, then among others, then the lesson again" {
@@ -182,6 +182,13 @@ test "slips may cancel in one gearbox, but not all the way to Transmissions" (se
       drill.deal_next(drill.seed + 1)
     }
   }
+}
+
+test "nor does a misread gear change get through its level" (seed: u16) {
+  var drill = Drill(1)
+  drill.choose_level(:gear_changes, seed)
+  reply_misreading(edit drill, [:gear_change])
+  expect drill.round().is_narrowing()
 }
 
 // Misses the output's speed, and then gets every other shaft right.

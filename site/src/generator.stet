@@ -5,7 +5,7 @@ import ./arrangement { Arrangement, arrangement_of, arrangements_in }
 import ./change { Change, Position, Route }
 import ./fraction { Fraction }
 import ./gearbox { can_be_dealt, every_position, positions_of }
-import ./recipe { Gate, Order, fills, is_in_working_order, recipe_for, tests_its_focus }
+import ./recipe { Gate, Order, fills, gate_for, is_in_working_order, recipe_for, tests_its_focus }
 import ./step { Member, Planetary, Step, Teeth }
 import ./train { Train, speed_after }
 
@@ -27,7 +27,7 @@ pub fn generate(order: Order, seed: Int) -> Train {
 
   // Each step is chosen without a thought for the next, so an early choice can leave no good one.
   for tries in 0..200 {
-    train = propose(recipe, edit rng)
+    train = propose(order, recipe, edit rng)
     if can_be_dealt(train) and (tries >= 30 or is_pleasant_throughout(train)) { return train }
   }
 
@@ -56,7 +56,7 @@ fn is_pleasant(speed: Fraction) -> Bool {
   speed.bottom <= 3 and 40.0 <= speed.abs().to_float() <= 5000.0
 }
 
-fn propose(recipe: [Arrangement], edit rng: Rng) -> Train {
+fn propose(order: Order, recipe: [Arrangement], edit rng: Rng) -> Train {
   proved require is_in_working_order(recipe)
   claim arrangements_in(result.steps) == recipe
 
@@ -71,7 +71,7 @@ fn propose(recipe: [Arrangement], edit rng: Rng) -> Train {
     invariant steps.size == at
       and every done in 0..at { arrangement_of(steps[done], done) == recipe[done] }
 
-    var choices = candidates(arrangement, steps, edit rng)
+    var choices = candidates(order, arrangement, steps, edit rng)
     rng.shuffle(edit choices)
     step = choices.min_by(choice => worst_awkwardness(choice, runs, largest_bottom))
       else panic("no gears fit this arrangement")
@@ -108,7 +108,12 @@ fn worst_awkwardness(step: Step, runs: [List<Fraction>], largest_bottom: Int) ->
   worst
 }
 
-fn candidates(arrangement: Arrangement, earlier: [Step], edit rng: Rng) -> List<Step> {
+fn candidates(
+  order: Order,
+  arrangement: Arrangement,
+  earlier: [Step],
+  edit rng: Rng,
+) -> List<Step> {
   claim every step in result {
     arrangement_of(step, if arrangement == :pair { 0 } else { 1 }) == arrangement
   }
@@ -129,7 +134,7 @@ fn candidates(arrangement: Arrangement, earlier: [Step], edit rng: Rng) -> List<
     :carrier_held => planetary_sets(:carrier)
     :sun_held => planetary_sets(:sun)
     :gear_change => {
-      gate = Gate.all[rng.below(Gate.all.size)]
+      gate = gate_for(order, earlier.last() is some(:change(_)), edit rng)
       forward: List<Position> = if gate == :range { [:low, :high] } else { [:first, :second] }
       gear_changes(gate, forward[rng.below(2)], edit rng)
     }

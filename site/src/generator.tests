@@ -50,6 +50,7 @@ test "a gear change only comes early as the arrangement that's being practiced" 
   order: Order,
   seed: Int,
 ) {
+  if order is :lesson(:gear_changes, _) { return }
   changes = arrangements_in(generate(order, seed).steps).filter(it => it.family == :change)
   expect changes == match order {
     :alone(focus) | :among(focus, _) if focus.family == :change => [focus]
@@ -76,8 +77,48 @@ test "each level's gearboxes have what it's named for" (number: recipe.Count, se
       :rings => found.any(it => it.family == :internal)
       :planets => found.any(it => it.family == :planetary)
       :transmissions => found.size >= 4 and found.any(it => it.family == :planetary)
+      :gear_changes => found.any(it => it.family == :change)
     }
   }
+}
+
+// Each change's positions, and the other steps' arrangements.
+fn outline_of(train: Train) -> List<Text> {
+  List.filled_by(train.steps.size, at => {
+    :change(change) = train.steps[at] else return Text(arrangement_of(train.steps[at], at).name)
+    change.positions().map(it => Text(it.title)).join(" ")
+  })
+}
+
+test "the four gearboxes of Gear changes have their own levers, lap after lap" (
+  lap: u8,
+  seed: u32,
+) {
+  [one, two, three, four] = List.filled_by(
+    4,
+    at => outline_of(generate(:lesson(:gear_changes, 4 * Int(lap) + at), seed)),
+  ) else panic("there are four")
+  for (found, lever) in [(one, "1st 2nd"), (two, "1st 2nd R")] {
+    expect found.size == 2 and found.count(it => it == lever) == 1
+    expect found.count(it => Arrangement.from_name(it) is not none) == 1
+  }
+
+  expect three == ["1st 2nd R", "Low High"] and four == ["1st 2nd R", "Low High", "ring_held"]
+}
+
+test "a lever's positions are dealt about equally often, so R is in a third of those that have it" {
+  number = each(0..4)
+  var dealt = Map<(Position, Int), Int>()
+  for seed in 0..300 {
+    for step in generate(:lesson(:gear_changes, number), seed).steps {
+      if step is :change(it) {
+        dealt.get_or_insert((it.engaged, it.positions().size), 0) += 1
+      }
+    }
+  }
+
+  expect dealt.size == [2, 3, 5, 5][number]
+  for key, count in dealt { expect (count - 300 / key.1).abs() < 30 }
 }
 
 test "an idler drives with the teeth that it was driven by" {
@@ -117,7 +158,8 @@ fn digest_of(orders: [Order]) -> Text {
 }
 
 fn came_with_changes(order: Order) -> Bool {
-  order is :alone(focus) | :among(focus, _) and focus.family == :change
+  order is :lesson(:gear_changes, _) | :among(_, :gear_changes)
+    or (order is :alone(focus) | :among(focus, _) and focus.family == :change)
 }
 
 // A saved round is an order, a seed and its answers. If this fails, those answers would be marked

@@ -18,7 +18,7 @@ i { width: 0.9rem; height: 4px; border-radius: 2px; background: color-mix(in okl
 .passed { background: var(--primary); }
 
 @media (width < 44rem) {
-  nav { width: 100%; justify-content: space-between; gap: 0; }
+  nav { display: grid; grid-template-columns: repeat(3, 1fr); width: 100%; gap: 0; }
   button { padding-inline: 0.3rem; font-size: 0.75rem; }
   i { width: 0.6rem; }
 }

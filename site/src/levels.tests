@@ -68,4 +68,36 @@ test "a save from before there were gear changes keeps its gearbox, question and
   for at, solved in [2, 5, 5, 1, 3, 3, 2, 2] {
     expect figures(tab, at + 1) == "{solved} | 0 | 0 | Clear"
   }
+
+  for row in [9, 10] { expect figures(tab, row) == "0 | 0 | 0 | Not solved yet" }
+}
+
+test "that save comes to Gear changes when it next solves the fourth transmission" {
+  tab = open_saved(five_level_save)
+  answer(tab, :clockwise, "512")
+  answer(tab, :anticlockwise, "480")
+  for heading in [
+    "Idler gear · alone",
+    "Idler gear · among others",
+    "Transmissions · 2 of 4",
+    "Transmissions · 3 of 4",
+    "Transmissions · 4 of 4",
+  ] {
+    tab.click("Next gearbox")
+    expect text_of(tab, ".eyebrow") == heading
+    answer_correctly(tab)
+  }
+
+  expect text_of(tab, ".next small") == "Gear changes · 1 of 4"
+}
+
+test "all six levels can be reached at any width, and the page doesn't scroll sideways" {
+  width = each(320, 390, 768, 1024, 1280)
+  tab = open_tab("/")
+  tab.resize(width, 800)
+  buttons = tab.bounding_boxes(css("nav button"))
+  expect buttons.size == 6 and buttons.all(it => 0.0 <= it.x and it.x + it.width <= F64(width))
+  tab.click("Gear changes")
+  expect text_of(tab, ".eyebrow") == "Gear changes · 1 of 4"
+  expect not tab.overflows_horizontally(css("html"))
 }

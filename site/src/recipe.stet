@@ -9,6 +9,7 @@ pub table Level | title: Str {
   rings         | "Rings"
   planets       | "Planetary sets"
   transmissions | "Transmissions"
+  gear_changes  | "Gear changes"
 }
 
 pub Level is Json
@@ -44,18 +45,25 @@ fn Level.lessons(self) -> List<List<Arrangement>> {
       [:sun_held, :ring_held, :shared_shaft, :idler],
       [:carrier_held, :sun_held, :ring_driving, :idler],
     ]
+    :gear_changes => [
+      [:gear_change],
+      [:gear_change],
+      [:gear_change, :gear_change],
+      [:gear_change, :gear_change, :ring_held],
+    ]
   }
 }
 
 pub fn Level.lesson_count(self) -> Int { @lessons().size }
 
 // Practice keeps to the arrangements that the learner has come to. Even at the first level it may
-// use a shared shaft, since an idler needs some other arrangement to be among.
+// use a shared shaft, since an idler needs some other arrangement to be among. It never adds a
+// gear change, so practice has one lever at most.
 fn Level.companions(self) -> List<Arrangement> {
   match self {
     :idlers | :shafts => [:idler, :shared_shaft]
     :rings => [:idler, :shared_shaft, :ring_driven, :ring_driving]
-    :planets | :transmissions =>
+    :planets | :transmissions | :gear_changes =>
       Arrangement.all.filter(other => other != :pair and other.family != :change)
   }
 }
@@ -77,11 +85,21 @@ spec fn has_come_to(level: Level, arrangement: Arrangement) -> Bool {
     :idlers | :shafts => arrangement.family == :external
     :rings => arrangement.family != :planetary
     :planets | :transmissions => arrangement.family != :change
+    :gear_changes => true
   }
 }
 
 // The routes that a gear change has, wherever its collar is.
 pub type Gate = two_speeds | with_reverse | range
+
+// The gate of a change in a forward position. In the level's own gearboxes, the range comes second.
+pub fn gate_for(order: Order, follows_a_change: Bool, edit rng: Rng) -> Gate {
+  :lesson(level, number) = order else return Gate.all[rng.below(Gate.all.size)]
+  if follows_a_change { return :range }
+  if has_reverse(number % level.lesson_count()) { :with_reverse } else { :two_speeds }
+}
+
+fn has_reverse(lesson: Int) -> Bool { lesson > 0 }
 
 // Two slips of direction cancel. So among others, a focus is only put to the test if it comes once,
 // and its rule for direction is needed an odd number of times.
@@ -109,6 +127,8 @@ pub fn recipe_for(order: Order, edit rng: Rng) -> List<Arrangement> {
   claim fills(order, result)
   claim is_in_working_order(result)
 
+  if order is :lesson(:gear_changes, number) { return with_levers(number, edit rng) }
+
   var wanted = match order {
     :lesson(level, number) => copy level.lessons()[number % level.lesson_count()]
     :alone(focus) => [focus]
@@ -123,6 +143,22 @@ pub fn recipe_for(order: Order, edit rng: Rng) -> List<Arrangement> {
   wanted.sort_by(arrangement => arrangement != :pair)
   prove if other is some(it) { wanted.has(it) }
   with_lead_ins(wanted)
+}
+
+// These steps keep their order, as a tractor's do. A lever that's by itself gets one other step, which
+// can't be an idler, since that would need a mesh to drive it.
+fn with_levers(number: Count, edit rng: Rng) -> List<Arrangement> {
+  claim result.size >= 2 and is_in_working_order(result)
+
+  lesson = number % Level.gear_changes.lesson_count()
+  var recipe = copy Level.gear_changes.lessons()[lesson]
+  if has_reverse(lesson) and rng.below(3) == 0 { recipe[0] = :reverse_gear }
+  [lever] = recipe else return recipe
+
+  others = Arrangement.all.filter(it => it != :idler and it.family != :change)
+  other = others[rng.below(others.size)]
+  comes_first = other == :pair or (other != :shared_shaft and rng.chance(0.5))
+  if comes_first { [other, lever] } else { [lever, other] }
 }
 
 // A gear can only idle, or share a shaft, once something drives it, so add a mesh wherever one is
