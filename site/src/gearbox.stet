@@ -43,17 +43,19 @@ pub fn every_position(train: Train) -> List<Train>? {
   trains
 }
 
-// Whether every position turns, and reading a wrong route puts each later shaft out by 1 rpm or
+pub fn can_be_dealt(train: Train) -> Bool { has_gaps_of(train, 1) }
+
+// Whether every position turns, and reading a wrong route puts each later shaft out by `rpm` or
 // more.
-pub fn can_be_dealt(train: Train) -> Bool {
+pub fn has_gaps_of(train: Train, rpm: u8) -> Bool {
   trains = every_position(train) else return false
-  trains.all(one => trains.all(other => are_told_apart(one, other)))
+  trains.all(one => trains.all(other => are_told_apart(one, other, rpm)))
 }
 
-fn are_told_apart(one: Train, other: Train) -> Bool {
+fn are_told_apart(one: Train, other: Train, rpm: u8) -> Bool {
   for shaft in 0..min(one.speeds.size, other.speeds.size) {
     has_same_routes = one.steps[..shaft] == other.steps[..shaft]
-    if not has_same_routes and not are_apart(one.speeds[shaft], other.speeds[shaft]) {
+    if not has_same_routes and not are_apart(one.speeds[shaft], other.speeds[shaft], rpm) {
       return false
     }
   }
@@ -61,9 +63,10 @@ fn are_told_apart(one: Train, other: Train) -> Bool {
   true
 }
 
-// Whether two speeds differ by 1 rpm or more, whatever their directions.
-pub fn are_apart(one: Fraction, other: Fraction) -> Bool {
-  (one.top.abs() * other.bottom - other.top.abs() * one.bottom).abs() >= one.bottom * other.bottom
+// Whether two speeds differ by `rpm` or more, whatever their directions.
+fn are_apart(one: Fraction, other: Fraction, rpm: u8) -> Bool {
+  gap = (one.top.abs() * other.bottom - other.top.abs() * one.bottom).abs()
+  gap >= i128(rpm) * one.bottom * other.bottom
 }
 
 // The same gearbox, with the collar of step `at` moved to `engaged`.

@@ -4,7 +4,7 @@ import random { Rng }
 import ./arrangement { Arrangement, arrangement_of, arrangements_in }
 import ./change { Change, Position, Route }
 import ./fraction { Fraction }
-import ./gearbox { can_be_dealt, every_position, positions_of }
+import ./gearbox { can_be_dealt, every_position, has_gaps_of, positions_of }
 import ./recipe { Gate, Order, fills, gate_for, is_in_working_order, recipe_for, tests_its_focus }
 import ./step { Member, Planetary, Step, Teeth }
 import ./train { Train, speed_after }
@@ -47,9 +47,11 @@ pub fn seed_to_deal(order: Order, start: u32) -> u32 {
   panic("about one seed in four will do, or more")
 }
 
-// If only the engaged routes gave round numbers, those would give the collars' places away.
+// If only the engaged routes gave round numbers, those would give the collars' places away. With 2
+// rpm between positions, a wrong route's speed isn't close to the right one even if it's rounded.
 fn is_pleasant_throughout(train: Train) -> Bool {
-  every_position(train) is some(trains) and trains.all(it => it.speeds.all(is_pleasant))
+  trains = every_position(train) else return false
+  trains.all(it => it.speeds.all(is_pleasant)) and has_gaps_of(train, 2)
 }
 
 fn is_pleasant(speed: Fraction) -> Bool {
@@ -187,5 +189,5 @@ fn gear_changes(gate: Gate, engaged: Position, edit rng: Rng) -> List<Step> {
 fn reverse_routes(span: Int, idler: Teeth) -> List<Route> {
   reverse_pinions
     .flat_map(driver => gears.map(driven => Route { driver, idler, driven }))
-    .filter(back => back.driven >= back.driver + 10 and 9 <= span - back.driver - back.driven <= 20)
+    .filter(back => back.driven >= back.driver + 6 and 9 <= span - back.driver - back.driven <= 20)
 }

@@ -3,6 +3,7 @@ import sha256
 import ./arrangement { arrangements_in }
 import ./recipe { Level }
 import ./samples { every_order, sample_trains }
+import ./typed_speed { rpm_to_mark }
 
 test "any order and seed give a train that follows its recipe" (order: Order, seed: Int) {
   var rng = random.new(seed)
@@ -119,6 +120,22 @@ test "a lever's positions are dealt about equally often, so R is in a third of t
 
   expect dealt.size == [2, 3, 5, 5][number]
   for key, count in dealt { expect (count - 300 / key.1).abs() < 30 }
+}
+
+test "a wrong route's speed is marked wrong at every later shaft, even if it's rounded" (
+  number: recipe.Count,
+  seed: u32,
+) {
+  train = generate(:lesson(:gear_changes, number), seed)
+  for misread in every_position(train) else panic("one is locked") {
+    for shaft, speed in train.speeds {
+      if misread.steps[..shaft] == train.steps[..shaft] { continue }
+      wrong = misread.speeds[shaft].abs()
+      for typed in [wrong.written(), "{wrong.top / wrong.bottom}", wrong.to_float().to_fixed(0)] {
+        expect rpm_to_mark(typed, speed) is some(rpm) and not rpm.equals(speed.abs())
+      }
+    }
+  }
 }
 
 test "an idler drives with the teeth that it was driven by" {
