@@ -1,6 +1,7 @@
 // The side of the page that talks: it asks the open question, or gives the verdict.
 import ./answer_form { AnswerForm }
 import ./arrangement { arrangements_in }
+import ./gearbox { every_position }
 import ./chips { Letter, Mark }
 import ./round { Attempt, Question }
 import ./state
@@ -9,7 +10,7 @@ import ./wording
 
 pub view Panel() {
   <section class="panel" aria-label="Question">
-    <p class="eyebrow">{wording.heading(state.drill.order)}</p>
+    <p class="eyebrow">{wording.heading(state.drill.order, is_open: not state.round.is_over())}</p>
     match state.round.stage() {
       :asking(question) => <Asking question={question}/>
       :solved => <Solved/>
@@ -61,9 +62,12 @@ view Asking(question: Question) {
   if question.reason == :output { <Hints/> }
 }
 
-// Offers the rule for each arrangement that the learner hasn't met before.
+// Offers the rule for each arrangement that the learner hasn't met before. It goes by every
+// position of the levers, since a hint that only came in R would give that away.
 view Hints() {
-  for arrangement in Set.of(arrangements_in(state.round.train.steps)) {
+  live trains = every_position(state.round.train) else panic("every position turns")
+
+  for arrangement in Set.of(@trains.flat_map(train => arrangements_in(train.steps))) {
     if state.drill.scores.tally(arrangement) is not none { continue }
     <details class="hint">
       <summary>"New: {arrangement.title}"</summary>

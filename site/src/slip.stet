@@ -1,6 +1,8 @@
 // Works out what the learner probably did at the faulty step, from the speed that they gave.
+import ./change { Change, Position }
 import ./fraction { Fraction }
-import ./train { Train }
+import ./step { Step }
+import ./train { Train, speed_after }
 
 pub table Slip      | explanation: Str {
   upside_down       | "That's the ratio upside down."
@@ -10,8 +12,25 @@ pub table Slip      | explanation: Str {
   planets_counted   | "That counts the planets' teeth, which drop out as an idler's do."
 }
 
-// Returns none if no usual mistake gives exactly `rpm` after step `at`.
-pub fn slip_behind(train: Train, at: Int, rpm: Fraction) -> Slip? {
+// Returns none if no usual mistake gives exactly `rpm` after step `at`. A wrong route comes first.
+pub fn explain_slip(train: Train, at: Int, rpm: Fraction) -> Text? {
+  if train.steps[at] is :change(change)
+      and route_behind(change, train.speeds[at], rpm) is some(read) {
+    return "That's the speed in {read.title}, but the collar is in {change.engaged.title}."
+  }
+
+  Text((try slip_behind(train, at, rpm)).explanation)
+}
+
+fn route_behind(change: Change, input: Fraction, rpm: Fraction) -> Position? {
+  change.positions().first_where(other => {
+    other != change.engaged
+      and speed_after(Step.change(Change { ..change, engaged: other }), input) is some(speed)
+      and speed.abs().equals(rpm)
+  })
+}
+
+fn slip_behind(train: Train, at: Int, rpm: Fraction) -> Slip? {
   input = train.speeds[at].abs()
   (slip, _, _) = try mistaken_ratios(train, at).first_where(((_, top, bottom)) => {
     fraction.reduced(top, bottom)?.times(input) is some(speed) and speed.equals(rpm)

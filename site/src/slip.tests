@@ -1,3 +1,4 @@
+import ./change { pair, tractor_in }
 import ./fraction { whole }
 import ./step { Member, Planetary }
 
@@ -20,4 +21,21 @@ test "a set is worked out as if its carrier were held" {
   set = Planetary { sun: 30, planet: 15, held }
   train = Train.driven_at(whole(600), [:planetary(set)]) else panic("it turns")
   expect slip_behind(train, 0, whole(rpm)) == Slip.carrier_forgotten
+}
+
+test "another route's speed is named, and only at its own change" {
+  train = tractor_in(:second, :low)
+  expect explain_slip(train, 0, whole(500)) == "That's the speed in R, but the collar is in 2nd."
+  expect explain_slip(train, 0, whole(1200)) == Text(Slip.passed_through.explanation)
+
+  // This is C's speed in 1st, but the range had nothing to do with it.
+  expect explain_slip(train, 1, whole(200)) is none
+}
+
+test "a wrong route is named ahead of a ratio that's upside down" {
+  change = Change { slow: pair(20, 40), fast: pair(40, 20), engaged: :low }
+  train = Train.driven_at(whole(600), [:change(change)]) else panic("it turns")
+  expect slip_behind(train, 0, whole(1200)) == Slip.upside_down
+  expect explain_slip(train, 0, whole(1200))
+    == "That's the speed in High, but the collar is in Low."
 }

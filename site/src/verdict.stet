@@ -4,7 +4,7 @@ import ./chips { Letter, Mark }
 import ./marking { direction_of }
 import ./panel { show_news }
 import ./round { Fault }
-import ./slip { slip_behind }
+import ./slip { explain_slip }
 import ./state
 import ./train { Train, shaft_name }
 import ./wording
@@ -31,6 +31,7 @@ view WholeWorking(title: Str) {
       <strong>{wording.motion(train.speeds[train.output_shaft()])}</strong>
       "."
     </p>
+    <Positions train={train}/>
   </hgroup>
   <div class="finding">
     <Mark part="Direction" is_right/>
@@ -53,10 +54,17 @@ pub view Traced(fault: Fault) {
       <Letter shaft={fault.step + 1}/>
     </h2>
     <p class="summary"><strong>{fault.arrangement.title}</strong></p>
+    <Positions train={train}/>
   </hgroup>
   <DirectionFinding train={train} fault={fault}/>
   <RatioFinding train={train} fault={fault}/>
   <Next/>
+}
+
+view Positions(train: Train) {
+  if wording.positions(train) is some(positions) {
+    <p class="positions">"This verdict is about " <strong>{positions}</strong> "."</p>
+  }
 }
 
 view DirectionFinding(train: Train, fault: Fault) {
@@ -85,7 +93,7 @@ view RatioFinding(train: Train, fault: Fault) {
       if fault.attempt.answer.rpm is some(rpm) {
         <p class="slip">
           "You said {wording.rpm(rpm)}."
-          if slip_behind(train, fault.step, rpm) is some(slip) { " {slip.explanation}" }
+          if explain_slip(train, fault.step, rpm) is some(slip) { " {slip}" }
         </p>
       }
       <p class="rule">{wording.ratio_rule(fault.arrangement)}</p>

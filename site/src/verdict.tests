@@ -1,5 +1,10 @@
-import test_tabs { open_tab }
-import ./driver { answer, open_alone, text_of }
+import test_tabs { BrowserTab, css, open_tab }
+import ./arrangement { Arrangement, arrangements_in }
+import ./change { Position }
+import ./driver {
+  answer, answer_correctly, figures, in_reverse, in_second, open_alone, open_tractor, saved_drill,
+  text_of,
+}
 import ./marking { Direction }
 
 with test_tabs
@@ -26,4 +31,97 @@ test "the verdict is about the answer at the blamed step, and not the one about 
   expect text_of(tab, ".finding .success") == "Direction right"
   expect text_of(tab, ".finding .danger") == "Ratio wrong"
   expect text_of(tab, ".slip") == "You said 1687 1/2 rpm. That's the ratio upside down."
+}
+
+fn dealt(tab: BrowserTab) -> List<Arrangement> {
+  arrangements_in(saved_drill(tab).round().train.steps)
+}
+
+// Whether the page names a lever's position, to the eye or to a screen reader.
+fn names_a_position(tab: BrowserTab) -> Bool {
+  description = tab.attribute(css(".drawing"), "aria-label") else panic("there's no drawing")
+  text = "{text_of(tab, ".workshop")} {text_of(tab, ".drawing text")} {description}"
+  words = text.replace(".", " ").replace(",", " ").words().list().map(word => Text(word))
+  Position.all.any(position => words.has(position.title))
+}
+
+test "2nd and Low are solved by the routes that the collars lock" {
+  tab = open_tractor(in_second)
+  expect text_of(tab, ".teeth") == "20 | 40 | 28 | 32 | 15 | 20 | 36 | 16 | 48 | 40 | 24"
+  expect not names_a_position(tab)
+  answer(tab, :clockwise, "350")
+  expect text_of(tab, "#prompt") == "Right on both counts"
+  expect text_of(tab, ".positions") == "This verdict is about 2nd and Low."
+    and names_a_position(tab)
+  expect tab.texts(css(".working"))
+    == ["After 2 reversals, it turns with the input.", "1200 × 28/32 × 16/48 = 350 rpm"]
+  expect text_of(tab, ".stop .speed") == "clockwise 1200 | anticlockwise 1050 | clockwise 350"
+  expect figures(tab, 9) == "1 | 0 | 0 | Clear" and figures(tab, 10) == "0 | 0 | 0 | Not solved yet"
+}
+
+test "reading 1st for 2nd is named, and one change comes back in a forward position" {
+  tab = open_tractor(in_second)
+  answer(tab, :clockwise, "200")
+  answer(tab, :anticlockwise, "600")
+  expect text_of(tab, "#prompt") == "It went wrong from A to B"
+  expect text_of(tab, ".summary") == "Gear change"
+  expect text_of(tab, ".slip")
+    == "You said 600 rpm. That's the speed in 1st, but the collar is in 2nd."
+  expect figures(tab, 9) == "0 | 0 | 1 | Due alone"
+  expect text_of(tab, ".next small") == "Gear change · alone"
+  tab.click("Next gearbox")
+  expect dealt(tab) == [Arrangement.gear_change]
+}
+
+test "reading High for Low gets a second try, before any position is named" {
+  tab = open_tractor(in_second)
+  answer(tab, :clockwise, "1750")
+  answer(tab, :anticlockwise, "1050")
+  expect text_of(tab, "#prompt") == "Once more. How does the output C turn?"
+  expect not names_a_position(tab)
+  if each(true, false) {
+    answer(tab, :clockwise, "1750")
+    expect text_of(tab, "#prompt") == "It went wrong from B to C"
+    expect text_of(tab, ".slip")
+      == "You said 1750 rpm. That's the speed in High, but the collar is in Low."
+  } else {
+    answer(tab, :clockwise, "350")
+    expect text_of(tab, "#prompt") == "Each step was read correctly"
+    expect figures(tab, 9) == "0 | 0 | 0 | Not solved yet"
+  }
+
+  expect text_of(tab, ".positions") == "This verdict is about 2nd and Low."
+}
+
+test "a misread R comes back in R, alone and then among others, even after a jump to Idlers" {
+  tab = open_tractor(in_reverse)
+  answer(tab, :clockwise, "166 2/3")
+  answer(tab, :anticlockwise, "500")
+  expect text_of(tab, ".summary") == "Reverse gear"
+  expect text_of(tab, ".stop .speed") == "clockwise 1200 | clockwise 500 | anticlockwise 166 2/3"
+  expect figures(tab, 10) == "0 | 1 | 0 | Due alone"
+    and figures(tab, 9) == "0 | 0 | 0 | Not solved yet"
+  if each(false, true) {
+    tab.click("Idlers")
+    answer_correctly(tab)
+  }
+
+  for stage in ["alone", "among others"] {
+    tab.click("Next gearbox")
+    expect dealt(tab).filter(it => it.family == :change) == [Arrangement.reverse_gear]
+    expect (dealt(tab).size == 1) == (stage == "alone")
+    expect text_of(tab, ".eyebrow") == "Gear change or reverse · {stage}"
+    answer_correctly(tab)
+    expect text_of(tab, ".eyebrow") == "Reverse gear · {stage}"
+    expect text_of(tab, ".positions") == "This verdict is about R."
+  }
+
+  expect figures(tab, 10) == "2 | 1 | 0 | Clear"
+}
+
+test "while a question is open, the page reads the same wherever the collars are" {
+  tab = open_tractor(in_second)
+  expect text_of(tab, ".hint summary") == "New: Gear change | New: Reverse gear"
+  in_second_gear = text_of(tab, "main")
+  expect text_of(open_tractor(in_reverse), "main") == in_second_gear
 }

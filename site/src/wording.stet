@@ -11,13 +11,24 @@ pub fn rpm(speed: Fraction) -> Text { "{speed.abs().written()} rpm" }
 
 pub fn motion(speed: Fraction) -> Text { "{direction_of(speed).name} at {rpm(speed)}" }
 
-pub fn heading(order: Order) -> Text {
+// While a question is open, the heading mustn't say whether a change is in R.
+pub fn heading(order: Order, is_open: Bool = false) -> Text {
   match order {
     :lesson(level, number) =>
       "{level.title} · {number % level.lesson_count() + 1} of {level.lesson_count()}"
-    :alone(focus) => "{focus.title} · alone"
-    :among(focus, _) => "{focus.title} · among others"
+    :alone(focus) => "{focus_title(focus, is_open)} · alone"
+    :among(focus, _) => "{focus_title(focus, is_open)} · among others"
   }
+}
+
+fn focus_title(focus: Arrangement, is_open: Bool) -> Str {
+  if is_open and focus.family == :change { "Gear change or reverse" } else { focus.title }
+}
+
+// Where the levers are, such as "2nd and Low". It's none if there are no levers.
+pub fn positions(train: Train) -> Text? {
+  titles = train.steps.filter_map(step => if step is :change(it) { Text(it.engaged.title) } else { none })
+  if titles.is_empty() { none } else { titles.join(" and ") }
 }
 
 // A step's ratio in its tooth counts, such as "20/30" or "24/(24 + 60)".
