@@ -85,5 +85,6 @@ fn emphasis_for(round: Round) -> Emphasis {
     asked: if round.stage() is :asking(question) { question.shaft } else { none },
     steps: round.suspects(),
     faulty: if round.stage() is :traced(fault) { fault.step } else { none },
+    names_routes: round.is_over(),
   }
 }

@@ -2,3 +2,4 @@
 .collar { fill: var(--paint); stroke: white; stroke-width: 1.5; }
 .collar.faded { opacity: 0.55; }
 .dog { fill: var(--stage); stroke: none; }
+.lit { fill: white; opacity: 0.13; }

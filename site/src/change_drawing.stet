@@ -1,14 +1,14 @@
 // Draws a gear change: its routes, the two shafts that run through them, and the collar.
-import ./drawing { PlaneParts, Rod, is_faded, paint }
+import ./drawing { Emphasis, PlaneParts, Rod, is_faded, paint }
 import ./part { Part, Point, polar }
 import ./plane { Plane }
-import ./routes { routes_in }
-import ./scene { Shaft }
+import ./routes { RouteParts, routes_in }
+import ./scene { Shaft, bounds_of }
 
 // How far a collar's sleeve reaches along its shaft.
 const sleeve = 22.0
 
-pub view ChangeParts(plane: Plane, steps: List<Int>?, minutes: F64) {
+pub view ChangeParts(plane: Plane, emphasis: Emphasis, minutes: F64) {
   live routes = routes_in(plane)
   (driving, driven) = (plane.first_step, plane.end_step)
 
@@ -22,17 +22,38 @@ pub view ChangeParts(plane: Plane, steps: List<Int>?, minutes: F64) {
       x - route.loose.shape.outer_radius() - 8.0
     }
 
-    <PlaneParts parts={route.gears} steps={steps} minutes={minutes}/>
+    if emphasis.names_routes and route.collar is some(collar) {
+      <EngagedRoute route={route} collar={collar} minutes={minutes}/>
+    } else {
+      <PlaneParts parts={route.gears} steps={emphasis.steps} minutes={minutes}/>
+    }
     if at > 0 {
       <Rod shaft={stretch(from, x, plane.entry.y)} number={driving}/>
     }
     if route.collar is some(collar) {
-      <Collar part={collar} steps={steps} minutes={minutes}/>
+      <Collar part={collar} steps={emphasis.steps} minutes={minutes}/>
       <Rod shaft={stretch(from, x - sleeve, plane.exit.y)} number={driven}/>
     } else {
       <Rod shaft={stretch(from, x, plane.exit.y)} number={driven}/>
     }
   }
+}
+
+// It stands in a lit band, and its loose gear is painted like the shaft that it's locked to.
+view EngagedRoute(route: RouteParts, collar: Part, minutes: F64) {
+  live box = bounds_of(route.gears)
+  live gears =
+    route.gears.map(it => if it == route.loose { Part { ..it, mount: collar.mount } } else { it })
+
+  <rect
+    class="lit"
+    x={@box.left - 6.0}
+    y={@box.top - 3.0}
+    width={@box.right - @box.left + 18.0}
+    height={@box.bottom - @box.top + 6.0}
+    rx="10"
+  />
+  <PlaneParts parts={@gears} steps={none} minutes={minutes}/>
 }
 
 fn stretch(from: F64, to: F64, y: F64) -> Shaft {

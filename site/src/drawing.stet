@@ -1,6 +1,6 @@
 // Draws a train as it's seen from the input end, and a little to one side.
 import ./change_drawing { ChangeParts }
-import ./labels { PlaneLabels, ShaftLabel }
+import ./labels { PlaneLabels, RouteNames, ShaftLabel }
 import ./outline { fork_arms, outline }
 import ./part { Mount, Part, polar }
 import ./scene { Bounds, Scene, Shaft, scene_of }
@@ -16,6 +16,7 @@ pub data Emphasis {
   asked: Int? = none,
   steps: List<Int>? = none,  // If there are some, the other steps fade.
   faulty: Int? = none,
+  names_routes: Bool = false,  // Until then, only its collar shows which route of a change is engaged.
 }
 
 // `minutes` is how long the gearbox has run at its real speed.
@@ -29,7 +30,7 @@ pub view Drawing(train: Train, emphasis: Emphasis, minutes: F64) {
     class="drawing"
     viewBox="{@frame.left} {@frame.top} {@width} {@height}"
     role="img"
-    aria-label={wording.description(train)}
+    aria-label={wording.description(train, names_routes: emphasis.names_routes)}
     style.--label-size={max(@width / 520.0, @height / 270.0)}
     style.--width="{@width}px"
     style.--height="{@height}px"
@@ -39,7 +40,7 @@ pub view Drawing(train: Train, emphasis: Emphasis, minutes: F64) {
       <Rod shaft={@scene.shafts[train.output_shaft()]} number={train.output_shaft()}/>
       for plane in @scene.planes.reversed() key plane.first_step {
         if train.steps[plane.first_step] is :change(_) {
-          <ChangeParts plane={plane} steps={emphasis.steps} minutes={minutes}/>
+          <ChangeParts plane={plane} emphasis={emphasis} minutes={minutes}/>
         } else {
           <PlaneParts parts={plane.parts} steps={emphasis.steps} minutes={minutes}/>
         }
@@ -52,6 +53,7 @@ pub view Drawing(train: Train, emphasis: Emphasis, minutes: F64) {
     }
     for plane in @scene.planes key plane.first_step {
       <PlaneLabels train={train} plane={plane} minutes={minutes}/>
+      if emphasis.names_routes { <RouteNames plane={plane}/> }
     }
   </svg>
 }

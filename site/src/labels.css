@@ -11,6 +11,11 @@ text { font-size: 8px; font-weight: 700; text-anchor: middle; dominant-baseline:
 .teeth rect { fill: var(--stage); opacity: 0.88; }
 .teeth text { fill: white; }
 
+.route rect { fill: none; }
+.route text { fill: var(--chalk); }
+.engaged rect { fill: white; }
+.engaged text { fill: var(--stage); }
+
 .anchor line, .anchor path { stroke: var(--chalk); stroke-width: 1; fill: none; }
 .anchor circle, .anchor text, .note { fill: var(--chalk); }
 .anchor text, .note { font-size: 7.5px; font-weight: 500; }

@@ -1,9 +1,11 @@
-// The words on a drawing: tooth counts, the shafts' letters and directions, and what's held.
+// The words on a drawing: tooth counts, the shafts' letters and directions, what's held, and
+// the names of routes.
 import ./drawing { Emphasis, squash }
 import ./marking { direction_of }
 import ./part { Part, Point, polar }
 import ./plane { Plane, first_planet }
-import ./scene { Shaft, leader_length }
+import ./routes { routes_in }
+import ./scene { Shaft, bounds_of, leader_length }
 import ./step { Planetary }
 import ./train { Train, shaft_name }
 
@@ -58,6 +60,18 @@ view ToothCount(teeth: Int, place: Point) {
       <text>"{teeth}"</text>
     </g>
   </At>
+}
+
+// A change's routes are named in a row above it.
+pub view RouteNames(plane: Plane) {
+  for route in routes_in(plane) key route.position {
+    <At place={Point { x: route.loose.axis.x, y: bounds_of(plane.parts).top - 14.0 }}>
+      <g class="route" class.engaged={route.collar is not none}>
+        <rect x="-13" y="-5.75" width="26" height="11.5" rx="3"/>
+        <text>{route.position.title}</text>
+      </g>
+    </At>
+  }
 }
 
 // A line runs from the member that's held to the ground, as on an engineering drawing.

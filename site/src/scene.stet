@@ -102,7 +102,7 @@ pub fn Scene.circle_round(self, step: Int) -> (Point, F64) {
   (gears[0].axis + polar(F64(teeth), heading), 13.0)
 }
 
-fn bounds_of(parts: [Part]) -> Bounds {
+pub fn bounds_of(parts: [Part]) -> Bounds {
   first = parts[0].axis
   var bounds = Bounds { left: first.x, top: first.y, right: first.x, bottom: first.y }
   for part in parts {

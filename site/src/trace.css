@@ -36,6 +36,7 @@ small { color: var(--chalk); font-size: 0.75rem; line-height: 1.3; }
   transition: background 0.3s;
 }
 .ratio { color: var(--chalk); font-size: 0.8rem; line-height: 1.3; white-space: nowrap; }
+.position { font-size: 0.8rem; line-height: 1.3; }
 .suspect .wire { background: #f6c445; }
 .faulty .wire { background: var(--wrong); }
 .faulty .ratio, .faulty small { color: var(--wrong); font-weight: 700; }

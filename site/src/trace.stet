@@ -66,6 +66,7 @@ view Link(round: Round, at: Int) {
   >
     <span class="wire"></span>
     if round.is_over() {
+      if step is :change(change) { <b class="position">{change.engaged.title}</b> }
       <span class="ratio">"× {wording.ratio(step)}"</span>
       <small>
         if step.ratio().reverses { "reverses" } else { "same way" }

@@ -27,7 +27,8 @@ fn focus_title(focus: Arrangement, is_open: Bool) -> Str {
 
 // Where the levers are, such as "2nd and Low". It's none if there are no levers.
 pub fn positions(train: Train) -> Text? {
-  titles = train.steps.filter_map(step => if step is :change(it) { Text(it.engaged.title) } else { none })
+  titles =
+    train.steps.filter_map(step => if step is :change(it) { Text(it.engaged.title) } else { none })
   if titles.is_empty() { none } else { titles.join(" and ") }
 }
 
@@ -87,12 +88,13 @@ pub table ratio_rule(arrangement: Arrangement) -> Str {
 }
 
 // All that the drawing shows, for someone who can't see it.
-pub fn description(train: Train) -> Text {
-  steps = List.filled_by(train.steps.size, at => step_description(train.steps[at], at))
+pub fn description(train: Train, names_routes: Bool = false) -> Text {
+  steps =
+    List.filled_by(train.steps.size, at => step_description(train.steps[at], at, names_routes))
   "A gear train. {steps.join(" ")}"
 }
 
-fn step_description(step: Step, at: Int) -> Text {
+fn step_description(step: Step, at: Int, names_routes: Bool) -> Text {
   (from, to) = (shaft_name(at), shaft_name(at + 1))
   match step {
     :external(driver, driven) =>
@@ -105,7 +107,11 @@ fn step_description(step: Step, at: Int) -> Text {
     :planetary(set) => "A planetary set has a sun of {set.sun} teeth, planets of {set.planet} and a ring of {set.ring()}, "
       + "with its {set.input().name} on {from}, its {set.output().name} on {to} and its {set.held.name} held."
     :change(change) => {
-      routes = change.positions().map(position => route_description(change, position, from, to))
+      routes = change.positions().map(position => {
+        name = if names_routes { "{position.title}: " } else { "" }
+        name + route_description(change, position, from, to)
+      })
+
       "A gear change has {routes.size} routes from {from} to {to}. {routes.join(" ")}"
     }
   }
