@@ -1,6 +1,9 @@
-// The gearbox that's being read. It stands still until the round is over, and then it runs.
+// The gearbox that's being read. It stands still until the round is over, and then it runs,
+// and its levers can be moved. Where they are is kept here alone, so it never reaches the drill.
 import icons { Icon }
 import ./drawing { Drawing, Emphasis }
+import ./gearbox { every_position }
+import ./levers { Levers }
 import ./round { Round }
 import ./scene { scene_of }
 import ./trace { Trace }
@@ -16,9 +19,14 @@ pub view Bench(round: Round) {
   var minutes = 0.0  // How long the gearbox has run, at its real speed.
   var is_playing = not Window.matches_media("(prefers-reduced-motion: reduce)")
   var notch: Notch = 2
+  var shifted: Train? = none
 
+  live shown = if round.is_over() and @shifted is some(train) { train } else { round.train }
   live emphasis = emphasis_for(round)
   live slowdown = usual_slowdown(round.train) * notches[@notch]
+
+  // The turns that were counted were made at other speeds, so the count starts again.
+  fn shift(train: Train) { (@shifted, @minutes) = (train, 0.0) }
 
   task animate {
     run while round.is_over() and @is_playing
@@ -35,8 +43,17 @@ pub view Bench(round: Round) {
 
   <div id="stage" class="stage dark">
     <Viewer emphasis={@emphasis}>
-      <Drawing train={round.train} emphasis={@emphasis} minutes={@minutes}/>
+      <Drawing
+        train={@shown}
+        emphasis={
+          if @shown == round.train { @emphasis } else { Emphasis { ..@emphasis, faulty: none } }
+        }
+        minutes={@minutes}
+      />
     </Viewer>
+    if round.is_over() {
+      <Levers asked={round.train} shown={@shown} on.shift={shift(value)}/>
+    }
     <div class="controls">
       if round.is_over() {
         <button class="plain" on.click={@is_playing = not @is_playing}>
@@ -55,7 +72,7 @@ pub view Bench(round: Round) {
       }
     </div>
   </div>
-  <Trace round={round} minutes={@minutes}/>
+  <Trace round={round} shown={@shown} minutes={@minutes}/>
 }
 
 const watchable_rpm = 20.0
@@ -65,10 +82,12 @@ const watchable_rpm = 20.0
 const watchable_teeth = 720.0
 
 // Every shaft is slowed by the same round number, until the fastest is easy to follow, and so are
-// the fastest teeth.
+// the fastest teeth. It's the same in every position, so that a lever doesn't seem to slow the
+// input.
 fn usual_slowdown(train: Train) -> F64 {
+  trains = every_position(train) else panic("every position turns")
   var needed = 0.0
-  for part in scene_of(train).planes.flat_map(plane => copy plane.parts) {
+  for part in trains.flat_map(it => scene_of(it).planes).flat_map(plane => copy plane.parts) {
     rpm = part.rpm.abs().to_float()
     if part.mount is not none { needed = max(needed, rpm / watchable_rpm) }
     if part.shape is :gear(teeth) | :ring(teeth) {

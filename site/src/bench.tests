@@ -14,7 +14,7 @@ fn angle(tab: BrowserTab, selector: Str) -> F64 {
 }
 
 // How far each part turns in a time too short for half a turn. Clockwise is positive.
-fn turning(tab: BrowserTab, selectors: [Str], time: Duration) -> List<F64> {
+pub fn turning(tab: BrowserTab, selectors: [Str], time: Duration) -> List<F64> {
   before = selectors.map(selector => angle(tab, selector))
   wait(time)
   List.filled_by(
@@ -144,9 +144,10 @@ test "at 60 frames a second, no gear moves by half a tooth at any playback speed
   seed: u32,
 ) {
   train = generate(order, seed)
+  trains = every_position(train) else panic("one is locked")
   for notch in notches {
     frame = 1.0 / 60.0 / 60.0 / (usual_slowdown(train) * notch)
-    for part in scene_of(train).planes.flat_map(plane => copy plane.parts) {
+    for part in trains.flat_map(it => scene_of(it).planes).flat_map(plane => copy plane.parts) {
       :gear(teeth) | :ring(teeth) = part.shape else continue
       degrees = (part.angle_at(frame) - part.angle_at(0.0) + 180.0).floor_mod(360.0) - 180.0
       expect degrees.abs() < 360.0 / F64(teeth) / 2.0

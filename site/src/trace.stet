@@ -3,19 +3,22 @@ import ./arrangement { arrangement_of }
 import ./chips { Arrow, Letter }
 import ./marking { direction_of }
 import ./round { Attempt, Round }
+import ./train { Train }
 import ./wording
 
-pub view Trace(round: Round, minutes: F64) {
+// `shown` is the round's train, unless a lever has been moved. The marks aren't about that
+// position, so then they're left out.
+pub view Trace(round: Round, shown: Train, minutes: F64) {
   <ol class="trace" aria-label="From the input to the output">
     for shaft in 0..round.train.speeds.size {
-      if shaft > 0 { <Link round={round} at={shaft - 1}/> }
-      <Stop round={round} shaft={shaft} minutes={minutes}/>
+      if shaft > 0 { <Link round={round} shown={shown} at={shaft - 1}/> }
+      <Stop round={round} shown={shown} shaft={shaft} minutes={minutes}/>
     }
   </ol>
 }
 
-view Stop(round: Round, shaft: Int, minutes: F64) {
-  speed = round.train.speeds[shaft]
+view Stop(round: Round, shown: Train, shaft: Int, minutes: F64) {
+  speed = shown.speeds[shaft]
   is_asked = round.stage() is :asking(question) and question.shaft == shaft
 
   <li class="stop" aria-current={if is_asked { "step" } else { "false" }}>
@@ -32,7 +35,7 @@ view Stop(round: Round, shaft: Int, minutes: F64) {
     if round.is_over() {
       <small class="turns">"{(speed.abs().to_float() * minutes).to_fixed(1)} turns"</small>
     }
-    if round.last_attempt_at(shaft) is some(attempt) {
+    if shown == round.train and round.last_attempt_at(shaft) is some(attempt) {
       <small class={if attempt.marks.are_full() { "right" } else { "wrong" }}>
         if round.second_try == attempt and attempt.marks.are_full() {
           "right on second try"
@@ -53,10 +56,10 @@ table outcome_of(direction: Bool, ratio: Bool) -> Str {
 
 fn outcome(attempt: Attempt) -> Str { outcome_of(attempt.marks.direction, attempt.marks.ratio) }
 
-view Link(round: Round, at: Int) {
-  step = round.train.steps[at]
+view Link(round: Round, shown: Train, at: Int) {
+  step = shown.steps[at]
   is_suspect = round.suspects() is some(suspects) and suspects.has(at)
-  is_faulty = round.stage() is :traced(fault) and fault.step == at
+  is_faulty = shown == round.train and round.stage() is :traced(fault) and fault.step == at
 
   <li
     class="link-step"
