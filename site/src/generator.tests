@@ -168,6 +168,10 @@ fn digest_of(orders: [Order]) -> Text {
     for at, arrangement in arrangements_in(train.steps) {
       ratio = train.steps[at].ratio()
       digest.add(" {arrangement.name} {ratio.top}/{ratio.bottom}")
+      :change(change) = train.steps[at] else continue
+      for route in change.positions().filter_map(position => change.route(position)) {
+        digest.add(" {change.engaged.name} {route.driver} {route.idler else 0} {route.driven}")
+      }
     }
   }
 
@@ -184,4 +188,5 @@ fn came_with_changes(order: Order) -> Bool {
 test "each order and seed give the gearbox that they always have" {
   expect digest_of(every_order().filter(order => not came_with_changes(order)))
     == "a1e95f39db4b1455"
+  expect digest_of(every_order().filter(came_with_changes)) == "03e56013f24415c0"
 }

@@ -78,7 +78,7 @@ test "the line from an idler's letter leads toward that idler" {
 }
 
 // The size of each tooth count's type on the screen. Its pill is 10.5 high where that's 8.
-fn count_sizes(tab: BrowserTab) -> List<F64> {
+pub fn count_sizes(tab: BrowserTab) -> List<F64> {
   tab.bounding_boxes(css(".teeth rect")).map(pill => pill.height * 8.0 / 10.5)
 }
 

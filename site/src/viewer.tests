@@ -1,5 +1,6 @@
 import test_tabs { BoundingBox, BrowserTab, becomes_true, css, open_blank_tab, open_tab, wait }
-import ./driver { answer, open_level, saved_at, storage_key }
+import ./driver { answer, answer_correctly, open_level, open_saved, saved_at, storage_key }
+import ./labels { count_sizes }
 import ./marking { Direction }
 
 with test_tabs
@@ -114,4 +115,34 @@ test "in a wider window, a long train says that it scrolls too, and a wheel brin
   expect tab.is_visible(hint) and not shows(tab, ".shaft-5 .badge")
   tab.scroll_by(css("#scroller"), 400.0, 0.0)
   expect becomes_true(5s, () => shows(tab, ".shaft-5 .badge"))
+}
+
+test "at any width, each of the longest gearbox's counts can be read, and brought into view" {
+  set_time_limit(120s)
+  (width, seed) = each((390, u32(1)), (768, 2), (1024, 3), (1280, 4))
+  tab = open_saved(saved_at(:lesson(:gear_changes, 3), seed))
+  tab.resize(width, 800)
+  wait(100ms)
+  expect count_sizes(tab).size == 14 and count_sizes(tab).all(size => size >= 11.0)
+
+  (pills, collars) = (tab.bounding_boxes(css(".teeth rect")), tab.bounding_boxes(css(".collar")))
+  expect collars.size == 2
+  for at, pill in pills {
+    expect not pills[..at].any(it => it.overlaps(pill)) and not collars.any(it => it.overlaps(pill))
+  }
+
+  var seen = Set<Int>()
+  for _ in 0..4 {
+    covers = tab.bounding_boxes(css(".scroll-hint, .stage button"))
+    for at, pill in tab.bounding_boxes(css(".teeth rect")) {
+      if is_in_frame(tab, pill) and not covers.any(it => it.overlaps(pill)) { seen.add(at) }
+    }
+
+    tab.scroll_by(css("#scroller"), 200.0, 0.0)
+    wait(200ms)
+  }
+
+  expect seen.size == 14 and not tab.overflows_horizontally(css("html"))
+  answer_correctly(tab)
+  expect not tab.overflows_horizontally(css("html"))
 }
