@@ -16,7 +16,8 @@ pub data Emphasis {
   asked: Int? = none,
   steps: List<Int>? = none,  // If there are some, the other steps fade.
   faulty: Int? = none,
-  names_routes: Bool = false,  // Until then, only its collar shows which route of a change is engaged.
+  // Until then, only its collar shows which route of a change is engaged.
+  names_routes: Bool = false,
 }
 
 // `minutes` is how long the gearbox has run at its real speed.

@@ -43,7 +43,9 @@ pub fn open_alone(focus: Arrangement) -> BrowserTab { open_saved(saved_at(:alone
 pub const in_second: u32 = 2_124_425
 pub const in_reverse: u32 = 6_378_061
 
-pub fn open_tractor(seed: u32) -> BrowserTab { open_saved(saved_at(:lesson(:gear_changes, 2), seed)) }
+pub fn open_tractor(seed: u32) -> BrowserTab {
+  open_saved(saved_at(:lesson(:gear_changes, 2), seed))
+}
 
 // The save of a new drill that has just been dealt this gearbox.
 pub fn saved_at(order: Order, seed: u32) -> Text {

@@ -1,6 +1,8 @@
 // A train with gear changes is one position of a gearbox. This finds the others.
 import ./change { Change, Position }
 import ./fraction { Fraction }
+import ./long_fraction { LongFraction }
+import ./marking { Answer, mark }
 import ./step { Step }
 import ./train { Train }
 
@@ -33,11 +35,33 @@ fn settings_of(steps: [Step]) -> List<List<Step>> {
   }
 
   last = steps.last() else return [[]]
-  settings_of(steps[..steps.size - 1]).flat_map(start => positions_of(last).map(it => start + [it]))
+  starts = settings_of(steps[..steps.size - 1])
+  settings = starts.flat_map(start => positions_of(last).map(it => start + [it]))
+  prove every others: List<Step> {
+    if has_same_gears(steps, others) { settings.has(others) }
+  } by {
+    if has_same_gears(steps, others) {
+      (start, end) = (others[..others.size - 1], others[others.size - 1])
+      prove has_same_gears(steps[..steps.size - 1], start)
+      prove starts.has(start) and positions_of(last).has(end) and others == start + [end]
+    }
+  }
+
+  settings
 }
 
 // The train with its levers in every position. It's none if one of those wouldn't make a train.
 pub fn every_position(train: Train) -> List<Train>? {
+  claim if result is some(trains) {
+    every steps: List<Step> {
+      if has_same_gears(train.steps, steps) {
+        any other in trains {
+          identical(Train.driven_at(train.speeds[0], steps), some(other))
+        }
+      }
+    }
+  }
+
   var trains = List<Train>()
   for steps in settings_of(train.steps) { trains.push(try Train.driven_at(train.speeds[0], steps)) }
   trains
@@ -71,8 +95,65 @@ fn are_apart(one: Fraction, other: Fraction, rpm: u8) -> Bool {
 
 // The same gearbox, with the collar of step `at` moved to `engaged`.
 pub fn shifted(train: Train, at: Int, engaged: Position) -> Train {
+  claim result.speeds[0] == train.speeds[0] and result.steps.size == train.steps.size
+  claim every other, step in train.steps {
+    result.steps[other]
+      == if other == at and step is :change(change) {
+        Step.change(Change { ..change, engaged })
+      } else {
+        step
+      }
+  }
+
   :change(change) = train.steps[at] else panic("only a change has a lever")
   var steps = copy train.steps
   steps[at] = :change(Change { ..change, engaged })
   Train.driven_at(train.speeds[0], steps) else panic("every position turns, or it wasn't dealt")
+}
+
+// Wherever the levers of a dealt gearbox are put, it makes a Train, so no shaft is locked or
+// undetermined.
+pub proof fn turns_in_every_position(train: Train, steps: List<Step>) {
+  require can_be_dealt(train), has_same_gears(train.steps, steps)
+  claim Train.driven_at(train.speeds[0], steps) is not none
+}
+
+pub spec fn is_position_of(other: Train, train: Train) -> Bool {
+  has_same_gears(train.steps, other.steps)
+    and identical(Train.driven_at(train.speeds[0], other.steps), some(other))
+}
+
+// Say that a dealt gearbox is in position `asked`, and is read as if it were in `misread`. At any
+// shaft after a wrong route, the speed that comes of it isn't marked right, and isn't close.
+pub proof fn wrong_route_is_never_close(
+  train: Train,
+  asked: Train,
+  misread: Train,
+  shaft: Size,
+  typed: LongFraction,
+) {
+  require can_be_dealt(train), is_position_of(asked, train), is_position_of(misread, train)
+  require shaft < train.speeds.size, asked.steps[..shaft] != misread.steps[..shaft]
+  require typed.miss_from(misread.speeds[shaft]) == :exact
+  claim typed.miss_from(asked.speeds[shaft]) == :one_or_more
+  claim not mark(
+    Answer { direction: none, rpm: misread.speeds[shaft].abs() },
+    asked.speeds[shaft],
+  ).ratio
+
+  prove are_told_apart(asked, misread, 1)
+
+  keeps_its_distance(typed, misread.speeds[shaft], asked.speeds[shaft])
+}
+
+proof fn keeps_its_distance(typed: LongFraction, wrong: Fraction, right: Fraction) {
+  require typed.miss_from(wrong) == :exact, are_apart(right, wrong, 1)
+  claim typed.miss_from(right) == :one_or_more
+
+  (top, bottom) = (typed.top.value(), typed.bottom.value())
+  typed_gap = top * right.bottom - right.top.abs() * bottom
+  true_gap = wrong.top.abs() * right.bottom - right.top.abs() * wrong.bottom
+  prove typed_gap * wrong.bottom == true_gap * bottom
+  prove true_gap.abs() * bottom >= right.bottom * wrong.bottom * bottom
+  prove typed_gap.abs() * wrong.bottom >= bottom * right.bottom * wrong.bottom
 }

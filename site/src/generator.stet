@@ -4,7 +4,7 @@ import random { Rng }
 import ./arrangement { Arrangement, arrangement_of, arrangements_in }
 import ./change { Change, Position, Route }
 import ./fraction { Fraction }
-import ./gearbox { can_be_dealt, every_position, has_gaps_of, positions_of }
+import ./gearbox { can_be_dealt, every_position, has_gaps_of, is_position_of, positions_of }
 import ./recipe { Gate, Order, fills, gate_for, is_in_working_order, recipe_for, tests_its_focus }
 import ./step { Member, Planetary, Step, Teeth }
 import ./train { Train, speed_after }
@@ -20,7 +20,7 @@ const reverse_pinions: List<Teeth> = [15, 16, 18, 20]
 
 pub fn generate(order: Order, seed: Int) -> Train {
   claim fills(order, arrangements_in(result.steps))
-  claim can_be_dealt(result)
+  claim can_be_dealt(result) and is_position_of(result, result)
 
   var rng = random.new(seed)
   recipe = recipe_for(order, edit rng)

@@ -154,3 +154,32 @@ pub proof fn planet_keeps_up_with_ring(
   prove set.ring() * lead(ring, carrier) * planet.bottom * sun.bottom
     == set.planet * lead(planet, carrier) * ring.bottom * sun.bottom
 }
+
+pub proof fn idler_drops_out(
+  driver: Int,
+  input: Fraction,
+  idler: Int,
+  idler_rpm: Fraction,
+  driven: Int,
+  output: Fraction,
+) {
+  require meshes(-driver, input, idler, idler_rpm), meshes(-idler, idler_rpm, driven, output)
+  claim meshes(driver, input, driven, output)
+
+  prove driver * input.top * output.bottom * idler_rpm.bottom
+    == driven * output.top * input.bottom * idler_rpm.bottom
+}
+
+pub proof fn has_one_speed(
+  driver: Int,
+  input: Fraction,
+  driven: Int,
+  one: Fraction,
+  other: Fraction,
+) {
+  require driven > 0, meshes(driver, input, driven, one), meshes(driver, input, driven, other)
+  claim one.equals(other)
+
+  scale = driven * input.bottom
+  prove one.top * other.bottom * scale == other.top * one.bottom * scale
+}

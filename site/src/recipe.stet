@@ -145,8 +145,8 @@ pub fn recipe_for(order: Order, edit rng: Rng) -> List<Arrangement> {
   with_lead_ins(wanted)
 }
 
-// These steps keep their order, as a tractor's do. A lever that's by itself gets one other step, which
-// can't be an idler, since that would need a mesh to drive it.
+// These steps keep their order, as a tractor's do. A lever that's by itself gets one other step,
+// which can't be an idler, since that would need a mesh to drive it.
 fn with_levers(number: Count, edit rng: Rng) -> List<Arrangement> {
   claim result.size >= 2 and is_in_working_order(result)
 

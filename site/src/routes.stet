@@ -1,7 +1,7 @@
 // Lays out a gear change. Its two shafts run one above the other, and its routes stand along them.
 import ./change { Change, Position, Route }
 import ./fraction { Fraction }
-import ./motion { meshes, moves_with }
+import ./motion { has_one_speed, idler_drops_out, meshes, moves_with }
 import ./part { Mount, Part, Point, start_outside, tooth_height }
 import ./plane { Plane, on_shaft }
 import ./train { Train }
@@ -17,7 +17,12 @@ pub fn gear_change(train: Train, at: Int, change: Change, entry: Point) -> Plane
 
   across = Point { y: F64(if entry.y > 0.0 { -change.span() } else { change.span() }) }
   var parts = List<Part>(), axis = entry, edge: F64? = none
-  for position in change.positions() {
+  for done, position in change.positions() {
+    invariant every part in parts { moves_with(train, part) }
+    invariant done == 0 or any part in parts { part.mount == Mount.shaft(at) }
+    invariant not change.positions()[..done].has(change.engaged)
+      or any part in parts { part.mount == Mount.shaft(at + 1) }
+
     route = change.route(position) else panic("each position has a route")
     reach = F64(max(route.driver, route.driven)) + tooth_height
     if edge is some(x) { axis.x = x + gap + reach }
@@ -41,21 +46,37 @@ fn gears_of(
   axis: Point,
   across: Point,
 ) -> List<Part> {
-  driver = Part { ..on_shaft(train, at, :gear(route.driver), axis, at), route: position }
-  loose_axis = axis + across
-  teeth = route.idler
-    else return [driver, Part { ..driven_by(driver, route.driven, loose_axis), mount: :loose }]
+  proved require train.steps.get(at) is some(:change(change)) and change.route(position) == route
+  claim every part in result { moves_with(train, part) }
+  claim result.size >= 1 and result[0].mount == Mount.shaft(at)
 
-  idler = Part {
-    ..driven_by(driver, teeth, axis + idler_offset(route, teeth, across.y)),
-    mount: :stub,
+  driver = Part { ..on_shaft(train, at, :gear(route.driver), axis, at), route: position }
+  var gears: List<Part> = [driver]
+  if route.idler is some(teeth) {
+    idler = driven_by(driver, teeth, axis + idler_offset(route, teeth, across.y))
+    gears.push(Part { ..idler, mount: :stub })
   }
 
-  [driver, idler, Part { ..driven_by(idler, route.driven, loose_axis), mount: :loose }]
+  last = gears[gears.size - 1]
+  loose = Part { ..driven_by(last, route.driven, axis + across), mount: :loose }
+  proof if route.idler is some(teeth) {
+    idler_drops_out(route.driver, driver.rpm, teeth, last.rpm, route.driven, loose.rpm)
+  }
+
+  // If this route is engaged, the driven shaft keeps up with the same teeth.
+  spec teeth_in = if route.idler is none { -route.driver } else { route.driver }
+  proof if train.steps[at] is :change(change) and change.engaged == position {
+    has_one_speed(teeth_in, driver.rpm, route.driven, loose.rpm, train.speeds[at + 1])
+  }
+
+  gears.push(loose)
+  gears
 }
 
 // Every route is in mesh, so a gear's speed comes from the one before it, wherever the collar is.
 fn driven_by(driver: Part, teeth: step.Teeth, axis: Point) -> Part {
+  claim driver.shape is :gear(from) and meshes(-from, driver.rpm, teeth, result.rpm)
+
   :gear(driver_teeth) = driver.shape else panic("only a gear can drive")
   rpm = fraction.reduced(-driver.rpm.top * driver_teeth, driver.rpm.bottom * teeth)
     else panic("a speed is too large to hold")
