@@ -155,6 +155,15 @@ pub fn Round.stage(self) -> Stage {
     return :asking(Question { shaft: @train.steps.size, reason: :output })
   }
 
+  // A second try only follows right answers about every other shaft, so the search is over by then.
+  prove if earns_second_try(@train, @attempts) {
+    every shaft in 0..@train.steps.size { search.shafts[shaft] == :right }
+  }
+
+  prove if earns_second_try(@train, @attempts) {
+    search.next_move() == :found(@train.steps.size - 1)
+  }
+
   match search.next_move() {
     :halfway(shaft) => :asking(Question { shaft, reason: :halfway })
     :double_check(shaft) => :asking(Question { shaft, reason: :double_check })
