@@ -43,7 +43,6 @@ fn settings_of(steps: [Step]) -> List<List<Step>> {
     if has_same_gears(steps, others) {
       (start, end) = (others[..others.size - 1], others[others.size - 1])
       prove has_same_gears(steps[..steps.size - 1], start)
-      prove starts.has(start) and positions_of(last).has(end) and others == start + [end]
     }
   }
 
@@ -155,5 +154,4 @@ proof fn keeps_its_distance(typed: LongFraction, wrong: Fraction, right: Fractio
   true_gap = wrong.top.abs() * right.bottom - right.top.abs() * wrong.bottom
   prove typed_gap * wrong.bottom == true_gap * bottom
   prove true_gap.abs() * bottom >= right.bottom * wrong.bottom * bottom
-  prove typed_gap.abs() * wrong.bottom >= bottom * right.bottom * wrong.bottom
 }

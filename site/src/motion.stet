@@ -155,6 +155,7 @@ pub proof fn planet_keeps_up_with_ring(
     == set.planet * lead(planet, carrier) * ring.bottom * sun.bottom
 }
 
+// Two meshes through an idler act as one that doesn't reverse.
 pub proof fn idler_drops_out(
   driver: Int,
   input: Fraction,
@@ -165,11 +166,9 @@ pub proof fn idler_drops_out(
 ) {
   require meshes(-driver, input, idler, idler_rpm), meshes(-idler, idler_rpm, driven, output)
   claim meshes(driver, input, driven, output)
-
-  prove driver * input.top * output.bottom * idler_rpm.bottom
-    == driven * output.top * input.bottom * idler_rpm.bottom
 }
 
+// A gear in a mesh can only have one speed.
 pub proof fn has_one_speed(
   driver: Int,
   input: Fraction,

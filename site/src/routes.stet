@@ -18,7 +18,7 @@ pub fn gear_change(train: Train, at: Int, change: Change, entry: Point) -> Plane
   across = Point { y: F64(if entry.y > 0.0 { -change.span() } else { change.span() }) }
   var parts = List<Part>(), axis = entry, edge: F64? = none
   for done, position in change.positions() {
-    invariant every part in parts { moves_with(train, part) }
+    // Any route puts a gear on the driving shaft, and the engaged one puts the collar on the other.
     invariant done == 0 or any part in parts { part.mount == Mount.shaft(at) }
     invariant not change.positions()[..done].has(change.engaged)
       or any part in parts { part.mount == Mount.shaft(at + 1) }
