@@ -55,7 +55,7 @@ been tried only in Chromium.
   and High than Low. Forward pairs have the same total of teeth. R's two gears total at least five
   fewer, and its idler, which has no letter, reaches both.
 - A gearbox's positions are at least 1 rpm apart, whatever their directions, at the output and at every
-  other shaft after a lever that differs.
+  other shaft after a lever that differs. The generator aims for 2, and for round speeds in them all.
 - While a question is open, only the collars show what's engaged. So a change that has an R offers both
   hints wherever its collar is, and practice at either arrangement is headed "Gear change or reverse".
 - A change in R is the arrangement Reverse gear, and any other is Gear change. A wrong speed that
@@ -71,7 +71,11 @@ been tried only in Chromium.
 ## Limits
 
 - Two slips that cancel can pass a level's gearbox, as in a row of two idlers, since only the output is
-  asked about. Someone who has one rule for direction wrong is still caught before the last level.
+  asked about. Someone who has one rule for direction wrong is still caught before Transmissions, or
+  for a gear change in that level's first gearbox. A misread R is only caught when R is dealt.
+- Someone who's practicing Reverse gear can tell that it will be in R, since the button that deals it
+  and the record both say what's due.
+- While you're zoomed in, a drag pans only what was in view. Zoom out to scroll further.
 - Jumping to a level deals its gearbox first, as often as you like, so it can put practice off. A
   misread arrangement may then turn up among others before it has come back alone.
 
@@ -80,27 +84,39 @@ been tried only in Chromium.
 A proof here is about the calls that return. Marking an answer in a round and finding its next
 question are proved never to panic. That nothing else does is only tested.
 
-**No train is locked, and none has an undetermined output** (`step.stet`, `train.stet`).
+**No train is locked, and none has an undetermined output** (`step.stet`, `change.stet`, `train.stet`,
+`gearbox.stet`).
 
 - Proved: every shaft of a train turns, at exact fractions that agree with the tooth counts of every
   step, and no other speeds would for that input. An idler is the outside gear that the step before it
   drove, with the same teeth in both meshes. A ring is larger than its pinion, and planets clear each
-  other.
-- Checked on every call: steps that break that are refused when a train is made.
+  other. A change has one route engaged, its forward pairs span the same shafts, the second is the
+  faster, and R's gears clear each other and are reached by its idler.
+- Checked on every call: steps that break that are refused when a train is made. A gearbox is only dealt
+  if every position of its levers makes such a train, and it's proved that this check misses none.
 - Only tested: the generator always finds a train that isn't refused, and no gears touch in the
   drawing but those that should.
 
-**The animation uses those same speeds** (`motion.stet`, `plane.stet`, `scene.stet`).
+**Reading the wrong route is never marked right or called close** (`gearbox.stet`).
+
+- Checked at every deal: any two positions are 1 rpm apart at each shaft after a lever that differs.
+- Proved: in a gearbox that passes that check, the exact speed that wrong routes give at such a shaft
+  doesn't earn the mark for the ratio, and is out by too much to be called close.
+- Only tested: the same for that speed when it's rounded, and which route the verdict names.
+
+**The animation uses those same speeds** (`motion.stet`, `plane.stet`, `routes.stet`, `scene.stet`).
 
 - Proved: every step is laid out, with a part on each of its shafts. A gear or a ring has its step's
   tooth count, a ring is only ever the larger of an internal mesh or a planetary set's own, and each
   part has the exact speed of the shaft that it belongs on, or stands still if it's held. A planet goes
   round at the carrier's speed, and spins so that its teeth keep up with both the sun's and the ring's.
+  In a change, each loose gear and idler keeps up with its route's teeth, the collar belongs to the
+  engaged route, and that route's loose gear turns just as the driven shaft does.
 - Only tested: all that's done in floats, which is where the parts are, turning a speed into an angle,
   and slowing them all by one factor. On some hundreds of trains, at several moments, each tooth has to
   sit in a gap of the gear that it meets, and at 60 frames a second no teeth may move so far that they
-  seem to go backward. It's also only tested that no part, such as a planet or a
-  ring's spokes, is left out.
+  seem to go backward. It's also only tested that no part, such as a planet, a
+  loose gear or a ring's spokes, is left out.
 
 **Direction and ratio are marked separately** (`marking.stet`, `round.stet`, `scores.stet`,
 `drill.stet`).
@@ -146,20 +162,21 @@ question are proved never to panic. That nothing else does is only tested.
   among others, and only solving that clears it. The next gearbox is practice whenever some is due. A
   gearbox that's ordered alone has just that arrangement, though an idler or a shared shaft comes with
   the one plain mesh that drives it. One among others has that arrangement, another that isn't a plain
-  mesh, and three steps or more. Apart from the arrangement that's being practiced, no ring or planetary
-  set comes before its level.
+  mesh, and three steps or more. Apart from the arrangement that's being practiced, no ring, planetary set
+  or gear change comes before its level.
 - Checked at every deal: among others, the arrangement comes just once, and its rule for direction is
   needed an odd number of times, so that misreading it can't cancel out.
-- Only tested: such a gearbox is always found, each level's gearboxes have what it's named for, right
-  answers lead through the levels, and answers with one rule for direction wrong don't reach the last.
+- Only tested: such a gearbox is always found, each level's gearboxes have what it's named for,
+  which levers they have and how often each position is dealt, right answers lead through the levels,
+  and answers with one rule for direction wrong are caught as Limits says.
 
 **The page** has one proof, that `state.start_over` is only called after you've said yes (`app.stet`).
 That nothing else in `state.stet` erases your record isn't proved. All that the page shows is only
-tested, as are saving, and passing its buttons' presses to the drill. The tests read back the
-questions, marks, working, scores and drawings, and compare them with gearboxes that were worked out by
-hand. They measure in Chromium which way the arrows point and the gears turn, and how large the tooth
-counts are on a phone, and they follow the rules
-that are taught to see that those give the right speeds and directions.
+tested, as are saving, passing its buttons' presses to the drill, and that moving a lever leaves the
+verdict and the save as they were. The tests read back the questions, marks, working, scores and
+drawings, and compare them with gearboxes that were worked out by hand. They measure in Chromium which
+way the arrows point and the gears turn, and how large the tooth counts are at several widths, and they
+follow the rules that are taught to see that those give the right speeds and directions.
 
 ## The code
 
@@ -167,12 +184,12 @@ It's all in site/src, with each file's tests and styles beside it.
 
 | For | Files |
 |-|-|
-| Gears and their speeds | fraction, step, train, arrangement |
+| Gears and their speeds | fraction, step, change, train, gearbox, arrangement |
 | Making gearboxes | recipe, generator |
 | Marking and narrowing | long_fraction, typed_speed, marking, search, round, slip |
 | What comes next | practice, scores, drill, and state, which saves it |
-| Geometry | part, plane, scene, outline, and motion, which says how a part has to move |
-| Views | app, levels, bench, viewer, drawing, labels, trace, panel, answer_form, verdict, record, chips, and wording for their text |
+| Geometry | part, plane, routes, scene, outline, and motion, which says how a part has to move |
+| Views | app, levels, bench, viewer, levers, drawing, change_drawing, labels, trace, panel, answer_form, verdict, record, chips, and wording for their text |
 
 A saved round is a seed and the answers so far, so a change to the generator changes the gearbox of
 anyone who's in the middle of one. A change to the order of the questions would put their answers to
@@ -181,4 +198,4 @@ drill's `has_second_tries` prevents. Tests pin all three.
 
 The page uses Stet's look, icons, data_table, zoomable and dialog. It leaves out tabs for the levels,
 since their arrow keys would deal a new gearbox at each press, and shortcuts, since the form already
-works from the keyboard.
+works from the keyboard. A lever is a group of radio buttons, which is what the list of parts advises.
