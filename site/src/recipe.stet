@@ -83,7 +83,7 @@ pub spec fn fills(order: Order, found: [Arrangement]) -> Bool {
 spec fn has_come_to(level: Level, arrangement: Arrangement) -> Bool {
   match level {
     :idlers | :shafts => arrangement.family == :external
-    :rings => arrangement.family != :planetary
+    :rings => arrangement.family is :external | :internal
     :planets | :transmissions => arrangement.family != :change
     :gear_changes => true
   }
