@@ -32,19 +32,17 @@ pub view PlaneLabels(train: Train, plane: Plane, minutes: F64) {
   }
 }
 
-// A count goes below its gear's hub. In a change the counts spread away from the meshes, and a
-// loose gear's leaves room for the collar.
+// A count goes below its gear's hub. In a change the counts keep away from the collar, and a
+// loose gear's goes far enough out to clear it.
 pub fn beside_hub(gear: Part, plane: Plane) -> Point {
   near = min(gear.shape.outer_radius() * 0.55, 12.0)
   if gear.route is none { return Point { y: near } }
   toward_driven = if plane.exit.y > plane.entry.y { 1.0 } else { -1.0 }
-  distance = match gear.mount {
-    some(:loose) => 24.0
-    some(:stub) => near
-    else => -near
+  match gear.mount {
+    some(:loose) => Point { y: toward_driven * 24.0 }
+    some(:stub) => Point { x: 8.0, y: -toward_driven * near }
+    else => Point { y: -toward_driven * near }
   }
-
-  Point { y: toward_driven * distance }
 }
 
 // A ring's count goes on the side away from its pinion, so that the two aren't mixed up.
