@@ -47,6 +47,21 @@ been tried only in Chromium.
 - Your place and your record are saved in the browser after each answer, and shared by its tabs. If
   they can't be read, the drill starts afresh, and says so until your next answer.
 
+## Input speed
+
+- **Input speed** takes a whole number from 60 to 3000, with or without a comma for thousands. Spaces
+  round it are ignored. Anything else is refused, and the setting stays as it was. A blank, shown as
+  "Any", lets the drill pick, which is how a new drill and an older save begin.
+- While a speed is set, every gearbox that's dealt has A turning at exactly that speed, either way round.
+  Its teeth are still chosen to suit one of the drill's own speeds, so they vary as much as ever, and
+  the other shafts' speeds may be long fractions.
+- Setting or clearing it never changes the gearbox on the bench, a mark, your record or the practice
+  that's due. "From the next gearbox" is shown while that gearbox has another speed. With "Any", it's
+  shown while that gearbox is one that was dealt at a set speed.
+- The setting is saved with your place and shared by tabs, and Start over keeps it. When another tab
+  changes it, that replaces whatever is in the field.
+- A speed in the question or the verdict is never broken across lines.
+
 ## Gear changes
 
 - A change is one step, with two or three routes between the same two shafts. Each has a gear fixed to
