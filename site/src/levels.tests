@@ -91,6 +91,26 @@ test "that save comes to Gear changes when it next solves the fourth transmissio
   expect text_of(tab, ".next small") == "Gear changes · 1 of 4"
 }
 
+// The page saved this before the input speed could be set. Three gearboxes of Gear changes are
+// solved, and the fourth was missed, with B then read correctly.
+pub const save_without_speed = `{"level":"gear_changes","practice":{"alone":[],"among":[]},"scores":{"gearboxes":4,"directions":3,"ratios":3,"tallies":[["ring_driven",{"solved":1,"direction_slips":0,"ratio_slips":0}],["gear_change",{"solved":3,"direction_slips":0,"ratio_slips":0}],["ring_held",{"solved":1,"direction_slips":0,"ratio_slips":0}]]},"lessons_passed":[["gear_changes",3]],"order":{"lesson":["gear_changes",3]},"seed":2437242772,"answers":[{},{"direction":"clockwise","rpm":{"top":2300,"bottom":1}}],"has_second_tries":true,"replaces_lost_record":false}`
+
+test "a save from before the input speed could be set keeps its gearbox, question and record" {
+  tab = open_saved(save_without_speed)
+  expect text_of(tab, ".eyebrow") == "Gear changes · 4 of 4"
+  expect text_of(tab, ".teeth")
+    == "24 | 40 | 46 | 18 | 15 | 24 | 30 | 18 | 36 | 30 | 24 | 66 | 24 | 21"
+  expect text_of(tab, ".stop .speed") == "anticlockwise 900 | clockwise 2300 | ? | "
+  expect text_of(tab, "#prompt") == "Try halfway. How does C turn?"
+  expect text_of(tab, ".score") == "Direction 3 of 4 | Ratio 3 of 4"
+  for (row, solved) in [(4, 1), (6, 1), (9, 3)] {
+    expect figures(tab, row) == "{solved} | 0 | 0 | Clear"
+  }
+
+  answer(tab, :anticlockwise, "2875")
+  expect text_of(tab, ".last-attempt .mark") == "Direction right | Ratio right"
+}
+
 test "all six levels can be reached at any width, and the page doesn't scroll sideways" {
   width = each(320, 390, 768, 1024, 1280)
   tab = open_tab("/")
