@@ -5,6 +5,7 @@ import ./arrangement { Arrangement, arrangement_of, arrangements_in }
 import ./change { Change, Position, Route }
 import ./fraction { Fraction }
 import ./gearbox { can_be_dealt, every_position, has_gaps_of, is_position_of, positions_of }
+import ./input_speed { InputSpeed, has_input_speed }
 import ./recipe { Gate, Order, fills, gate_for, is_in_working_order, recipe_for, tests_its_focus }
 import ./step { Member, Planetary, Step, Teeth }
 import ./train { Train, speed_after }
@@ -18,40 +19,58 @@ const planets: List<Teeth> = [15, 16, 18, 21, 24]
 const spans: List<Int> = [54, 56, 60, 64, 72]
 const reverse_pinions: List<Teeth> = [15, 16, 18, 20]
 
-pub fn generate(order: Order, seed: Int) -> Train {
+// Teeth are always chosen for one of the drill's own speeds, and then driven at `speed` if there is
+// one. Few gears give round numbers at a speed such as 2999, so choosing for it would repeat them.
+pub fn generate(order: Order, seed: Int, speed: InputSpeed? = none) -> Train {
   claim fills(order, arrangements_in(result.steps))
   claim can_be_dealt(result) and is_position_of(result, result)
+  claim if speed is some(rpm) { has_input_speed(result, rpm) }
 
   var rng = random.new(seed)
   recipe = recipe_for(order, edit rng)
 
+  // A slow input brings the positions together. At 60 rpm, as few as one proposal in 35 is good.
+  patience = if speed is none { 30 } else { 600 }
+
   // Each step is chosen without a thought for the next, so an early choice can leave no good one.
-  for tries in 0..200 {
-    train = propose(order, recipe, edit rng)
-    if can_be_dealt(train) and (tries >= 30 or is_pleasant_throughout(train)) { return train }
+  for tries in 0..patience + 170 {
+    proposed = propose(order, recipe, edit rng)
+    train = at_speed(proposed, speed) else continue
+    if not can_be_dealt(train) { continue }
+
+    // With 2 rpm between positions, a wrong route's speed isn't close even if it's rounded.
+    if tries >= patience or (is_pleasant_throughout(proposed) and has_gaps_of(train, 2)) {
+      return train
+    }
   }
 
-  panic("most proposals can be dealt")
+  panic("many proposals can be dealt")
+}
+
+// A keeps the direction that it was given. This is none if a speed would be too large to hold.
+fn at_speed(train: Train, speed: InputSpeed?) -> Train? {
+  input = fraction.whole(speed else return train)
+  Train.driven_at(if train.speeds[0].top > 0 { input } else { input.negated() }, train.steps)
 }
 
 // Returns the first seed from `start` on that's worth dealing. `generate` can't pass over the
 // others itself, since a saved round may have one of them.
-pub fn seed_to_deal(order: Order, start: u32) -> u32 {
-  claim tests_its_focus(order, arrangements_in(generate(order, result).steps))
+pub fn seed_to_deal(order: Order, start: u32, speed: InputSpeed? = none) -> u32 {
+  claim tests_its_focus(order, arrangements_in(generate(order, result, speed: speed).steps))
 
   for offset in 0..200 {
     seed = start +% u32(offset)
-    if tests_its_focus(order, arrangements_in(generate(order, seed).steps)) { return seed }
+    train = generate(order, seed, speed: speed)
+    if tests_its_focus(order, arrangements_in(train.steps)) { return seed }
   }
 
   panic("about one seed in four will do, or more")
 }
 
-// If only the engaged routes gave round numbers, those would give the collars' places away. With 2
-// rpm between positions, a wrong route's speed isn't close to the right one even if it's rounded.
+// If only the engaged routes gave round numbers, those would give the collars' places away.
 fn is_pleasant_throughout(train: Train) -> Bool {
   trains = every_position(train) else return false
-  trains.all(it => it.speeds.all(is_pleasant)) and has_gaps_of(train, 2)
+  trains.all(it => it.speeds.all(is_pleasant))
 }
 
 fn is_pleasant(speed: Fraction) -> Bool {

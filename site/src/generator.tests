@@ -3,6 +3,7 @@ import sha256
 import ./arrangement { arrangements_in }
 import ./recipe { Level }
 import ./samples { every_order, sample_trains }
+import ./scene { scene_of }
 import ./typed_speed { rpm_to_mark }
 
 test "any order and seed give a train that follows its recipe" (order: Order, seed: Int) {
@@ -125,8 +126,21 @@ test "a lever's positions are dealt about equally often, so R is in a third of t
 test "a wrong route's speed is marked wrong at every later shaft, even if it's rounded" (
   number: recipe.Count,
   seed: u32,
+  rpm: InputSpeed,
 ) {
-  train = generate(:lesson(:gear_changes, number), seed)
+  for speed in [none, some(InputSpeed(60)), some(rpm)] {
+    expect_wrong_routes_marked(generate(:lesson(:gear_changes, number), seed, speed: speed))
+  }
+}
+
+test "so it is in practice at the slowest input, where other steps bring the routes together" {
+  focus = each(Arrangement.gear_change, :reverse_gear)
+  for seed in 0..100 {
+    expect_wrong_routes_marked(generate(:among(focus, :gear_changes), seed, speed: 60))
+  }
+}
+
+fn expect_wrong_routes_marked(train: Train) {
   for misread in every_position(train) else panic("one is locked") {
     for shaft, speed in train.speeds {
       if misread.steps[..shaft] == train.steps[..shaft] { continue }
@@ -161,9 +175,49 @@ test "in every position, speeds are easy to write, and no two shafts have the sa
 // The first proposal for this seed has a pinion that turns at 23,040 rpm.
 expect generate(:among(:ring_driving, :rings), 1067).speeds.all(it => it.abs().to_float() <= 5000.0)
 
-fn digest_of(orders: [Order]) -> Text {
+test "at any set speed, A turns at it, and each shaft's speed is marked right as it's written" (
+  order: Order,
+  seed: u32,
+  rpm: InputSpeed,
+) {
+  train = generate(order, seed, speed: rpm)
+  expect train.speeds[0].abs().written() == "{rpm}"
+  expect arrangements_in(train.steps) == arrangements_in(generate(order, seed).steps)
+  for speed in train.speeds {
+    expect rpm_to_mark(speed.abs().written(), speed) == speed.abs()
+  }
+}
+
+// 2999 is a prime, so it gives the longest fractions.
+test "at the ends of the range, every order can be dealt, and laid out in every position" {
+  rpm: InputSpeed = each(60, 2999, 3000)
+  for order in every_order() {
+    for seed in 0..5 {
+      for train in every_position(generate(order, seed, speed: rpm)) else panic("one is locked") {
+        expect train.speeds[0].abs().written() == "{rpm}" and scene_of(train).shafts.size <= 7
+        expect Set.of(train.speeds.map(speed => speed.abs())).size == train.speeds.size
+      }
+    }
+  }
+}
+
+test "at a set speed, A turns each way about equally often, and the gears still vary" {
+  rpm: InputSpeed = each(60, 2200, 2999)
+  trains = List.filled_by(200, seed => generate(:alone(:pair), seed, speed: rpm))
+  expect 80 <= trains.count(train => train.speeds[0].top > 0) <= 120
+  expect Set.of(trains.map(train => train.steps[0])).size >= 60
+}
+
+test "a row of four gears at 2200 rpm has the speeds that were worked out by hand" {
+  train = generate(:lesson(:idlers, 0), 1, speed: 2200)
+  expect train.steps == [Step.external(16, 30), :idler(30, 32), :idler(32, 45)]
+  expect train.speeds.map(it => it.written()) == ["2200", "-1173 1/3", "1100", "-782 2/9"]
+}
+
+fn digest_of(orders: [Order], speed: InputSpeed? = none) -> Text {
   var digest = sha256.Sha256()
-  for train in orders.flat_map(order => List.filled_by(20, seed => generate(order, seed))) {
+  trains = orders.flat_map(order => List.filled_by(20, seed => generate(order, seed, speed: speed)))
+  for train in trains {
     digest.add("\n{train.speeds[0].written()}")
     for at, arrangement in arrangements_in(train.steps) {
       ratio = train.steps[at].ratio()
@@ -189,4 +243,9 @@ test "each order and seed give the gearbox that they always have" {
   expect digest_of(every_order().filter(order => not came_with_changes(order)))
     == "a1e95f39db4b1455"
   expect digest_of(every_order().filter(came_with_changes)) == "03e56013f24415c0"
+}
+
+test "and so do each order, seed and set speed" {
+  expect digest_of(every_order(), speed: 60) == "3f001f16b944ef90"
+  expect digest_of(every_order(), speed: 2200) == "0eaeb4118215fc53"
 }
