@@ -140,6 +140,16 @@ test "so it is in practice at the slowest input, where other steps bring the rou
   }
 }
 
+test "and for seeds whose first 30 proposals are all too close at 60 rpm" {
+  (order, seed) = each(
+    (Order.among(:reverse_gear, :gear_changes), 772),
+    (:among(:reverse_gear, :gear_changes), 2829),
+    (:lesson(:gear_changes, 3), 388),
+    (:lesson(:gear_changes, 3), 2203),
+  )
+  expect_wrong_routes_marked(generate(order, seed, speed: 60))
+}
+
 fn expect_wrong_routes_marked(train: Train) {
   for misread in every_position(train) else panic("one is locked") {
     for shaft, speed in train.speeds {
