@@ -2,6 +2,7 @@
 import json { Json }
 import ./arrangement { Arrangement, arrangements_in }
 import ./generator { generate, seed_to_deal }
+import ./input_speed { InputSpeed, has_input_speed }
 import ./marking { Answer }
 import ./practice { Due, Practice }
 import ./recipe { Count, Level, Order }
@@ -13,8 +14,10 @@ pub type Drill {
   pub readonly practice: Practice,
   pub readonly scores: Scores,
   lessons_passed: Map<Level, Count>,
+  pub readonly input_speed: InputSpeed? = none,  // This is none if the drill picks.
   pub readonly order: Order,
   pub readonly seed: u32,
+  pub readonly dealt_speed: InputSpeed? = none,  // The setting when this gearbox was dealt.
   answers: List<Answer>,
   // This is false if the answers were saved by a version of the page that had no second tries.
   has_second_tries: Bool = false,
@@ -35,8 +38,12 @@ pub type Drill {
   // Nothing takes a gearbox away while its miss is being narrowed down.
   claim every pub method {
     if (old self).round().is_narrowing() {
-      @order == old @order and @seed == old @seed and @answers.size >= old @answers.size
+      @has_gearbox_of(old self) and @answers.size >= old @answers.size
     }
+  }
+  // A gearbox keeps its speed, and a new one has the speed that was set.
+  claim every pub method {
+    @has_gearbox_of(old self) or (@answers.is_empty() and @dealt_speed == old @input_speed)
   }
 
 pub Drill is Json
@@ -44,14 +51,22 @@ pub Drill is Json
 // Names the point that the drill has reached, so that an answer can say which question it's for.
 pub data Turn { seed: u32, answered: Int }
 
-pub fn Drill.new(seed: u32) -> Drill {
+spec fn Drill.has_gearbox_of(self, other: Drill) -> Bool {
+  @order == other.order and @seed == other.seed and @dealt_speed == other.dealt_speed
+}
+
+pub fn Drill.new(seed: u32, input_speed: InputSpeed? = none) -> Drill {
+  claim result.input_speed == input_speed and result.dealt_speed == input_speed
+
   Drill {
     level: :idlers,
     practice: Practice(),
     scores: Scores(),
     lessons_passed: Map(),
+    input_speed,
     order: :lesson(:idlers, 0),
     seed,
+    dealt_speed: input_speed,
     answers: [],
     has_second_tries: true,
   }
@@ -62,8 +77,9 @@ pub fn Drill.passed(self, level: Level) -> Count { @lessons_passed.get(level) el
 
 pub fn Drill.round(self) -> Round {
   claim @has_second_tries or not result.is_on_second_try()
+  claim if @dealt_speed is some(rpm) { has_input_speed(result.train, rpm) }
 
-  var round = Round(generate(@order, @seed), @answers)
+  var round = Round(generate(@order, @seed, speed: @dealt_speed), @answers)
 
   // That version blamed the last step here, and counted the slip. So the first answer stands.
   if not @has_second_tries and round.is_on_second_try() { round.answer(@answers[0]) }
@@ -79,7 +95,7 @@ pub fn Drill.answer(edit self, turn: Turn, answer: Answer) {
   }
 
   claim is_taken or identical(self, old self)
-  claim @order == old @order and @seed == old @seed
+  claim @has_gearbox_of(old self) and @input_speed == old @input_speed
   claim if is_taken {
     identical(before.after(answer), some(@round())) and @turn() != turn
   }
@@ -182,7 +198,13 @@ pub fn Drill.next_order(self) -> Order {
 pub fn Drill.deal_next(edit self, seed: u32) {
   claim if (old self).round().is_over() {
     next = (old self).next_order()
-    identical(self, Drill { ..old self, order: next, seed: seed_to_deal(next, seed), answers: [] })
+    identical(self, Drill {
+      ..old self,
+      order: next,
+      seed: seed_to_deal(next, seed, old @input_speed),
+      dealt_speed: old @input_speed,
+      answers: [],
+    })
   } else {
     identical(self, old self)
   }
@@ -194,8 +216,12 @@ pub fn Drill.deal_next(edit self, seed: u32) {
 // narrowed down first, or its arrangement would never come back.
 pub fn Drill.choose_level(edit self, level: Level, seed: u32) {
   claim identical(@practice, old @practice) and identical(@scores, old @scores)
+  claim @input_speed == old @input_speed
   claim if not (old self).round().is_narrowing() {
-    @level == level and @order == :lesson(level, @passed(level)) and @answers.is_empty()
+    @level == level
+      and @order == :lesson(level, @passed(level))
+      and @answers.is_empty()
+      and @dealt_speed == @input_speed
   }
 
   if @round().is_narrowing() { return }
@@ -203,8 +229,20 @@ pub fn Drill.choose_level(edit self, level: Level, seed: u32) {
   @deal(:lesson(level, @passed(level)), seed)
 }
 
+// This is for the gearboxes that are dealt from now on.
+pub fn Drill.set_input_speed(edit self, speed: InputSpeed?) {
+  claim identical(self, Drill { ..old self, input_speed: speed })
+
+  // The gearbox on the bench, its marks and its open question stay, and so does what comes next.
+  claim identical(@round(), (old self).round())
+  claim @turn() == (old self).turn() and @next_order() == (old self).next_order()
+
+  @input_speed = speed
+}
+
 pub fn Drill.note_lost_record(edit self) { @replaces_lost_record = true }
 
 fn Drill.deal(edit self, order: Order, seed: u32) {
-  (@order, @seed, @answers) = (order, seed_to_deal(order, seed), [])
+  @dealt_speed = @input_speed
+  (@order, @seed, @answers) = (order, seed_to_deal(order, seed, @dealt_speed), [])
 }

@@ -84,7 +84,16 @@ test "an answer about a gearbox that another tab has put away isn't taken for th
   expect drill == after_dealing
 }
 
-type Action = reply(Bool, Bool) | next(u32) | choose(Level, u32)
+type Action = reply(Bool, Bool) | next(u32) | choose(Level, u32) | set(InputSpeed?)
+
+fn act(edit drill: Drill, action: Action) {
+  match action {
+    :reply(direction, ratio) => reply(edit drill, direction, ratio)
+    :next(seed) => drill.deal_next(seed)
+    :choose(level, seed) => drill.choose_level(level, seed)
+    :set(speed) => drill.set_input_speed(speed)
+  }
+}
 
 test "whatever is done, a fault comes back alone before it's let go" (
   seed: u32,
@@ -93,14 +102,11 @@ test "whatever is done, a fault comes back alone before it's let go" (
   var drill = Drill(seed)
   for action in actions {
     before = drill
-    match action {
-      :reply(direction, ratio) => reply(edit drill, direction, ratio)
-      :next(next_seed) => drill.deal_next(next_seed)
-      :choose(level, next_seed) => drill.choose_level(level, next_seed)
-    }
+    act(edit drill, action)
 
     if before.round().is_narrowing() {
       expect drill.order == before.order and drill.seed == before.seed
+      expect drill.round().train == before.round().train
     }
 
     if drill.round().stage() is :traced(fault) {
@@ -113,6 +119,32 @@ test "whatever is done, a fault comes back alone before it's let go" (
     }
 
     expect json.decode<Drill>(json.encode(drill)) == drill
+  }
+}
+
+test "whatever is done, A turns at the speed that was set when its gearbox was dealt" (
+  seed: u32,
+  first: InputSpeed?,
+  actions: List<Action>,
+) {
+  var drill = Drill(seed, input_speed: first), setting = first, when_dealt = first
+  for action in actions {
+    before = drill.round()
+    match action {
+      :set(speed) => setting = speed
+      :next(_) if before.is_over() => when_dealt = setting
+      :choose(_, _) if not before.is_narrowing() => when_dealt = setting
+      else => {}
+    }
+
+    act(edit drill, action)
+    drill = json.decode<Drill>(json.encode(drill))
+    if action is :set(_) { expect drill.round() == before }
+    rpm = drill.round().train.speeds[0].abs().written()
+    match when_dealt {
+      some(speed) => expect rpm == "{speed}"
+      none => expect rpm is "540" | "600" | "720" | "900" | "1200" | "1440" | "1800"
+    }
   }
 }
 

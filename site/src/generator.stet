@@ -55,7 +55,7 @@ fn at_speed(train: Train, speed: InputSpeed?) -> Train? {
 
 // Returns the first seed from `start` on that's worth dealing. `generate` can't pass over the
 // others itself, since a saved round may have one of them.
-pub fn seed_to_deal(order: Order, start: u32, speed: InputSpeed? = none) -> u32 {
+pub fn seed_to_deal(order: Order, start: u32, speed: InputSpeed?) -> u32 {
   claim tests_its_focus(order, arrangements_in(generate(order, result, speed: speed).steps))
 
   for offset in 0..200 {
