@@ -5,6 +5,7 @@ import ./bench { Bench }
 import ./levels { Levels }
 import ./panel { Panel }
 import ./record { Record }
+import ./speed_form { SpeedForm }
 import ./state
 
 // The record is only erased when the learner has agreed to it.
@@ -19,6 +20,7 @@ view Page() {
       </hgroup>
       <Levels/>
     </header>
+    <SpeedForm/>
     if state.has_lost_record {
       <p class="alert warning" role="status">
         "Your saved record couldn't be read, so the drill has started afresh."

@@ -2,7 +2,7 @@ import json
 import test_tabs { css, open_tab, role, wait }
 import ./drill { Drill }
 import ./driver {
-  answer, answer_correctly, open_level, open_saved, saved_drill, storage_key, text_of,
+  answer, answer_correctly, open_level, open_saved, saved_drill, set_speed, storage_key, text_of,
 }
 import ./marking { Direction }
 
@@ -183,6 +183,13 @@ test "however a save is damaged, and whatever comes first, only an answer ends t
   tab.click("Start over")
   tab.click("Erase")
   expect not tab.is_visible(lost_notice)
+}
+
+test "setting a speed doesn't end the notice either" {
+  tab = open_saved("\{")
+  set_speed(tab, "2200")
+  tab.reload()
+  expect tab.is_visible(lost_notice) and tab.value("Input speed") == "2200"
 }
 
 test "an answer in one tab ends the notice in another" {

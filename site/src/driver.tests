@@ -6,6 +6,7 @@ import json
 import test_tabs { BrowserTab, css, open_tab }
 import ./arrangement { Arrangement }
 import ./drill { Drill }
+import ./input_speed { InputSpeed }
 import ./marking { Direction, direction_of }
 import ./recipe { Level, Order }
 
@@ -15,6 +16,11 @@ pub fn answer(tab: BrowserTab, direction: Direction, speed: Str) {
   tab.click(if direction == :clockwise { "Clockwise" } else { "Anticlockwise" })
   tab.type("How fast?", speed)
   tab.click("Check")
+}
+
+pub fn set_speed(tab: BrowserTab, speed: Str) {
+  tab.type("Input speed", speed)
+  tab.click("Set")
 }
 
 pub fn text_of(tab: BrowserTab, selector: Str) -> Text { tab.texts(css(selector)).join(" | ") }
@@ -48,8 +54,8 @@ pub fn open_tractor(seed: u32) -> BrowserTab {
 }
 
 // The save of a new drill that has just been dealt this gearbox.
-pub fn saved_at(order: Order, seed: u32) -> Text {
-  drill = Drill(seed)
+pub fn saved_at(order: Order, seed: u32, speed: InputSpeed? = none) -> Text {
+  drill = Drill(seed, input_speed: speed)
   json.encode(drill).replace(json.encode(drill.order), json.encode(order))
 }
 

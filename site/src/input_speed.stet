@@ -13,3 +13,18 @@ pub fn has_input_speed(train: Train, rpm: InputSpeed) -> Bool {
 
   train.speeds[0].abs().equals(fraction.whole(rpm))
 }
+
+pub data NotAnInputSpeed {}
+
+// Reads a speed such as 2200 or 2,200. A blank is none, which lets the drill pick.
+pub fn read_input_speed(text: Str) -> InputSpeed? {
+  if text.is_blank() { return none }
+
+  typed = text.trim()
+  number = typed.replace(",", "").parse_digits(10) else fail NotAnInputSpeed {}
+  rpm = InputSpeed.of(number) else fail NotAnInputSpeed {}
+
+  // A comma may only set off thousands, so that 60,5 is never taken for 605.
+  if typed.has(',') and typed != rpm.with_commas() { fail NotAnInputSpeed {} }
+  rpm
+}

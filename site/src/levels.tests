@@ -93,10 +93,11 @@ test "that save comes to Gear changes when it next solves the fourth transmissio
 
 // The page saved this before the input speed could be set. Three gearboxes of Gear changes are
 // solved, and the fourth was missed, with B then read correctly.
-pub const save_without_speed = `{"level":"gear_changes","practice":{"alone":[],"among":[]},"scores":{"gearboxes":4,"directions":3,"ratios":3,"tallies":[["ring_driven",{"solved":1,"direction_slips":0,"ratio_slips":0}],["gear_change",{"solved":3,"direction_slips":0,"ratio_slips":0}],["ring_held",{"solved":1,"direction_slips":0,"ratio_slips":0}]]},"lessons_passed":[["gear_changes",3]],"order":{"lesson":["gear_changes",3]},"seed":2437242772,"answers":[{},{"direction":"clockwise","rpm":{"top":2300,"bottom":1}}],"has_second_tries":true,"replaces_lost_record":false}`
+const save_without_speed = `{"level":"gear_changes","practice":{"alone":[],"among":[]},"scores":{"gearboxes":4,"directions":3,"ratios":3,"tallies":[["ring_driven",{"solved":1,"direction_slips":0,"ratio_slips":0}],["gear_change",{"solved":3,"direction_slips":0,"ratio_slips":0}],["ring_held",{"solved":1,"direction_slips":0,"ratio_slips":0}]]},"lessons_passed":[["gear_changes",3]],"order":{"lesson":["gear_changes",3]},"seed":2437242772,"answers":[{},{"direction":"clockwise","rpm":{"top":2300,"bottom":1}}],"has_second_tries":true,"replaces_lost_record":false}`
 
 test "a save from before the input speed could be set keeps its gearbox, question and record" {
   tab = open_saved(save_without_speed)
+  expect tab.value("Input speed") == "" and tab.attribute("Input speed", "placeholder") == "Any"
   expect text_of(tab, ".eyebrow") == "Gear changes · 4 of 4"
   expect text_of(tab, ".teeth")
     == "24 | 40 | 46 | 18 | 15 | 24 | 30 | 18 | 36 | 30 | 24 | 66 | 24 | 21"

@@ -2,6 +2,7 @@
 // through the functions here.
 import storage
 import ./drill { Drill, Turn }
+import ./input_speed { InputSpeed }
 import ./marking { Answer }
 import ./recipe { Level }
 
@@ -38,6 +39,18 @@ pub fn choose_level(level: Level) {
   })
 }
 
-pub fn start_over() { @saved.set(Drill(new_seed())) }
+pub fn set_input_speed(speed: InputSpeed?) {
+  // This too saves over any damaged text.
+  was_lost = @has_lost_record
+  @saved.change(it => {
+    if was_lost { it.note_lost_record() }
+    it.set_input_speed(speed)
+  })
+}
+
+pub fn start_over() {
+  seed = new_seed()
+  @saved.change(it => it = Drill(seed, input_speed: it.input_speed))
+}
 
 fn new_seed() -> u32 { u32(Random.below(1 << 32)) }
