@@ -11,3 +11,6 @@
 }
 
 .mark { font-size: 0.85rem; }
+
+strong { color: var(--foreground); }
+.rpm { white-space: nowrap; }

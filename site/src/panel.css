@@ -12,7 +12,6 @@
 .panel :global(hgroup) { display: grid; gap: 0.4rem; }
 .panel :global(h2) { font-size: 1.35rem; line-height: 1.3; outline: none; }
 .given { font-size: 1rem; }
-.given strong { color: var(--foreground); }
 .last-attempt { display: flex; flex-wrap: wrap; align-items: center; gap: 0.4rem; }
 
 .hint { margin: 0; padding: 0; color: var(--muted-foreground); font-size: 0.88rem; }

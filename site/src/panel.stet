@@ -2,7 +2,7 @@
 import ./answer_form { AnswerForm }
 import ./arrangement { arrangements_in }
 import ./gearbox { every_position }
-import ./chips { Letter, Mark }
+import ./chips { Letter, Mark, Motion }
 import ./round { Attempt, Question }
 import ./state
 import ./verdict { Recovered, Solved, Traced }
@@ -47,7 +47,7 @@ view Asking(question: Question) {
       if question.reason == :second_try { "Only the last step is left. " }
       <Letter shaft={@from}/>
       " turns "
-      <strong>{wording.motion(state.round.train.speeds[@from])}</strong>
+      <Motion speed={state.round.train.speeds[@from]}/>
       ", seen from the input end."
     </p>
   </hgroup>

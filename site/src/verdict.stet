@@ -1,6 +1,6 @@
 // What the panel says when a round is over.
 import icons { Icon }
-import ./chips { Letter, Mark }
+import ./chips { Letter, Mark, Motion, Speed }
 import ./marking { direction_of }
 import ./panel { show_news }
 import ./round { Fault }
@@ -28,7 +28,7 @@ view WholeWorking(title: Str) {
     <p class="summary">
       <Letter shaft={train.output_shaft()}/>
       " turns "
-      <strong>{wording.motion(train.speeds[train.output_shaft()])}</strong>
+      <Motion speed={train.speeds[train.output_shaft()]}/>
       "."
     </p>
     <Positions train={train}/>
@@ -39,7 +39,7 @@ view WholeWorking(title: Str) {
   </div>
   <div class="finding">
     <Mark part="Ratio" is_right/>
-    <p class="working">{wording.whole_working(train)}</p>
+    <Working parts={wording.whole_working(train)}/>
   </div>
 }
 
@@ -88,17 +88,27 @@ view RatioFinding(train: Train, fault: Fault) {
 
   <div class="finding">
     <Mark part="Ratio" is_right={is_right}/>
-    <p class="working">{wording.working(train, fault.step)}</p>
+    <Working parts={wording.working(train, fault.step)}/>
     if not is_right {
       if fault.attempt.answer.rpm is some(rpm) {
         <p class="slip">
-          "You said {wording.rpm(rpm)}."
+          "You said "
+          <Speed text={wording.rpm(rpm)}/>
+          "."
           if explain_slip(train, fault.step, rpm) is some(slip) { " {slip}" }
         </p>
       }
       <p class="rule">{wording.ratio_rule(fault.arrangement)}</p>
     }
   </div>
+}
+
+view Working(parts: wording.Working) {
+  <p class="working">
+    <Speed text={parts.input}/>
+    " × {parts.ratios} = "
+    <Speed text={parts.output}/>
+  </p>
 }
 
 view Next() {

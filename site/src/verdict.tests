@@ -2,8 +2,8 @@ import test_tabs { BrowserTab, css, open_tab }
 import ./arrangement { Arrangement, arrangements_in }
 import ./change { Position }
 import ./driver {
-  answer, answer_correctly, figures, in_reverse, in_second, open_alone, open_tractor, saved_drill,
-  text_of,
+  answer, answer_correctly, figures, in_reverse, in_second, open_alone, open_saved, open_tractor,
+  saved_at, saved_drill, text_of,
 }
 import ./marking { Direction }
 
@@ -124,4 +124,33 @@ test "while a question is open, the page reads the same wherever the collars are
   expect text_of(tab, ".hint summary") == "New: Gear change | New: Reverse gear"
   in_second_gear = text_of(tab, "main")
   expect text_of(open_tractor(in_reverse), "main") == in_second_gear
+}
+
+// The speeds in the panel, once each is seen to be on one line at every width that a phone has.
+fn unbroken_speeds(tab: BrowserTab) -> List<Text> {
+  for width in 320..=430 by 10 {
+    tab.resize(width, 800)
+    expect (width, tab.bounding_boxes(css(".panel .rpm")).all(it => it.height < 30.0))
+      == (width, true)
+    expect not tab.overflows_horizontally(css(".panel"))
+      and not tab.overflows_horizontally(css("html"))
+  }
+
+  tab.texts(css(".panel .rpm"))
+}
+
+test "a long working is broken between its speeds, and never inside one" {
+  tab = open_saved(saved_at(:lesson(:gear_changes, 3), 5))
+  answer(tab, :anticlockwise, "133 1/3")
+  expect tab.texts(css(".working"))[1] == "1440 × 15/30 × 20/36 × 36/(36 + 72) = 133 1/3 rpm"
+  expect unbroken_speeds(tab) == ["133 1/3 rpm", "1440", "133 1/3 rpm"]
+}
+
+test "nor is a speed broken in a question, a step's working or a slip" {
+  tab = open_saved(saved_at(:lesson(:idlers, 0), 1, speed: 2999))
+  answer(tab, :anticlockwise, "1")
+  answer(tab, :anticlockwise, "2999 * 16/30")
+  expect unbroken_speeds(tab) == ["1599 7/15 rpm"]
+  answer(tab, :clockwise, "2999 * 16/30 * 32/30")
+  expect unbroken_speeds(tab) == ["1599 7/15", "1499 1/2 rpm", "1706 22/225 rpm"]
 }

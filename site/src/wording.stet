@@ -2,14 +2,11 @@
 import ./arrangement { Arrangement }
 import ./change { Change, Position }
 import ./fraction { Fraction }
-import ./marking { direction_of }
 import ./recipe { Order }
 import ./step { Step }
 import ./train { Train, shaft_name }
 
 pub fn rpm(speed: Fraction) -> Text { "{speed.abs().written()} rpm" }
-
-pub fn motion(speed: Fraction) -> Text { "{direction_of(speed).name} at {rpm(speed)}" }
 
 // While a question is open, the heading mustn't say whether a change is in R.
 pub fn heading(order: Order, is_open: Bool = false) -> Text {
@@ -42,13 +39,18 @@ pub fn ratio(step: Step) -> Text {
   "{parts.top}/{parts.bottom}"
 }
 
-pub fn working(train: Train, at: Int) -> Text {
-  "{train.speeds[at].abs().written()} × {ratio(train.steps[at])} = {rpm(train.speeds[at + 1])}"
-}
+// The parts of "input × ratios = output", so that the page can keep each speed on one line.
+pub data Working { input: Text, ratios: Text, output: Text }
 
-pub fn whole_working(train: Train) -> Text {
-  ratios = train.steps.map(ratio).join(" × ")
-  "{train.speeds[0].abs().written()} × {ratios} = {rpm(train.speeds[train.output_shaft()])}"
+pub fn working(train: Train, at: Int) -> Working { working_between(train, at, at + 1) }
+pub fn whole_working(train: Train) -> Working { working_between(train, 0, train.output_shaft()) }
+
+fn working_between(train: Train, from: Int, to: Int) -> Working {
+  Working {
+    input: train.speeds[from].abs().written(),
+    ratios: train.steps[from..to].map(ratio).join(" × "),
+    output: rpm(train.speeds[to]),
+  }
 }
 
 pub fn reversals(train: Train) -> Text {

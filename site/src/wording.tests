@@ -1,6 +1,7 @@
 import ./arrangement { arrangement_of }
 import ./change { tractor_in }
 import ./generator { generate }
+import ./marking { direction_of }
 import ./samples { sample_trains }
 import ./step { Member, Planetary }
 import ./typed_speed { value_of }
@@ -14,7 +15,8 @@ expect ratio(set_holding(:sun)) == "60/(24 + 60)"
 test "the working that's shown would be marked right if it were typed" {
   for train in sample_trains(3) {
     for at in 0..train.steps.size {
-      (sum, some(total)) = working(train, at).cut('=') else panic("it has no result")
+      parts = working(train, at)
+      (sum, total) = ("{parts.input} × {parts.ratios}", parts.output)
       expect value_of(sum) == train.speeds[at + 1].abs() and value_of(total) == value_of(sum)
     }
   }
@@ -30,7 +32,8 @@ test "counting the reversals gives the output's direction" {
 
 test "the whole working would be marked right if it were typed" {
   for train in sample_trains(3) {
-    (sum, some(total)) = whole_working(train).cut('=') else panic("it has no result")
+    parts = whole_working(train)
+    (sum, total) = ("{parts.input} × {parts.ratios}", parts.output)
     expect value_of(sum) == train.speeds[train.output_shaft()].abs()
     expect value_of(total) == value_of(sum)
   }
