@@ -3,7 +3,8 @@
   --wrong: #ff9c8f;
   grid-area: trace;
   display: flex;
-  column-gap: 0.2rem;
+  flex-wrap: wrap;  /* A long fraction that's cut off at the edge reads as another number. */
+  gap: 0.75rem 0.2rem;
   overflow-x: auto;
   min-height: 7.25rem;
   margin: 0;
@@ -43,7 +44,7 @@ small { color: var(--chalk); font-size: 0.75rem; line-height: 1.3; }
 
 /* A narrow screen has the shafts one under another. */
 @media (width < 54rem) {
-  .trace { flex-direction: column; }
+  .trace { flex-flow: column; gap: 0; }
   li { flex-direction: row; gap: 0.6rem; }
   .link-step { flex: none; }
   .name { margin: 0; }

@@ -1,5 +1,5 @@
 import test_tabs { BrowserTab, css, open_tab }
-import ./driver { answer, open_level, text_of }
+import ./driver { answer, open_level, open_saved, saved_at, text_of }
 
 with test_tabs
 
@@ -49,4 +49,16 @@ test "the arrows on the buttons and in the trace point the way that their words 
 
 fn arrow_in(tab: BrowserTab, selector: Str) -> Text {
   tab.attribute(css("{selector} svg path:first-child"), "d") else panic("there's no arrow")
+}
+
+test "seven shafts with long fractions fit at any width, and the page doesn't scroll sideways" {
+  tab = open_saved(saved_at(:lesson(:transmissions, 2), 10, speed: 2999))
+  answer(tab, :anticlockwise, "740 40/81")
+  expect tab.texts(css(".stop .speed"))[3] == "anticlockwise 2014 58/405"
+  for width in [320, 390, 870, 1024, 1320, 1440] {
+    tab.resize(width, 800)
+    for part in [".trace", "html"] {
+      expect (width, part, tab.overflows_horizontally(css(part))) == (width, part, false)
+    }
+  }
 }
