@@ -126,6 +126,7 @@ pub fn Drill.answer(edit self, turn: Turn, answer: Answer) {
   round.answer(answer)
   @answers.push(answer)
   @has_second_tries = true
+  prove identical(@round(), round)
   if @answers.size == 1 { @scores.note_output(round.attempts[0].marks) }
 
   match round.stage() {
@@ -138,8 +139,11 @@ pub fn Drill.answer(edit self, turn: Turn, answer: Answer) {
     :traced(fault) => {
       @scores.note_fault(fault.arrangement, fault.attempt.marks)
       @practice.note_fault(fault.arrangement)
+      prove @next_order() == :alone(fault.arrangement)
     }
   }
+
+  prove identical(@round(), round)
 }
 
 // What the latest answer in `round` does to the practice that's due.
