@@ -60,7 +60,8 @@ been tried only in Chromium.
   shown while that gearbox is one that was dealt at a set speed.
 - The setting is saved with your place and shared by tabs, and Start over keeps it. When another tab
   changes it, that replaces whatever is in the field.
-- A speed in the question or the verdict is never broken across lines.
+- A speed in the question or the verdict is never broken across lines. If the row of shafts under the
+  drawing doesn't fit, it goes on to a second line.
 
 ## Gear changes
 
@@ -71,6 +72,7 @@ been tried only in Chromium.
   fewer, and its idler, which has no letter, reaches both.
 - A gearbox's positions are at least 1 rpm apart, whatever their directions, at the output and at every
   other shaft after a lever that differs. The generator aims for 2, and for round speeds in them all.
+  The gaps are measured at the speed that's dealt, so a slow input gets ratios that are further apart.
 - While a question is open, only the collars show what's engaged. So a change that has an R offers both
   hints wherever its collar is, and practice at either arrangement is headed "Gear change or reverse".
 - A change in R is the arrangement Reverse gear, and any other is Gear change. A wrong speed that
@@ -90,6 +92,8 @@ been tried only in Chromium.
   for a gear change in that level's first gearbox. A misread R is only caught when R is dealt.
 - Someone who's practicing Reverse gear can tell that it will be in R, since the button that deals it
   and the record both say what's due.
+- "Close" means within 1 rpm at any input speed. At 60 rpm a shaft may turn at only a few rpm, so a real
+  slip, other than a wrong route, can be sent back as close. It's never marked right.
 - While you're zoomed in, a drag pans only what was in view. Zoom out to scroll further.
 - Jumping to a level deals its gearbox first, as often as you like, so it can put practice off. A
   misread arrangement may then turn up among others before it has come back alone.
@@ -132,6 +136,17 @@ question are proved never to panic. That nothing else does is only tested.
   sit in a gap of the gear that it meets, and at 60 frames a second no teeth may move so far that they
   seem to go backward. It's also only tested that no part, such as a planet, a
   loose gear or a ring's spokes, is left out.
+
+**A turns at the speed that was set, and setting it changes nothing else** (`input_speed.stet`,
+`generator.stet`, `drill.stet`).
+
+- Proved: a gearbox that's dealt while a speed is set has A at exactly that speed, whether it's a new
+  drill's first, the next one or one that you jump to. It keeps that speed, wherever its levers are put.
+  Setting or clearing the speed changes only the setting, so the gearbox, its marks, the open question,
+  the record and what's due stay as they were. Answering and dealing leave the setting alone.
+- Only tested: reading the field, the note beside it, that the setting and the gearbox's own speed
+  outlast a reload, that tabs share the setting and Start over keeps it, that A still turns either way,
+  and that a gearbox is always found and its speeds can be held, from 60 rpm to 3000.
 
 **Direction and ratio are marked separately** (`marking.stet`, `round.stet`, `scores.stet`,
 `drill.stet`).
@@ -190,8 +205,9 @@ That nothing else in `state.stet` erases your record isn't proved. All that the 
 tested, as are saving, passing its buttons' presses to the drill, and that moving a lever leaves the
 verdict and the save as they were. The tests read back the questions, marks, working, scores and
 drawings, and compare them with gearboxes that were worked out by hand. They measure in Chromium which
-way the arrows point and the gears turn, and how large the tooth counts are at several widths, and they
-follow the rules that are taught to see that those give the right speeds and directions.
+way the arrows point and the gears turn, and at several widths how large the tooth counts are and that
+speeds stay on one line. They follow the rules that are taught to see that those give the right speeds
+and directions.
 
 ## The code
 
@@ -200,16 +216,16 @@ It's all in site/src, with each file's tests and styles beside it.
 | For | Files |
 |-|-|
 | Gears and their speeds | fraction, step, change, train, gearbox, arrangement |
-| Making gearboxes | recipe, generator |
+| Making gearboxes | recipe, generator, input_speed |
 | Marking and narrowing | long_fraction, typed_speed, marking, search, round, slip |
 | What comes next | practice, scores, drill, and state, which saves it |
 | Geometry | part, plane, routes, scene, outline, and motion, which says how a part has to move |
-| Views | app, levels, bench, viewer, levers, drawing, change_drawing, labels, trace, panel, answer_form, verdict, record, chips, and wording for their text |
+| Views | app, levels, speed_form, bench, viewer, levers, drawing, change_drawing, labels, trace, panel, answer_form, verdict, record, chips, and wording for their text |
 
-A saved round is a seed and the answers so far, so a change to the generator changes the gearbox of
-anyone who's in the middle of one. A change to the order of the questions would put their answers to
-other shafts, and a new question at the end would open a finished round again, which is what the
-drill's `has_second_tries` prevents. Tests pin all three.
+A saved round is a seed, any speed that it was dealt at, and the answers so far, so a change to the
+generator changes the gearbox of anyone who's in the middle of one. A change to the order of the
+questions would put their answers to other shafts, and a new question at the end would open a finished
+round again, which is what the drill's `has_second_tries` prevents. Tests pin all three.
 
 The page uses Stet's look, icons, data_table, zoomable and dialog. It leaves out tabs for the levels,
 since their arrow keys would deal a new gearbox at each press, and shortcuts, since the form already
