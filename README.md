@@ -100,8 +100,8 @@ been tried only in Chromium.
 
 ## The rules, and how they're checked
 
-A proof here is about the calls that return. Marking an answer in a round and finding its next
-question are proved never to panic. That nothing else does is only tested.
+A proof here doesn't rule out stopping with an error. Marking an answer and finding the next question
+are proved never to do that, and the rest is only tested for it.
 
 **No train is locked, and none has an undetermined output** (`step.stet`, `change.stet`, `train.stet`,
 `gearbox.stet`).
@@ -111,15 +111,15 @@ question are proved never to panic. That nothing else does is only tested.
   drove, with the same teeth in both meshes. A ring is larger than its pinion, and planets clear each
   other. A change has one route engaged, its forward pairs span the same shafts, the second is the
   faster, and R's gears clear each other and are reached by its idler.
-- Checked on every call: steps that break that are refused when a train is made. A gearbox is only dealt
-  if every position of its levers makes such a train, and it's proved that this check misses none.
+- Checked on every call: a train that would break any of that is refused. A gearbox is only dealt if
+  every position of its levers passes, and it's proved that this check leaves no position out.
 - Only tested: the generator always finds a train that isn't refused, and no gears touch in the
   drawing but those that should.
 
 **Reading the wrong route is never marked right or called close** (`gearbox.stet`).
 
-- Checked at every deal: any two positions are 1 rpm apart at each shaft after a lever that differs.
-- Proved: in a gearbox that passes that check, the exact speed that wrong routes give at such a shaft
+- Checked at every deal: any two positions are at least 1 rpm apart, at each shaft after a moved lever.
+- Proved: so if you follow a wrong route and make no other slip, your exact speed for any later shaft
   doesn't earn the mark for the ratio, and is out by too much to be called close.
 - Only tested: the same for that speed when it's rounded, and which route the verdict names.
 
@@ -154,60 +154,65 @@ question are proved never to panic. That nothing else does is only tested.
 - Proved: an answer is marked against the shaft that was asked about, and each mark is given exactly
   when that part is right, whatever the other part says. The scores count the first answer about the
   output, and an arrangement's slips count the last answer about the blamed step. An answer changes
-  nothing once the round is over, or if it names another seed or question than the one that's open.
+  nothing if it comes after the verdict, or is for a question that has gone, as another tab's may be.
 - Proved: a second try never earns a mark in the totals, passes a level's gearbox or moves practice on,
   and a right one leaves the whole record as it was.
 
 **A typed speed is taken exactly** (`long_fraction.stet`, `typed_speed.stet`).
 
-- Proved: the sums, differences, products and quotients in typed working are exact. Once the text has
-  been read, a right speed is handed in as right, one that's out by less than 1 rpm is sent back, and no
-  other is handed in as right.
+- Proved: each sum, difference, product and quotient in typed working is exact. If the page reads your
+  text as the right speed, it's handed in as right. One that's out by less than 1 rpm is sent back, and
+  no other is handed in as right.
 - Checked on every call: a wrong speed moves by less than 1 rpm when it's shortened to be saved.
-- Only tested: reading the text as numbers and operators, that a right speed isn't marked wrong for its
-  commas, points, hyphens or spaces, that a plainly wrong speed under a billion is marked and not
-  refused, that "I'm not sure" takes no text that can be read for a blank, and that the form is given
-  the speed of the shaft that it asks about.
+- Only tested: reading the text as numbers and operators, in the usual order, and that a right speed
+  isn't marked wrong for its commas, points, hyphens or spaces. Two cases with spaces are known to break
+  that rule, and are in REVIEWS.md.
+- Only tested too: a plainly wrong speed under a billion is marked and not refused, "I'm not sure" never
+  throws away a speed that can be read, and your speed is compared with the right shaft's.
 
 **A miss is narrowed to the first misread step** (`search.stet`, `round.stet`, `drill.stet`).
 
 - Proved: the output is asked about first, and only a miss leads to more questions. A halfway question
   is in the middle of the stretch in doubt. No shaft is asked about twice, but for one second try at the
-  output, and the one that's being asked about never counts as known. The step that's blamed ends at a
-  shaft that your last answer got wrong, and you got every shaft before that one right. So it's your
-  first mistake, however many you make and whether or not they cancel. The drill passes each answer to
-  its round, and none of its methods changes the gearbox during a narrowing or its second try.
+  output, and the one that's being asked about never counts as known. After a miss, only starting over
+  can take the gearbox away before its verdict.
+- Proved: a step is blamed only if you got every shaft before it right, and your last answer about the
+  shaft that it drives was wrong. If you read the train the same way throughout, that's your first
+  mistake, however many you make.
 - Proved: you get a second try exactly when you missed the output without choosing the wrong direction,
   and then got every other shaft right, of which there's at least one. A missed gearbox ends with
   nothing blamed only if that try is right in both parts.
 - Only tested: a verdict that was saved before there were second tries stands, and its slip isn't
   counted again.
-- Not so: slips that cancel by the output aren't noticed in that gearbox.
+- Not so: slips that cancel by the output aren't noticed in that gearbox. And if you choose the wrong
+  direction and then get every other shaft right, the last step is blamed, wherever you really slipped.
 
 **A misread arrangement comes back, first alone and then among others** (`practice.stet`,
 `drill.stet`, `recipe.stet`, `generator.stet`).
 
-- Proved: a fault makes its arrangement the next gearbox, alone, unless you jump to a level, which
-  leaves it due. Short of starting over, only solving it alone moves it on to being
-  among others, and only solving that clears it. The next gearbox is practice whenever some is due. A
-  gearbox that's ordered alone has just that arrangement, though an idler or a shared shaft comes with
-  the one plain mesh that drives it. One among others has that arrangement, another that isn't a plain
-  mesh, and three steps or more. Apart from the arrangement that's being practiced, no ring, planetary set
-  or gear change comes before its level.
-- Checked at every deal: among others, the arrangement comes just once, and its rule for direction is
-  needed an odd number of times, so that misreading it can't cancel out.
+- Proved: a blamed step's arrangement is the next gearbox, alone, unless you jump to a level, which
+  leaves it due. Short of starting over, only solving it alone moves it on to being among others, and
+  only solving that clears it. The next gearbox is practice whenever some is due.
+- Proved: "alone" has just that arrangement, though an idler or a shared shaft comes with the one plain
+  mesh that drives it. "Among others" has that arrangement, another that isn't a plain mesh, and three
+  steps or more. Apart from the arrangement that's being practiced, no ring, planetary set or gear
+  change comes before its level.
+- Checked at every deal: among others, the arrangement comes just once, so misreading only that one
+  can't cancel out. Practice at a plain mesh or a ring also needs its rule for direction an odd number
+  of times.
+- Not so: misreading a second arrangement too can cancel out, and clear the practice. That happens if
+  you think that a carrier turns against its input, and the gearbox has two sets whose carriers turn.
 - Only tested: such a gearbox is always found, each level's gearboxes have what it's named for,
   which levers they have and how often each position is dealt, right answers lead through the levels,
   and answers with one rule for direction wrong are caught as Limits says.
 
-**The page** has one proof, that `state.start_over` is only called after you've said yes (`app.stet`).
-That nothing else in `state.stet` erases your record isn't proved. All that the page shows is only
-tested, as are saving, passing its buttons' presses to the drill, and that moving a lever leaves the
-verdict and the save as they were. The tests read back the questions, marks, working, scores and
-drawings, and compare them with gearboxes that were worked out by hand. They measure in Chromium which
-way the arrows point and the gears turn, and at several widths how large the tooth counts are and that
-speeds stay on one line. They follow the rules that are taught to see that those give the right speeds
-and directions.
+**The page** has one proof, that Start over only erases your record after you've said yes (`app.stet`).
+That nothing else erases it isn't proved. All that the page shows is only tested, as are saving, passing
+its buttons' presses to the drill, and that moving a lever leaves the verdict and the save as they were.
+The tests read back the questions, marks, working, scores and drawings, and compare them with gearboxes
+that were worked out by hand. They measure in Chromium which way the arrows point and the gears turn,
+and at several widths how large the tooth counts are and that speeds stay on one line. They follow the
+rules that are taught to see that those give the right speeds and directions.
 
 ## The code
 
