@@ -51,3 +51,50 @@ the page's reading before Check is pressed.
 
 The owner has already settled three other gaps, and they stand as README.md describes them: slips that
 cancel may pass a level's gearbox, jumping puts practice off, and a wrong direction gets no second try.
+
+## 2027-01-09, at fabaad4
+
+The code is as it was for the review above, whose bugs and questions still stand.
+
+### What was tried
+
+All of it was on the built page in Chromium. Touch and high contrast were emulated, not real devices.
+
+- The picture, for about 8,500 gearboxes at each of 390 × 800, 844 × 390 and 1280 × 720. No tooth count
+  was under 11 px, cut off, or over another count or a collar. At 390 px two idlers' letters overlapped
+  in 2 of them, and the one that was looked at could still be read.
+- 660 saves made by playing three older builds (b44e1ca, ba5f942 and a912cb9). Each loaded with the same
+  gearbox, question, marks and record. An older build's tab that was left open didn't spoil a newer save.
+- Swipes, double taps, zoom, the keyboard, dark mode, high contrast, larger text, and storage that's denied.
+- Loading 900 gearboxes that have a gear change, at 60 rpm. The slowest took 0.13 s.
+
+### Bugs
+
+Neither changes a mark or loses anything.
+
+1. **On a touch screen, a speed of four digits can't be read in its field.** Open the page at 390 × 800
+   with touch on, type `2200` in Input speed, and press Set.
+   - Right: the field shows 2200. The ticket has "another tab shows 2200 too" (case 6), and the field
+     usable at 390 px (case 8).
+   - Seen: it shows "22… rpm", also after a reload, and 1000 shows as "10… rpm". Until the next gearbox
+     is dealt, nothing else on the page says what was set. It's the same with touch at 820 and 1280 px.
+     540 fits, and so does 2200 with a mouse, even at 390 px. The font was Chromium's stand-in for
+     Arial, and the text is 1 px too wide, so a narrower font may hide this.
+2. **Once you've zoomed in, a miss doesn't bring its shaft into view.** At 390 × 800, take
+   "Transmissions · 1 of 4" (seed 10). Press Zoom in once, and then "I'm not sure".
+   - Right: D comes into view. README.md says to zoom in on a long train, and that one that doesn't fit
+     "moves to the shaft or the step that a miss has led to". Limits only makes an exception of dragging.
+   - Seen: the page asks "Try halfway. How does D turn?" The drawing moves, but stops with D about
+     110 px past the right edge, and the hint to scroll is hidden. With seed 1, C is left above the top.
+     Over seeds 1 to 20, the first halfway shaft was out of view in 10, and the red circle in 2. Without
+     zoom, both were always in view.
+
+### For the owner to decide
+
+1. **Should the page work in high contrast (forced colors)?** Nothing promises it, and it's hard to use
+   there. After a click on Clockwise or Anticlockwise, both buttons look as they did before, so you can't
+   see which answer you're handing in. The levers' buttons don't show their positions either. In the
+   light theme the drawing's arrows are white on white, and "sun held" is very faint.
+2. **Should it fit a phone with larger text?** With the browser's font size at 24 px in place of 16, the
+   page is 425 px wide on a screen of 390, and "Gear changes" is cut off. The hint to scroll runs under
+   the zoom buttons.
