@@ -1,5 +1,6 @@
-import test_tabs { open_tab, role, wait }
-import ./driver { answer, open_alone, storage_key, text_of }
+import test_tabs { BrowserTab, open_tab, role, wait }
+import ./driver { answer, open_alone, open_saved, saved_at, storage_key, text_of }
+import ./marking { Direction }
 
 with test_tabs
 
@@ -68,4 +69,60 @@ test "the working with the most readings is marked" {
   tab = open_tab("/")
   answer(tab, :anticlockwise, "900.123456{"-1234567/7654321".repeat(2)}{"-12345/765431".repeat(6)}")
   expect text_of(tab, ".last-attempt .mark") == "Direction right | Ratio wrong"
+}
+
+const close = "That's close, but speeds are exact. Give a fraction, or type your working."
+
+// Both buttons have to send the text back with this advice, and leave the record alone.
+fn expect_sent_back(tab: BrowserTab, direction: Direction, typed: Str, advice: Str) {
+  saved = tab.stored(:local, storage_key)
+  answer(tab, direction, typed)
+  expect (typed, tab.texts(role(:alert))) == (typed, [advice])
+  tab.type("How fast?", "")
+  tab.type("How fast?", typed)
+  tab.click("I'm not sure")
+  expect (typed, tab.texts(role(:alert))) == (typed, [advice])
+  expect tab.stored(:local, storage_key) == saved
+}
+
+// 20 drives 45, which drives 40, and then a pinion of 16 drives a ring of 60. A turns clockwise at
+// 60 rpm, B anticlockwise at 26 2/3, C clockwise at 30, and D clockwise at 8.
+fn open_slow_ring() -> BrowserTab { open_saved(saved_at(:lesson(:rings, 0), 4, speed: 60)) }
+
+test "a mesh that's left out at a slow input is marked wrong, and narrowed down" {
+  tab = open_slow_ring()
+  expect text_of(tab, ".teeth") == "20 | 45 | 40 | 60 | 16"
+  tab.click("Clockwise")
+  tab.type("How fast?", "60 * 20/45 * 16/60")
+  tab.click(each("Check", "I'm not sure"))
+  expect text_of(tab, ".last-attempt .mark") == "Direction right | Ratio wrong"
+  expect text_of(tab, "#prompt") == "Try halfway. How does B turn?"
+  answer(tab, :anticlockwise, "26 2/3")
+  expect text_of(tab, ".last-attempt .mark") == "Direction right | Ratio right"
+  expect text_of(tab, "#prompt") == "Try halfway. How does C turn?"
+  answer(tab, :clockwise, "26 2/3")
+  expect text_of(tab, "#prompt") == "It went wrong from B to C"
+  expect text_of(tab, ".next small") == "Idler gear · alone"
+}
+
+test "a speed that's out by 1% or more is marked wrong, and still is after a reload" {
+  tab = open_slow_ring()
+  answer(tab, :clockwise, each("7.11", "8.5", "8.08", "7.111111111111111111111111111111"))
+  for _ in 0..2 {
+    expect text_of(tab, ".last-attempt .mark") == "Direction right | Ratio wrong"
+    tab.reload()
+  }
+}
+
+test "one that's out by less is close" {
+  tab = open_slow_ring()
+  for typed in ["8.07", "60 * 0.5 * 0.267"] { expect_sent_back(tab, :clockwise, typed, close) }
+}
+
+test "so is a slow speed that's been rounded, but not a slip that lands as near" {
+  tab = open_saved(saved_at(:lesson(:transmissions, 1), 7, speed: 60))
+  for typed in ["4", "5", "4.1", "4.2", "4.17"] { expect_sent_back(tab, :clockwise, typed, close) }
+  (typed, score) = each(("3 71/243", "Ratio 0 of 1"), ("25/6", "Ratio 1 of 1"))
+  answer(tab, :clockwise, typed)
+  expect text_of(tab, ".score").ends_with(score)
 }

@@ -100,6 +100,26 @@ test handed_in {
   "37.5", "375"      => "37 1/2"
 }
 
+// At a slow shaft, 1 rpm is a large share of the speed.
+test handed_in {
+  "319.5", "320"      => "ask again"
+  "7.92", "8"         => "7 23/25"
+  "7.921", "8"        => "ask again"
+  "7.9", "8"          => "7 9/10"
+  "4 RPM", "4 1/6"    => "ask again"
+  "4.", "4 1/6"       => "ask again"
+  "4.20", "4 1/6"     => "ask again"
+  "4.10", "4 1/6"     => "4 1/10"
+  "4.0", "4 1/6"      => "4"
+  "4.5", "4 1/6"      => "4 1/2"
+  "60/15", "4 1/6"    => "4"
+  "2 * 2", "4 1/6"    => "4"
+  "3 19/27", "4 1/6"  => "3 19/27"
+  "3 71/243", "4 1/6" => "3 71/243"
+  "7,111", "8"        => "7111"
+  "7-1/2", "8"        => "6 1/2"
+}
+
 test "a calculator's digits are a near miss, however many there are" {
   digits = "341.{"3".repeat(each(1..=longest - 4))}"
   expect handed_in(digits, "341 1/3") == "ask again"
