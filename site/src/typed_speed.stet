@@ -28,6 +28,10 @@ pub fn rpm_to_mark(text: Str, speed: Fraction) -> Fraction? {
     }
   }
 
+  claim if succeeds and result is none {
+    read_speed(text) returns typed and is_close_enough(typed, decimal_places(text), speed)
+  }
+
   typed = read_speed(text)
   match typed.miss_from(speed) {
     :exact => speed.abs()
@@ -47,6 +51,24 @@ pub fn rpm_to_mark(text: Str, speed: Fraction) -> Fraction? {
       rpm
     }
   }
+}
+
+// Whether `typed` is out by less than 1 rpm, and either by less than 1% or by less than one in its
+// last place. Only a plain number has `places`.
+spec fn is_close_enough(typed: LongFraction, places: Size?, speed: Fraction) -> Bool {
+  // These three are over the same denominator.
+  one_rpm = typed.bottom.value() * speed.bottom
+  right = speed.top.abs() * typed.bottom.value()
+  gap = (typed.top.value() * speed.bottom - right).abs()
+  gap < one_rpm
+    and (100 * gap < right or (places is some(count) and gap * big.power(10, count) < one_rpm))
+}
+
+// Returns none for a fraction or for working.
+fn decimal_places(text: Str) -> Size? {
+  plain = in_plain_symbols(text)
+  if plain.bytes.skip(0, number_symbols) < plain.size { return none }
+  (plain.cut('.').1 else "").size
 }
 
 // Returns none if the text can't be read.

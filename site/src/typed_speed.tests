@@ -120,6 +120,35 @@ test handed_in {
   "7-1/2", "8"        => "6 1/2"
 }
 
+type Slow = Int where 1 <= it <= 2000
+type Parts = Int where 1 <= it <= 243
+
+test "at any speed, a decimal is close just if it's rounded, or within both 1% and 1 rpm" (
+  top: Slow,
+  bottom: Parts,
+) {
+  speed = fraction.reduced(top, bottom) else panic("it fits")
+  for places in 0..=3 {
+    scale = 10.pow(places)
+    (down, up) = ((top * scale).floor_div(bottom), (top * scale).ceil_div(bottom))
+
+    // These are the edges of each rule.
+    for edge in [down, down * 99 / 100, down * 101 / 100, down - scale, down + scale] {
+      for digits in max(edge - 1, 0)..edge + 3 {
+        (typed, gap) = (fraction.reduced(digits, scale), (digits * bottom - top * scale).abs())
+        is_within = 100 * gap < top * scale and gap < bottom * scale
+        for (text, is_rounded) in [
+          (Custom.english.write(digits, places: places), digits == down or digits == up),
+          ("{digits}/{scale}", false),
+        ] {
+          expected = if gap > 0 and (is_within or is_rounded) { none } else { typed }
+          expect (text, rpm_to_mark(text, speed)) == (text, expected)
+        }
+      }
+    }
+  }
+}
+
 test "a calculator's digits are a near miss, however many there are" {
   digits = "341.{"3".repeat(each(1..=longest - 4))}"
   expect handed_in(digits, "341 1/3") == "ask again"
