@@ -21,10 +21,13 @@ been tried only in Chromium.
 - Zoom in on a long train. At any width, tooth counts are at least 11 px high, and a train that doesn't
   fit scrolls sideways, says so, and moves to the shaft or the step that a miss has led to.
 - Give a speed as `450`, `37.5`, `400/3` or `133 1/3`, or type your working, such as
-  `1200 * (1 - 30/96)`. One that's out by less than 1 rpm isn't marked, and you're asked for the
-  exact speed. That goes for a calculator's digits too, as long as the answer fits in 120 bytes. A
-  wrong speed with more digits than can be saved is shown as a simple fraction that's near it.
-- A comma sets off thousands. If it would be the right speed with a decimal comma, as `341,333` is for
+  `1200 * (1 - 30/96)`. It has to fit in 120 bytes. A wrong speed with more digits than can be saved
+  is shown as a simple fraction that's near it.
+- A speed that's **close** isn't marked, and you're asked for the exact one. It's close if it's out by
+  less than 1 rpm, and either by less than 1% or only because it's a plain whole number or decimal
+  that's rounded up or down at its last digit. So `4`, `5` and `4.1` are close to 4 1/6, while `4.0`,
+  `4.5` and `60/15` are wrong.
+- A comma sets off thousands. If it would be right or close with a decimal comma, as `341,333` is for
   341 1/3, you're asked to write it again. So you are for `600 / 30/20`, which needs brackets, and for
   `266-2/3` if the speed is 266 2/3. A wrong speed that subtracts more than eight fractions has too many
   such readings to try, and is sent back too.
@@ -92,8 +95,8 @@ been tried only in Chromium.
   for a gear change in that level's first gearbox. A misread R is only caught when R is dealt.
 - Someone who's practicing Reverse gear can tell that it will be in R, since the button that deals it
   and the record both say what's due.
-- "Close" means within 1 rpm at any input speed. At 60 rpm a shaft may turn at only a few rpm, so a real
-  slip, other than a wrong route, can be sent back as close. It's never marked right.
+- A real slip, other than a wrong route, is still sent back if it happens to be close, as when it comes
+  to 4 for 4 1/6 and you type just `4`. It's never marked right.
 - While you're zoomed in, a drag pans only what was in view. Zoom out to scroll further.
 - Jumping to a level deals its gearbox first, as often as you like, so it can put practice off. A
   misread arrangement may then turn up among others before it has come back alone.
@@ -161,12 +164,13 @@ are proved never to do that, and the rest is only tested for it.
 **A typed speed is taken exactly** (`long_fraction.stet`, `typed_speed.stet`).
 
 - Proved: each sum, difference, product and quotient in typed working is exact. If the page reads your
-  text as the right speed, it's handed in as right. One that's out by less than 1 rpm is sent back, and
-  no other is handed in as right.
-- Checked on every call: a wrong speed moves by less than 1 rpm when it's shortened to be saved.
-- Only tested: reading the text as numbers and operators, in the usual order, and that a right speed
-  isn't marked wrong for its commas, points, hyphens or spaces. Two cases with spaces are known to break
-  that rule, and are in REVIEWS.md.
+  text as the right speed, it's handed in as right. One that's close is never marked, and no other is
+  called close.
+- Checked on every call: when a wrong speed is shortened to be saved, it moves by less than 1 rpm, and
+  doesn't become the right one. So it's never handed in as right.
+- Only tested: reading the text as numbers and operators, in the usual order, telling a plain number
+  from working and finding its last digit, and that a right speed isn't marked wrong for its commas,
+  points, hyphens or spaces. Two cases with spaces are known to break that rule, and are in REVIEWS.md.
 - Only tested too: a plainly wrong speed under a billion is marked and not refused, "I'm not sure" never
   throws away a speed that can be read, and your speed is compared with the right shaft's.
 

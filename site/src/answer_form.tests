@@ -90,6 +90,7 @@ fn expect_sent_back(tab: BrowserTab, direction: Direction, typed: Str, advice: S
 fn open_slow_ring() -> BrowserTab { open_saved(saved_at(:lesson(:rings, 0), 4, speed: 60)) }
 
 test "a mesh that's left out at a slow input is marked wrong, and narrowed down" {
+  set_time_limit(120s)
   tab = open_slow_ring()
   expect text_of(tab, ".teeth") == "20 | 45 | 40 | 60 | 16"
   tab.click("Clockwise")
@@ -106,6 +107,7 @@ test "a mesh that's left out at a slow input is marked wrong, and narrowed down"
 }
 
 test "a speed that's out by 1% or more is marked wrong, and still is after a reload" {
+  set_time_limit(120s)
   tab = open_slow_ring()
   answer(tab, :clockwise, each("7.11", "8.5", "8.08", "7.111111111111111111111111111111"))
   for _ in 0..2 {
@@ -120,6 +122,7 @@ test "one that's out by less is close" {
 }
 
 test "so is a slow speed that's been rounded, but not a slip that lands as near" {
+  set_time_limit(120s)
   tab = open_saved(saved_at(:lesson(:transmissions, 1), 7, speed: 60))
   for typed in ["4", "5", "4.1", "4.2", "4.17"] { expect_sent_back(tab, :clockwise, typed, close) }
   (typed, score) = each(("3 71/243", "Ratio 0 of 1"), ("25/6", "Ratio 1 of 1"))

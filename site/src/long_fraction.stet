@@ -85,16 +85,15 @@ pub fn LongFraction.miss_from(self, target: Fraction) -> Miss {
   if is_near { :under_one } else { :one_or_more }
 }
 
-// Being within one of a number doesn't depend on how that number is written.
-pub proof fn is_near_both(value: LongFraction, one: Fraction, other: Fraction) {
-  require one.equals(other.abs()), value.miss_from(one) != :one_or_more
-  claim value.miss_from(other) != :one_or_more
+// Whether this is less than `margin` from the size of `target`.
+pub fn LongFraction.is_within(self, margin: LongFraction, target: Fraction) -> Bool {
+  spec gap = (@top.value() * target.bottom - target.top.abs() * @bottom.value()).abs()
+  claim result
+    == (gap * margin.bottom.value() < margin.top.value() * @bottom.value() * target.bottom)
 
-  (top, bottom) = (value.top.value(), value.bottom.value())
-  gap_to_one = top * one.bottom - one.top * bottom
-  gap_to_other = top * other.bottom - other.top.abs() * bottom
-  prove gap_to_one * other.bottom == gap_to_other * one.bottom
-  prove gap_to_other.abs() * one.bottom < bottom * other.bottom * one.bottom
+  other = size_of(target)
+  distance = @minus(other) else other.minus(self) else panic("one of them is the larger")
+  distance.top.mul(margin.bottom).compare(margin.top.mul(distance.bottom)) < 0
 }
 
 // Returns the same number if it fits in a Fraction, and otherwise a simple one that's near it, such

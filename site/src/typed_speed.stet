@@ -2,7 +2,7 @@
 // 600 × 24/(24 + 60). The drill is about reading gears, so the page does the arithmetic.
 import big { Nat }
 import ./fraction { Fraction }
-import ./long_fraction { LongFraction, Miss }
+import ./long_fraction { LongFraction }
 
 pub const longest = 120
 
@@ -15,42 +15,36 @@ pub table Unreadable | advice: Str {
   too_large          | "That's too long, too large, or divides by zero."
 }
 
-// Returns what to hand in for a shaft that turns at `speed`, or none if the text misses by less
-// than 1 rpm, as 133.3 does for 133 1/3. Someone who says that has read the gears correctly, so the
-// page asks for the exact speed before it marks anything.
+// Returns what to hand in for a shaft that turns at `speed`, or none if the text is close, as 133.3
+// is to 133 1/3. Someone who says that has read the gears correctly, so the page asks for the exact
+// speed before it marks anything.
 pub fn rpm_to_mark(text: Str, speed: Fraction) -> Fraction? {
   claim if read_speed(text) returns typed {
-    match typed.miss_from(speed) {
-      :exact => succeeds and result is some(rpm) and rpm.equals(speed.abs())
-      :under_one => fails or result is none
-      // Shortening a wrong speed never makes it right.
-      :one_or_more => fails or (result is some(rpm) and not rpm.equals(speed.abs()))
+    if typed.miss_from(speed) == :exact {
+      succeeds and result is some(rpm) and rpm.equals(speed.abs())
+    } else if is_close_enough(typed, decimal_places(text), speed) {
+      fails or result is none
+    } else {
+      fails or (result is some(rpm) and not rpm.equals(speed.abs()))
     }
-  }
-
-  claim if succeeds and result is none {
-    read_speed(text) returns typed and is_close_enough(typed, decimal_places(text), speed)
   }
 
   typed = read_speed(text)
-  match typed.miss_from(speed) {
-    :exact => speed.abs()
-    :under_one => {
-      if mixed_readings(text).any(it => miss_of(it, speed) == :exact) { fail Unreadable.hyphen }
-      none
-    }
-    :one_or_more => {
-      if is_near(with_decimal_commas(text), speed) { fail Unreadable.separators }
-      if mixed_readings(text)
-          .any(it => is_near(it, speed) or is_near(with_decimal_commas(it), speed)) {
-        fail Unreadable.hyphen
-      }
-
-      rpm = typed.shortened() else fail Unreadable.too_large
-      proof if rpm.equals(speed.abs()) { long_fraction.is_near_both(typed, rpm, speed) }
-      rpm
-    }
+  if typed.miss_from(speed) == :exact { return speed.abs() }
+  if is_close(typed, decimal_places(text), speed) {
+    if mixed_readings(text).any(it => is_exact(it, speed)) { fail Unreadable.hyphen }
+    return none
   }
+
+  if is_near(with_decimal_commas(text), speed) { fail Unreadable.separators }
+  if mixed_readings(text).any(it => is_near(it, speed) or is_near(with_decimal_commas(it), speed)) {
+    fail Unreadable.hyphen
+  }
+
+  // Below 1/50 rpm, shortening a wrong speed's digits could make it right.
+  rpm = typed.shortened() else fail Unreadable.too_large
+  if rpm.equals(speed.abs()) { fail Unreadable.too_large }
+  rpm
 }
 
 // Whether `typed` is out by less than 1 rpm, and either by less than 1% or by less than one in its
@@ -64,6 +58,17 @@ spec fn is_close_enough(typed: LongFraction, places: Size?, speed: Fraction) -> 
     and (100 * gap < right or (places is some(count) and gap * big.power(10, count) < one_rpm))
 }
 
+fn is_close(typed: LongFraction, places: Size?, speed: Fraction) -> Bool {
+  claim result == is_close_enough(typed, places, speed)
+
+  if typed.miss_from(speed) == :one_or_more { return false }
+  one_percent = long_fraction.size_of(speed).times(one_in_place(2))
+  is_rounded = places is some(count) and typed.is_within(one_in_place(count), speed)
+  is_rounded or typed.is_within(one_percent, speed)
+}
+
+fn one_in_place(places: Size) -> LongFraction { long_fraction.decimal(Nat.from_u64(1), places) }
+
 // Returns none for a fraction or for working.
 fn decimal_places(text: Str) -> Size? {
   plain = in_plain_symbols(text)
@@ -71,13 +76,16 @@ fn decimal_places(text: Str) -> Size? {
   (plain.cut('.').1 else "").size
 }
 
-// Returns none if the text can't be read.
-fn miss_of(text: Str, speed: Fraction) -> Miss? {
-  typed = read_speed(text) catch _ { return none }
-  typed.miss_from(speed)
+fn is_exact(text: Str, speed: Fraction) -> Bool {
+  typed = read_speed(text) catch _ { return false }
+  typed.miss_from(speed) == :exact
 }
 
-fn is_near(text: Str, speed: Fraction) -> Bool { miss_of(text, speed) is some(:exact | :under_one) }
+// Whether the text is right or close.
+fn is_near(text: Str, speed: Fraction) -> Bool {
+  typed = read_speed(text) catch _ { return false }
+  is_close(typed, decimal_places(text), speed)
+}
 
 // Many people write 341,333 for 341.333, and 1.200 for 1200.
 fn with_decimal_commas(text: Str) -> Text {

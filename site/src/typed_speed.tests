@@ -137,17 +137,31 @@ test "at any speed, a decimal is close just if it's rounded, or within both 1% a
       for digits in max(edge - 1, 0)..edge + 3 {
         (typed, gap) = (fraction.reduced(digits, scale), (digits * bottom - top * scale).abs())
         is_within = 100 * gap < top * scale and gap < bottom * scale
-        for (text, is_rounded) in [
-          (Custom.english.write(digits, places: places), digits == down or digits == up),
-          ("{digits}/{scale}", false),
-        ] {
-          expected = if gap > 0 and (is_within or is_rounded) { none } else { typed }
-          expect (text, rpm_to_mark(text, speed)) == (text, expected)
+        expect rpm_to_mark("{digits}/{scale}", speed)
+          == if gap > 0 and is_within { none } else { typed }
+
+        text = Custom.plain.write(digits, places: places)
+        if gap > 0 and (is_within or digits == down or digits == up) {
+          expect (text, rpm_to_mark(text, speed)) == (text, none)
+        } else if gap > 0 and places == 3 and (digits * bottom - top).abs() < bottom {
+          // This would be right or close if its point set off thousands.
+          expect rpm_to_mark(text, speed) fails Unreadable.separators
+        } else {
+          expect (text, rpm_to_mark(text, speed)) == (text, typed)
         }
       }
     }
   }
 }
+
+test "a wrong speed that's too long to save is still handed in as wrong" (top: Slow, bottom: u8) {
+  speed = fraction.reduced(top, Int(bottom) % 50 + 1) else panic("it fits")
+  for share in ["1.01{"0".repeat(30)}1", "0.98{"9".repeat(30)}"] {
+    expect rpm_to_mark("{speed.written()} * {share}", speed)?.equals(speed) == false
+  }
+}
+
+expect handed_in("0.0098{"0".repeat(30)}1", "1/100") fails Unreadable.too_large
 
 test "a calculator's digits are a near miss, however many there are" {
   digits = "341.{"3".repeat(each(1..=longest - 4))}"
