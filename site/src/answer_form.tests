@@ -129,3 +129,40 @@ test "so is a slow speed that's been rounded, but not a slip that lands as near"
   answer(tab, :clockwise, typed)
   expect text_of(tab, ".score").ends_with(score)
 }
+
+const thousands = "Use a point for decimals, and nothing between thousands."
+const brackets = "Put brackets round a fraction that you divide by, as in 600 / (30/20)."
+
+test "a space between thousands is sent back, if that makes the speed right" {
+  set_time_limit(120s)
+
+  // A sun of 36 turns clockwise in a held ring of 72, so B turns at 700.
+  tab = open_saved(saved_at(:alone(:ring_held), 4, speed: 2100))
+  for typed in ["2 100 / 108 * 36", "2 100/108*36", "2 100 / 108 / 36"] {
+    expect_sent_back(tab, :clockwise, typed, thousands)
+  }
+
+  (typed, mark) = each(("233 100/300 * 3", "Ratio right"), ("2 100/108*30", "Ratio wrong"))
+  answer(tab, :clockwise, typed)
+  expect text_of(tab, ".finding .mark") == "Direction right | {mark}"
+}
+
+test "so is a fraction that's divided by, however it's spaced" {
+  set_time_limit(120s)
+  tab = open_tab("/")
+  for typed in ["900 ÷ 45 / 16", "900 /45/16", "900/ 45/16", "900/45/16", "900 / 45 / 16"] {
+    expect_sent_back(tab, :anticlockwise, typed, brackets)
+  }
+
+  answer(tab, :anticlockwise, "900/16/45")
+  expect text_of(tab, ".last-attempt .mark") == "Direction right | Ratio wrong"
+}
+
+test "a right speed that ends in a space and a digit or two isn't taken to be half-finished" {
+  tab = open_saved(saved_at(:lesson(:idlers, 0), 1, speed: 2200))
+  for typed in ["782.222 22", "782,222 2", "2200 * 16/4 5"] {
+    tab.type("How fast?", typed)
+    tab.click("I'm not sure")
+    expect (typed, tab.count(role(:alert))) == (typed, 1)
+  }
+}

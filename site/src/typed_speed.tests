@@ -205,6 +205,42 @@ test "a mixed number with a hyphen is sent back with advice about that" {
 
 expect handed_in("320 - 1/3", "320") == "ask again"
 
+// This is the name of the advice if the text is sent back.
+fn outcome(text: Str, speed: Str) -> Text {
+  handed_in(text, speed) catch unreadable { Text(unreadable.name) }
+}
+
+test outcome {
+  "2100/108*36", "700"            => "700"
+  "233 100/300 * 3", "700"        => "700"
+  "2  100/108*36 rpm", "700"      => "separators"
+  "2 100/108/2*72", "700"         => "separators"
+  "2 100 / 108/2*72", "700"       => "separators"
+  "2 100/108*36.01", "700"        => "separators"
+  "2 100/108*0,360*100", "700"    => "separators"
+  "2 100/300 * 1 100/200", "10.5" => "separators"
+  "2 100/108*30", "700"           => "87 7/9"
+  "2 1/3", "7"                    => "2 1/3"
+  "2 1000/3000", "7"              => "2 1/3"
+  "2-100/300", "7"                => "1 2/3"
+  "900 ÷ (45/16)", "320"          => "320"
+  "14400/15/3", "320"             => "320"
+  "900 ÷ 45 ÷ 16", "320"          => "bare_fraction"
+  "900/45/16.01", "320"           => "bare_fraction"
+  "900/30/16/45/30", "320"        => "bare_fraction"
+  "1800/2/45/16", "320"           => "bare_fraction"
+  "1200/(30 + 66)/30", "375"      => "bare_fraction"
+  "1200 - 1200/96/30", "825"      => "bare_fraction"
+  "266-2/3/40/24", "160"          => "hyphen"
+  "900/16/45", "320"              => "1 1/4"
+  "(900/45)/16", "320"            => "1 1/4"
+  "133 1/3/2", "266 2/3"          => "66 2/3"
+}
+
+test "the longest text is tried in other ways too" {
+  expect outcome("900/45/16{"*1".repeat(54)}*01", "320") == "bare_fraction"
+}
+
 test "a wrong speed is marked, unless there are too many ways to read it" {
   expect handed_in("900{"-1/2".repeat(8)}", "320") == "896"
   expect handed_in("900{"-1/2".repeat(each(9, 29))}", "320") fails Unreadable.too_large
