@@ -363,3 +363,99 @@ test "working is worth what plain arithmetic says, unless it goes below zero" (t
 }
 
 fn natural(number: i128) -> Nat { Nat.parse_decimal("{number}") else panic("it's negative") }
+
+// What working multiplies or divides by. `spaced` is written as 2 100/300 is.
+type Thousands = Int where 1 <= it <= 3
+type Hundreds = Int where 100 <= it <= 999
+type Operand = teeth(Teeth) | sum(Teeth, Teeth) | mixed(Teeth) | spaced(Thousands, Hundreds)
+type Slash = Int where 0 <= it <= 5
+data Piece { divides: Bool, operand: Operand, slash: Slash }
+type Pieces = List<Piece> where it.size <= 4
+
+const slashes = ["/", " / ", " /", "/ ", "÷", " ÷ "]
+
+fn Piece.written(self) -> Text {
+  slash = slashes[@slash]
+  operand = match @operand {
+    :teeth(teeth) => "{teeth}"
+    :sum(sun, ring) => "({sun} + {ring})"
+    :mixed(units) => "{units} 2{slash}3"
+    :spaced(thousands, rest) => "{thousands} {rest}{slash}{rest + 8}"
+  }
+
+  "{if @divides { slash } else { " * " }}{operand}"
+}
+
+// Whether it divides, and by what, in a form that can only be read in one way.
+type Plain = (Bool, Text)
+
+fn Piece.meanings(self) -> List<List<Plain>> {
+  match @operand {
+    :teeth(teeth) => [[(@divides, "{teeth}")]]
+    :sum(sun, ring) => [[(@divides, "{sun + ring}")]]
+    :mixed(units) => [[(@divides, "({3 * units + 2}/3)")]]
+    :spaced(thousands, rest) => [
+      [(@divides, "({thousands} + {rest}/{rest + 8})")],
+      [(@divides, "{thousands * 1000 + rest}"), (true, "{rest + 8}")],
+    ]
+  }
+}
+
+// Each choice of fractions to divide by, written out with brackets.
+fn bracketings(parts: [Plain]) -> List<Text> {
+  (divides, first) = parts.first() else return [""]
+  var all = bracketings(parts[1..]).map(rest => "{if divides { "/" } else { "*" }}{first}{rest}")
+  if divides and parts.get(1) is some((true, second)) {
+    all += bracketings(parts[2..]).map(rest => "/({first}/{second}){rest}")
+  }
+
+  all
+}
+
+// The first of these is the page's own reading.
+fn meanings_of(pieces: [Piece]) -> List<Text> {
+  var rows: List<List<Plain>> = [[]]
+  for piece in pieces {
+    rows = rows.flat_map(row => piece.meanings().map(it => row + it))
+  }
+
+  rows.flat_map(row => bracketings(row)).map(working => "900{working}")
+}
+
+test "working is sent back if it could mean the right speed, and is marked wrong if it couldn't" (
+  pieces: Pieces,
+) {
+  text = "900{pieces.map(piece => piece.written()).join("")}"
+  meanings = meanings_of(pieces)
+
+  // The right speed may be anything that was meant, or may have a piece the other way up.
+  var answers = copy meanings
+  for at, piece in pieces {
+    var others = copy pieces
+    others[at].divides = not piece.divides
+    answers += meanings_of(others)
+  }
+
+  // Some text is sent back whatever the speed is.
+  _ = read_speed(text) catch refusal {
+    expect refusal == :bare_fraction and not is_unfinished(text)
+    return
+  }
+
+  for answer in answers {
+    speed = read_speed(answer).shortened() else continue
+    if not is_exact(answer, speed) or not (0.02 <= speed.to_float() <= 5000.0) { continue }
+    found = outcome(text, speed.written())
+    expected: List<Text> = if is_exact(meanings[0], speed) {
+      [speed.written()]
+    } else if is_near(meanings[0], speed) {
+      ["ask again"]
+    } else if meanings.any(it => is_near(it, speed)) {
+      ["separators", "bare_fraction"]
+    } else {
+      [read_speed(meanings[0]).shortened()?.written() else "too_large"]
+    }
+
+    expect (text, answer, found, expected.has(found)) == (text, answer, found, true)
+  }
+}
