@@ -27,14 +27,20 @@ been tried only in Chromium.
   less than 1 rpm, and either by less than 1% or only because it's a plain whole number or decimal
   that's rounded up or down at its last digit. So `4`, `5` and `4.1` are close to 4 1/6, while `4.0`,
   `4.5` and `60/15` are wrong.
-- A comma sets off thousands. If it would be right or close with a decimal comma, as `341,333` is for
-  341 1/3, you're asked to write it again. So you are for `600 / 30/20`, which needs brackets, and for
-  `266-2/3` if the speed is 266 2/3. A wrong speed that subtracts more than eight fractions has too many
-  such readings to try, and is sent back too.
+- A comma sets off thousands, a space between numbers makes a mixed number, and divisions go from left
+  to right. A speed that's wrong on that reading is sent back with advice if it would be right or close
+  on another, or on any mixture of them:
+  - with a decimal comma, as `341,333` is for 341 1/3;
+  - with a space before three digits setting off thousands, as `2 100/108*36` is for 700;
+  - with a fraction that you divide by taken as one number, as `900/45/16` is for 320. Its bar may be
+    `/` or `÷`, and its top or bottom may be in brackets;
+  - with a hyphen joining a mixed number, as `266-2/3` is for 266 2/3.
+- `600 / 30/20` and `600 ÷ 30/20` are sent back for brackets whatever the speed is.
 - Subtract with `-` or `−`. A leading minus, or a subtraction that goes below zero, is sent back.
 - **I'm not sure** hands in what you've filled in. A blank counts as wrong, and so does working that
   lacks a number or a closing bracket, or text with no digits. Anything else that Check would send back
-  is sent back here too, since it may be a right speed.
+  is sent back here too, since it may be a right speed. So is one that only looks unfinished for a
+  space, as `782.222 22` does for 782 2/9.
 - Only the first answer about the output is scored. A shaft along the way counts as right if both its
   direction and its speed are.
 - If all of those are right, you get a second try at the output, from the shaft before it. If either
@@ -97,6 +103,9 @@ been tried only in Chromium.
   and the record both say what's due.
 - A real slip, other than a wrong route, is still sent back if it happens to be close, as when it comes
   to 4 for 4 1/6 and you type just `4`. It's never marked right.
+- At most 256 readings of a wrong speed's spaces, hyphens and divisions are tried, each with either kind
+  of comma. Text that has more is sent back as too long. That takes at least nine places that can be
+  read in two ways, or 13 divisions in a row. A speed that the page reads as right has no such limit.
 - While you're zoomed in, a drag pans only what was in view. Zoom out to scroll further.
 - Jumping to a level deals its gearbox first, as often as you like, so it can put practice off. A
   misread arrangement may then turn up among others before it has come back alone.
@@ -170,9 +179,10 @@ are proved never to do that, and the rest is only tested for it.
   doesn't become the right one. So it's never handed in as right.
 - Only tested: reading the text as numbers and operators, in the usual order, telling a plain number
   from working and finding its last digit, and that a right speed isn't marked wrong for its commas,
-  points, hyphens or spaces. Two cases with spaces are known to break that rule, and are in REVIEWS.md.
-- Only tested too: a plainly wrong speed under a billion is marked and not refused, "I'm not sure" never
-  throws away a speed that can be read, and your speed is compared with the right shaft's.
+  points, hyphens, spaces between thousands or fractions that it divides by.
+- Only tested too: a speed under a billion that's wrong on every reading is marked and not refused,
+  "I'm not sure" never throws away a speed that can be read, and your speed is compared with the right
+  shaft's.
 
 **A miss is narrowed to the first misread step** (`search.stet`, `round.stet`, `drill.stet`).
 

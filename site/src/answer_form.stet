@@ -2,10 +2,10 @@
 import ./chips { Arrow }
 import ./fraction { Fraction }
 import ./marking { Answer, Direction }
-import ./typed_speed { is_unfinished, read_speed, rpm_to_mark }
+import ./typed_speed { counts_as_blank, read_speed, rpm_to_mark }
 import ./wording
 
-// `speed` is the true one, which is only used to catch an answer that has been rounded.
+// `speed` is the true one, which is only used to send back an answer that's close, or may be right.
 pub view AnswerForm(speed: Fraction, on.answer: Answer) {
   var direction: Direction? = none
   var typed = ""
@@ -23,7 +23,7 @@ pub view AnswerForm(speed: Fraction, on.answer: Answer) {
 
   // Sends whatever has been filled in, so that a part that's known still earns its mark.
   fn give_up() {
-    if is_unfinished(@typed) {
+    if counts_as_blank(@typed, speed) {
       on.answer(Answer { direction: @direction, rpm: none })
     } else {
       send()

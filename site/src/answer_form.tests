@@ -136,14 +136,15 @@ const brackets = "Put brackets round a fraction that you divide by, as in 600 / 
 test "a space between thousands is sent back, if that makes the speed right" {
   set_time_limit(120s)
 
-  // A sun of 36 turns clockwise in a held ring of 72, so B turns at 700.
+  // A sun of 36 turns in a held ring of 72, so B turns at 700.
   tab = open_saved(saved_at(:alone(:ring_held), 4, speed: 2100))
+  expect text_of(tab, ".given") == "A turns anticlockwise at 2100 rpm, seen from the input end."
   for typed in ["2 100 / 108 * 36", "2 100/108*36", "2 100 / 108 / 36"] {
-    expect_sent_back(tab, :clockwise, typed, thousands)
+    expect_sent_back(tab, :anticlockwise, typed, thousands)
   }
 
   (typed, mark) = each(("233 100/300 * 3", "Ratio right"), ("2 100/108*30", "Ratio wrong"))
-  answer(tab, :clockwise, typed)
+  answer(tab, :anticlockwise, typed)
   expect text_of(tab, ".finding .mark") == "Direction right | {mark}"
 }
 

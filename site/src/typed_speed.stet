@@ -32,14 +32,11 @@ pub fn rpm_to_mark(text: Str, speed: Fraction) -> Fraction? {
   typed = read_speed(text)
   if typed.miss_from(speed) == :exact { return speed.abs() }
   if is_close(typed, decimal_places(text), speed) {
-    if mixed_readings(text).any(it => is_exact(it, speed)) { fail Unreadable.hyphen }
+    if with_hyphens([tidied(text)]).any(it => is_exact(it, speed)) { fail Unreadable.hyphen }
     return none
   }
 
-  if is_near(with_decimal_commas(text), speed) { fail Unreadable.separators }
-  if mixed_readings(text).any(it => is_near(it, speed) or is_near(with_decimal_commas(it), speed)) {
-    fail Unreadable.hyphen
-  }
+  if advice_on_writing(text, speed) is some(advice) { fail advice }
 
   // Below 1/50 rpm, shortening a wrong speed's digits could make it right.
   rpm = typed.shortened() else fail Unreadable.too_large
@@ -87,37 +84,120 @@ fn is_near(text: Str, speed: Fraction) -> Bool {
   is_close(typed, decimal_places(text), speed)
 }
 
+// Says how to write the text again, if it's right or close on some other reading. Where that takes
+// several changes, the advice is about one that can be made before the rest.
+fn advice_on_writing(text: Str, speed: Fraction) -> Unreadable? {
+  plain = [tidied(text)]
+  if any_is_near(plain, speed) { return :separators }
+  if any_is_near(with_fractions(plain), speed) { return :bare_fraction }
+  if any_is_near(with_fractions(with_hyphens(plain)), speed) { return :hyphen }
+  if any_is_near(with_fractions(with_hyphens(with_thousands(plain))), speed) { return :separators }
+  none
+}
+
+// Spaces come singly in the result, and each division is a slash with no space before it. So no
+// reading of it is refused for its length, or for a bare fraction.
+fn tidied(text: Str) -> Text {
+  words = in_plain_symbols(text).replace("÷", "/").words().list().map(word => Text(word))
+  words.join(" ").replace(" /", "/")
+}
+
+fn any_is_near(texts: [Text], speed: Fraction) -> Bool {
+  texts.any(text => is_near(text, speed) or is_near(with_decimal_commas(text), speed))
+}
+
 // Many people write 341,333 for 341.333, and 1.200 for 1200.
 fn with_decimal_commas(text: Str) -> Text {
   text.split(',').map(piece => piece.replace(".", ",")).join(".")
 }
 
-// Each minus before a fraction doubles the ways to read a text.
+// Some write 2 100/108 for 2100/108, and may have a mixed number in the same working.
+fn with_thousands(texts: [Text]) -> List<Text> {
+  readings(texts, ' ', "", (before, after) => {
+    ends_in_number(before) and after.bytes.skip(0, digit_symbols) == 3
+  })
+}
+
+// Some write 266-2/3 for 266 2/3, and may subtract a fraction in the same working.
+fn with_hyphens(texts: [Text]) -> List<Text> {
+  readings(texts, '-', " ", (_, after) => begins_with_fraction(after.trim()))
+}
+
+// Some write 900/45/16 for 900/(45/16), which comes to the same as 900/45*16.
+fn with_fractions(texts: [Text]) -> List<Text> {
+  readings(
+    texts,
+    '/',
+    "*",
+    (before, _) => ends_in_divisor(before) and not ends_in_mixed_top(before),
+  )
+}
+
+// Each symbol that's in doubt can double the ways to read a text.
 const most_readings = 256
 
-// Some write 266-2/3 for 266 2/3, and may subtract a fraction in the same working. This returns the
-// text with each choice of one or more of those minus signs as spaces.
-fn mixed_readings(text: Str) -> List<Text> {
-  plain = text.replace("−", "-")
-  pieces = plain.split('-').list()
-  var readings: List<Text> = [pieces[0]]
-  for piece in pieces[1..] {
-    joints: List<Str> = if begins_with_fraction(piece.trim()) { ["-", " "] } else { ["-"] }
-    readings = readings.flat_map(start => joints.map(joint => "{start}{joint}{piece}"))
-    if readings.size > most_readings { fail Unreadable.too_large }
+// Returns the texts with every choice of `symbol` or `other`, wherever what's before and after a
+// symbol puts it in doubt. That includes the texts as they are.
+fn readings(
+  texts: [Text],
+  symbol: u8,
+  other: Str,
+  is_in_doubt: fn(Str, Str) -> Bool,
+) -> List<Text> {
+  var all = List<Text>()
+  for text in texts {
+    pieces = text.split(symbol).list()
+    var starts: List<Text> = [pieces[0]]
+    for piece in pieces[1..] {
+      changed = starts.filter(it => is_in_doubt(it, piece)).map(it => "{it}{other}{piece}")
+      starts = starts.map(it => "{it}{Char(symbol)}{piece}") + changed
+      if all.size + starts.size > most_readings { fail Unreadable.too_large }
+    }
+
+    all += starts
   }
 
-  readings[1..].list()
+  all
 }
 
 fn begins_with_fraction(text: Str) -> Bool {
-  after_number = text[text.bytes.skip(0, number_symbols)..].trim()
-  after_number.starts_with("/") or after_number.starts_with("÷")
+  text[text.bytes.skip(0, number_symbols)..].starts_with("/")
+}
+
+fn ends_in_number(text: Str) -> Bool { text.bytes.last() is some(it) and number_symbols.has(it) }
+
+// Whether a slash after this text would be part of a mixed number, as it would after "133 1".
+fn ends_in_mixed_top(text: Str) -> Bool {
+  (before, some(top)) = text.cut_last(' ') else return false
+  ends_in_number(before.trim()) and top.bytes.skip(0, number_symbols) == top.size
+}
+
+// Whether the number or the bracket that the text ends in is being divided by.
+fn ends_in_divisor(text: Str) -> Bool {
+  var depth = 0
+  for at, symbol in reverse text.bytes {
+    match symbol {
+      ')' => depth += 1
+      '(' if depth > 0 => depth -= 1
+      _ if depth > 0 => {}
+      '/' if not ends_in_mixed_top(text[..at]) => return true
+      '(' | '*' | '+' | '-' => return false
+      else => {}
+    }
+  }
+
+  false
+}
+
+// Whether "I'm not sure" hands the text in as a blank. It doesn't if that's only unfinished for a
+// space in a speed that may be right, as 782.222 22 is.
+pub fn counts_as_blank(text: Str, speed: Fraction) -> Bool {
+  is_unfinished(text) and not any_is_near([text.replace(" ", "")], speed)
 }
 
 // Whether a number or a closing bracket is still to come. Other text that can't be read, such as
 // -320 or 37,5, may be a right speed.
-pub fn is_unfinished(text: Str) -> Bool {
+fn is_unfinished(text: Str) -> Bool {
   words = in_plain_symbols(text).replace("÷", "/").words().list().map(word => Text(word))
   symbols = words.join("").into_bytes()
   if not symbols.any(it => it.is_digit()) { return true }
@@ -212,6 +292,7 @@ fn Reader.factor(edit self) -> LongFraction fails Unreadable {
   number.plus(part)
 }
 
+const digit_symbols = ascii_set("0123456789")
 const number_symbols = ascii_set("0123456789.,")
 
 fn Reader.number(edit self) -> LongFraction {

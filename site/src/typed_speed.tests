@@ -245,6 +245,13 @@ test "a wrong speed is marked, unless there are too many ways to read it" {
   expect handed_in("900{"-1/2".repeat(8)}", "320") == "896"
   expect handed_in("900{"-1/2".repeat(each(9, 29))}", "320") fails Unreadable.too_large
   expect handed_in("900{"-1/2".repeat(29)}", "885 1/2") == "885 1/2"
+  expect outcome("900{"/1".repeat(12)}", "320") == "900"
+  expect outcome("900{"/1".repeat(each(13, 58))}", "320") == "too_large"
+  expect outcome("320{"/1".repeat(58)}", "320") == "320"
+  expect outcome("9{"+1 100/200".repeat(8)}", "320") == "21"
+  expect outcome("9{"+1 100/200".repeat(9)}", "320") == "too_large"
+  expect outcome("9{"+1 100/200-1/2".repeat(4)}", "320") == "13"
+  expect outcome("9/1/1{"+1 100/200-1/2".repeat(4)}", "320") == "too_large"
 }
 
 table Custom  | thousands: Str | point: Str {
