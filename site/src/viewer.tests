@@ -1,5 +1,5 @@
 import test_tabs { BoundingBox, BrowserTab, becomes_true, css, open_blank_tab, open_tab, wait }
-import ./driver { answer, answer_correctly, open_level, open_saved, saved_at, storage_key }
+import ./driver { answer, answer_correctly, open_level, open_saved, saved_at, storage_key, text_of }
 import ./labels { count_sizes }
 import ./marking { Direction }
 
@@ -82,6 +82,41 @@ test "the drawing scrolls to each shaft that a miss leads to, and then to the fa
   expect shows(tab, ".fault") and not shows(tab, ".shaft-0 .badge")
   tab.click("Next gearbox")
   expect shows(tab, ".shaft-0 .badge")
+}
+
+fn shows_middle_of(tab: BrowserTab, selector: Str) -> Bool {
+  box = tab.bounding_box(css(selector))
+  (x, y) = (box.x + box.width / 2.0, box.y + box.height / 2.0)
+  is_in_frame(tab, BoundingBox { x, y, width: 0.0, height: 0.0 })
+}
+
+// Presses "I'm not sure", and looks for what that has led to.
+fn expect_miss_in_view(tab: BrowserTab) {
+  tab.click("I'm not sure")
+  wait(1s)
+  expect_news_in_view(tab)
+}
+
+fn expect_news_in_view(tab: BrowserTab) {
+  if tab.is_visible("Next gearbox") {
+    expect shows_middle_of(tab, ".fault")
+  } else {
+    expect shows(tab, ".shaft-label:has(.asked) .badge")
+  }
+}
+
+test "once it's zoomed in, a miss still brings each shaft into view, and then the fault" {
+  set_time_limit(120s)
+  (seed, letter) = each((u32(10), "D"), (1, "C"))
+  (width, height, presses) = each((390, 800, 1), (390, 800, 2), (1280, 720, 1), (1280, 720, 2))
+  tab = open_saved(saved_at(:lesson(:transmissions, 0), seed))
+  tab.set_frame_rate(4)
+  tab.resize(width, height)
+  for _ in 0..presses { tab.click("Zoom in") }
+  wait(1s)
+  expect_miss_in_view(tab)
+  expect text_of(tab, "#prompt") == "Try halfway. How does {letter} turn?"
+  while tab.is_visible("I'm not sure") { expect_miss_in_view(tab) }
 }
 
 test "once it's zoomed in, a finger pans to the edge of what was in view" {
