@@ -1,7 +1,11 @@
+import random { Rng }
 import test_tabs { BoundingBox, BrowserTab, becomes_true, css, open_blank_tab, open_tab, wait }
-import ./driver { answer, answer_correctly, open_level, open_saved, saved_at, storage_key, text_of }
+import ./driver {
+  answer, answer_correctly, open_level, open_saved, saved_at, saved_drill, storage_key, text_of,
+}
 import ./labels { count_sizes }
 import ./marking { Direction }
+import ./recipe { Level }
 
 with test_tabs
 
@@ -117,6 +121,45 @@ test "once it's zoomed in, a miss still brings each shaft into view, and then th
   expect_miss_in_view(tab)
   expect text_of(tab, "#prompt") == "Try halfway. How does {letter} turn?"
   while tab.is_visible("I'm not sure") { expect_miss_in_view(tab) }
+}
+
+// Looks about as a learner might, and may still be zooming when the answer comes.
+fn look_about(tab: BrowserTab, edit rng: Rng) {
+  tab.scroll_by(css("#scroller"), 600.0 * rng.float() - 300.0, 0.0)
+  for _ in 0..rng.below(4) { tab.click("Zoom in") }
+  if rng.chance(0.5) {
+    tab.finger_down(css("#stage"), 180.0, 120.0)
+    tab.finger_move(css("#stage"), 20.0 + 320.0 * rng.float(), 20.0 + 200.0 * rng.float())
+    tab.finger_up()
+  }
+}
+
+test "however the drawing has been zoomed and moved, each answer's shaft or step comes into view" {
+  set_time_limit(120s)
+  (level, width, height) = each(
+    (Level.rings, 390, 800),
+    (:transmissions, 390, 800),
+    (:gear_changes, 390, 800),
+    (:transmissions, 844, 390),
+    (:gear_changes, 1280, 720),
+  )
+  seed = each(0..2)
+  var rng = random.new(seed + width)
+  tab = open_blank_tab()
+  tab.add_touch_screen()
+  tab.set_frame_rate(4)
+  tab.resize(width, height)
+  tab.store(:local, storage_key, saved_at(:lesson(level, level.lesson_count() - 1), u32(seed)))
+  tab.visit("/")
+
+  // Each shaft from this one on is missed.
+  first_wrong = 1 + rng.below(saved_drill(tab).round().train.output_shaft())
+  while saved_drill(tab).round().stage() is :asking(question) {
+    look_about(tab, edit rng)
+    if question.shaft < first_wrong { answer_correctly(tab) } else { tab.click("I'm not sure") }
+    wait(1s)
+    expect_news_in_view(tab)
+  }
 }
 
 test "once it's zoomed in, a finger pans to the edge of what was in view" {
