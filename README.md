@@ -19,7 +19,8 @@ been tried only in Chromium.
   as seen from the input end, which is the side that faces you. If a set's sun is held, its rod ends
   in a fork that drives the ring.
 - Zoom in on a long train. At any width, tooth counts are at least 11 px high, and a train that doesn't
-  fit scrolls sideways, says so, and moves to the shaft or the step that a miss has led to.
+  fit scrolls sideways and says so. When a miss leads to a shaft or a step, the drawing zooms out and
+  moves to it.
 - Give a speed as `450`, `37.5`, `400/3` or `133 1/3`, or type your working, such as
   `1200 * (1 - 30/96)`. It has to fit in 120 bytes. A wrong speed with more digits than can be saved
   is shown as a simple fraction that's near it.

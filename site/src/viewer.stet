@@ -20,20 +20,24 @@ pub view Viewer(emphasis: Emphasis, children: view()) {
   task follow {
     restart on emphasis.asked, emphasis.faulty
 
+    if emphasis.faulty is none and emphasis.steps is none { return }
+
+    // Scrolling can only reach all of the drawing when it's zoomed out.
+    @zoom = Zoom()
     await next_draw()
-    if emphasis.faulty is not none {
-      scroll_to(".fault", 0.5)
-    } else if emphasis.steps is not none {
-      scroll_to(".asked", 0.9)
-    }
+    if emphasis.faulty is not none { scroll_to(".fault", 0.5) } else { scroll_to(".asked", 0.9) }
   }
 
   // Scrolls until an element's middle is that share of the way across the frame.
   fn scroll_to(selector: Str, share: F64) {
-    (some(target), some(drawing), some(frame)) =
-      (page.rect(selector), page.rect(".drawing"), page.rect("#scroller")) else return
-    left = target.x + target.width / 2.0 - drawing.x - frame.width * share
-    Window.scroll("scroller", (left / @zoom.scale).to_int() else return, 0)
+    (some(target), some(drawing)) = (page.rect(selector), page.rect(".drawing")) else return
+    (some(scroller), some(frame)) =
+      (page.rect("#scroller"), page.rect(".zoomable-frame")) else return
+
+    // Zooming out is animated, so the drawing may still be enlarged.
+    scale = scroller.width / frame.width
+    left = (target.x + target.width / 2.0 - drawing.x) / scale - frame.width * share
+    Window.scroll("scroller", left.to_int() else return, 0)
   }
 
   <Zoomable label="Gearbox" zoom={edit @zoom}>

@@ -128,8 +128,8 @@ fn look_about(tab: BrowserTab, edit rng: Rng) {
   tab.scroll_by(css("#scroller"), 600.0 * rng.float() - 300.0, 0.0)
   for _ in 0..rng.below(4) { tab.click("Zoom in") }
   if rng.chance(0.5) {
-    tab.finger_down(css("#stage"), 180.0, 120.0)
-    tab.finger_move(css("#stage"), 20.0 + 320.0 * rng.float(), 20.0 + 200.0 * rng.float())
+    tab.finger_down(css("#stage"), 180.0, 180.0)
+    tab.finger_move(css("#stage"), 20.0 + 320.0 * rng.float(), 100.0 + 160.0 * rng.float())
     tab.finger_up()
   }
 }
