@@ -1,4 +1,4 @@
-import test_tabs { BrowserTab, css, open_tab, role, wait }
+import test_tabs { BrowserTab, css, open_blank_tab, open_tab, role, wait }
 import ./driver {
   answer, answer_correctly, in_second, open_saved, saved_at, set_speed, storage_key, text_of,
 }
@@ -177,4 +177,24 @@ test "the field can be used at any width, well away from the answer form" {
   (button, form) = (tab.bounding_box("Set"), tab.bounding_box(css(".answer")))
   expect button.height >= 24.0 and button.x + button.width <= F64(width)
   expect max(form.x - button.x - button.width, form.y - button.y - button.height) > 200.0
+}
+
+fn open_with_touch(width: Int) -> BrowserTab {
+  tab = open_blank_tab()
+  tab.add_touch_screen()
+  tab.resize(width, 800)
+  tab.visit("/")
+  tab
+}
+
+test "on a touch screen, the field shows all four digits, and still does after a reload" {
+  tab = open_with_touch(each(390, 1280))
+  for speed in ["2200", "1000", "3000"] {
+    set_speed(tab, speed)
+    for _ in 0..2 {
+      expect tab.value("Input speed") == speed and not tab.overflows_horizontally("Input speed")
+      expect not tab.overflows_horizontally(css("html"))
+      tab.reload()
+    }
+  }
 }
