@@ -198,3 +198,19 @@ test "on a touch screen, the field shows all four digits, and still does after a
     }
   }
 }
+
+// The longest speed is written as 3,000. Two more digits stand for a font that's two fifths wider.
+test "with a finger or a mouse, no control cuts its text off, and the field has room to spare" {
+  set_time_limit(120s)
+  tab = if each(true, false) { open_with_touch(320) } else { open_tab("/") }
+  tab.set_frame_rate(4)
+  tab.type("Input speed", "3,00000")
+  for _ in 0..2 {
+    for width in [320, 390, 820, 1280] {
+      tab.resize(width, 800)
+      expect (width, tab.overflows_horizontally(css("html, input, button"))) == (width, false)
+    }
+
+    if tab.is_visible("Check") { answer(tab, :anticlockwise, "320") }
+  }
+}
