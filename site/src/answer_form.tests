@@ -67,7 +67,11 @@ test "Check still sends half-finished working back" {
 
 test "the working with the most readings is marked" {
   tab = open_tab("/")
-  answer(tab, :anticlockwise, "900.123456{"-1234567/7654321".repeat(2)}{"-12345/765431".repeat(6)}")
+  working = each(
+    "900.123456{"-1234567/7654321".repeat(2)}{"-12345/765431".repeat(6)}",
+    "900.12345678{"/1.234567".repeat(12)}",
+  )
+  answer(tab, :anticlockwise, working)
   expect text_of(tab, ".last-attempt .mark") == "Direction right | Ratio wrong"
 }
 
