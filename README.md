@@ -100,6 +100,7 @@ been tried only in Chromium.
 - Two slips that cancel can pass a level's gearbox, as in a row of two idlers, since only the output is
   asked about. Someone who has one rule for direction wrong is still caught before Transmissions, or
   for a gear change in that level's first gearbox. A misread R is only caught when R is dealt.
+- Two carriers that are both misread for direction can cancel in practice among others, and clear it.
 - Someone who's practicing Reverse gear can tell that it will be in R, since the button that deals it
   and the record both say what's due.
 - A real slip, other than a wrong route, is still sent back if it happens to be close, as when it comes
@@ -110,6 +111,9 @@ been tried only in Chromium.
 - While you're zoomed in, a drag pans only what was in view. Zoom out to scroll further.
 - Jumping to a level deals its gearbox first, as often as you like, so it can put practice off. A
   misread arrangement may then turn up among others before it has come back alone.
+- The page is hard to use in high contrast mode. It doesn't show which direction you've chosen or where
+  a lever is, and in the light theme the drawing's arrows can't be seen.
+- With enlarged text, the page may not fit a phone, and then scrolls sideways.
 
 ## The rules, and how they're checked
 
@@ -226,8 +230,9 @@ That nothing else erases it isn't proved. All that the page shows is only tested
 its buttons' presses to the drill, and that moving a lever leaves the verdict and the save as they were.
 The tests read back the questions, marks, working, scores and drawings, and compare them with gearboxes
 that were worked out by hand. They measure in Chromium which way the arrows point and the gears turn,
-and at several widths how large the tooth counts are and that speeds stay on one line. They follow the
-rules that are taught to see that those give the right speeds and directions.
+and at several widths how large the tooth counts are, that speeds stay on one line, that the input speed
+shows whole, and that what a miss leads to comes into view at any zoom. They follow the rules that are
+taught to see that those give the right speeds and directions.
 
 ## The code
 

@@ -1,5 +1,8 @@
 # Reviews
 
+Nothing below is still open. The four bugs are fixed, and a slip at a slow input is marked wrong unless
+it's within 1% or looks like rounding. The owner left the other questions as limits, which README.md gives.
+
 ## 2027-01-09, at 718c559
 
 ### What was tried
