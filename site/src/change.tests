@@ -1,22 +1,4 @@
-import ./fraction
-import ./step { Step }
-import ./train { Train }
-
-pub fn pair(driver: Teeth, driven: Teeth) -> Route { Route { driver, driven } }
-
-// A 1st of 20 driving 40, and a 2nd of 28 driving 32.
-pub fn with_reverse(driver: Teeth, idler: Teeth?, driven: Teeth, engaged: Position) -> Change {
-  Change {
-    slow: pair(20, 40),
-    fast: pair(28, 32),
-    reverse: Route { driver, idler, driven },
-    engaged,
-  }
-}
-
-pub fn range_in(engaged: Position) -> Change {
-  Change { slow: pair(16, 48), fast: pair(40, 24), engaged }
-}
+import ./samples { pair, range_in, with_reverse }
 
 test "each lever has its own positions, and the collar picks one of their routes" {
   gears = with_reverse(15, 20, 36, :second)
@@ -48,15 +30,4 @@ test "only R has an idler, and only a gear lever has R" {
   expect not with_reverse(15, none, 36, :first).can_be_made()
   expect not with_reverse(15, 20, 36, :low).can_be_made()
   expect not Change { ..range_in(:low), slow: Route { ..pair(16, 48), idler: 20 } }.can_be_made()
-}
-
-// The gearbox that the tests of gear changes work out by hand. A turns clockwise at 1200 rpm.
-//
-//          A to B                B       C in Low (16, 48)    C in High (40, 24)
-//     1st  20, 40             -600                 200                  1000
-//     2nd  28, 32            -1050                 350                  1750
-//     R    15, 20, 36          500            -166 2/3              -833 1/3
-pub fn tractor_in(gear: Position, range: Position) -> Train {
-  steps: List<Step> = [:change(with_reverse(15, 20, 36, gear)), :change(range_in(range))]
-  Train.driven_at(fraction.whole(1200), steps) else panic("it turns")
 }

@@ -45,7 +45,7 @@ pub fn open_level(level: Level, seed: u32) -> BrowserTab {
 //     carrier_held   a sun of 18, planets of 21 and a ring of 60     B  -360
 pub fn open_alone(focus: Arrangement) -> BrowserTab { open_saved(saved_at(:alone(focus), 1)) }
 
-// These seeds deal the gearbox that change.tests works out, in 2nd and Low and in R and Low.
+// These seeds deal the gearbox that samples.tests works out, in 2nd and Low and in R and Low.
 pub const in_second: u32 = 2_124_425
 pub const in_reverse: u32 = 6_378_061
 

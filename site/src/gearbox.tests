@@ -1,8 +1,4 @@
-import ./change { pair, range_in, tractor_in, with_reverse }
-
-fn train_at(rpm: fraction.Top, steps: [Step]) -> Train {
-  Train.driven_at(fraction.whole(rpm), steps) else panic("it turns")
-}
+import ./samples { pair, range_in, tractor_in, train_at, with_reverse }
 
 test "two levers give every pair of their positions, and a train with none has just itself" {
   trains = every_position(tractor_in(:second, :low)) else panic("they all turn")

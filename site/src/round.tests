@@ -1,14 +1,13 @@
 import ./fraction { Fraction, whole }
 import ./marking { Direction, direction_of }
-import ./samples { sample_trains }
-import ./step
+import ./samples { sample_trains, train_at }
 
 fn said(direction: Direction, rpm: fraction.Top) -> Answer { Answer { direction, rpm: whole(rpm) } }
 
 // The shafts turn at 600, -400, 300, -100 and -25 rpm.
 fn round_after(answers: [Answer]) -> Round {
-  steps: List<step.Step> = [:external(20, 30), :idler(30, 40), :external(16, 48), :internal(18, 72)]
-  Round(Train.driven_at(whole(600), steps) else panic("it turns"), answers)
+  train = train_at(600, [:external(20, 30), :idler(30, 40), :external(16, 48), :internal(18, 72)])
+  Round(train, answers)
 }
 
 expect round_after([]).stage() == :asking(Question { shaft: 4, reason: :output })

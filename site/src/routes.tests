@@ -1,8 +1,8 @@
-import ./change { tractor_in }
 import ./drawing { squash }
 import ./generator { generate }
 import ./labels { beside_hub }
 import ./recipe { Order }
+import ./samples { tractor_in }
 import ./scene { expect_mesh_or_clearance, scene_of }
 
 fn parts_of(train: Train) -> List<Part> {

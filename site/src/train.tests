@@ -1,12 +1,9 @@
-import ./change { Position, range_in, tractor_in, with_reverse }
-import ./step { Member }
+import ./change { Position }
+import ./samples { range_in, set_holding, tractor_in, train_at, with_reverse }
 
 fn speeds(rpm: fraction.Top, steps: [Step]) -> List<Text> {
-  train = Train.driven_at(fraction.whole(rpm), steps) else panic("the train can't be built")
-  train.speeds.map(speed => speed.written())
+  train_at(rpm, steps).speeds.map(speed => speed.written())
 }
-
-fn set_holding(held: Member) -> Step { :planetary(Planetary { sun: 24, planet: 18, held }) }
 
 test "an idler changes the direction, and drops out of the ratio" {
   expect speeds(600, [:external(20, 30)]) == ["600", "-400"]

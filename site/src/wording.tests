@@ -1,12 +1,8 @@
 import ./arrangement { arrangement_of }
-import ./change { tractor_in }
 import ./generator { generate }
 import ./marking { direction_of }
-import ./samples { sample_trains }
-import ./step { Member, Planetary }
+import ./samples { sample_trains, set_holding, tractor_in }
 import ./typed_speed { value_of }
-
-fn set_holding(held: Member) -> Step { :planetary(Planetary { sun: 24, planet: 18, held }) }
 
 expect ratio(set_holding(:ring)) == "24/(24 + 60)"
 expect ratio(set_holding(:carrier)) == "24/60"
