@@ -1,18 +1,8 @@
-import test_tabs { BrowserTab, css, open_tab, role, wait }
+import test_tabs { css, open_tab, role, wait }
 import ./arrangement { Arrangement }
-import ./driver { answer, open_alone, open_level, text_of }
+import ./driver { answer, open_alone, open_level, open_transmission, text_of }
 
 with test_tabs
-
-// This gearbox was worked out by hand, with clockwise as positive.
-//
-//     A  the sun, with the ring held                          -720
-//     B  the carrier                  -720 × 20/(20 + 52)  =  -200
-//     C  an idler                     -200 × -32/24        =   266 2/3
-//     D  a gear and a ring         266 2/3 × -24/40        =  -160
-//     E  the ring's pinion            -160 × 54/18         =  -480
-//     F  the output                   -480 × -32/45        =   341 1/3
-fn open_transmission() -> BrowserTab { open_level(:transmissions, 1) }
 
 test "a transmission's drawing has every tooth count, and so does its description" {
   tab = open_transmission()

@@ -3,7 +3,7 @@
 // The first gearbox is a row of four gears, with 16, 30, 32 and 45 teeth. A turns clockwise at
 // 900 rpm, B anticlockwise at 480, C clockwise at 450, and D anticlockwise at 320.
 import json
-import test_tabs { BrowserTab, css, open_tab }
+import test_tabs { BrowserTab, css, open_blank_tab, open_tab }
 import ./arrangement { Arrangement }
 import ./drill { Drill }
 import ./input_speed { InputSpeed }
@@ -36,6 +36,19 @@ pub fn open_level(level: Level, seed: u32) -> BrowserTab {
   open_saved(json.encode(drill))
 }
 
+// This gearbox was worked out by hand, with clockwise as positive.
+//
+//     A  the sun, with the ring held                          -720
+//     B  the carrier                  -720 × 20/(20 + 52)  =  -200
+//     C  an idler                     -200 × -32/24        =   266 2/3
+//     D  a gear and a ring         266 2/3 × -24/40        =  -160
+//     E  the ring's pinion            -160 × 54/18         =  -480
+//     F  the output                   -480 × -32/45        =   341 1/3
+pub fn open_transmission() -> BrowserTab { open_level(:transmissions, 1) }
+
+// A save that has that same gearbox on the bench.
+pub fn saved_transmission() -> Text { saved_at(:lesson(:transmissions, 0), 1) }
+
 // A turns clockwise at 1200 rpm in each of these.
 //
 //     ring_driven    a pinion of 20 and a ring of 64                 B   375
@@ -63,6 +76,15 @@ pub fn open_saved(saved: Str) -> BrowserTab {
   tab = open_tab("/")
   tab.store(:local, storage_key, saved)
   tab.reload()
+  tab
+}
+
+pub fn open_with_touch(width: Int, height: Int, saved: Str? = none) -> BrowserTab {
+  tab = open_blank_tab()
+  tab.add_touch_screen()
+  tab.resize(width, height)
+  if saved is some(text) { tab.store(:local, storage_key, text) }
+  tab.visit("/")
   tab
 }
 

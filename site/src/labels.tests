@@ -1,6 +1,6 @@
 import test_tabs { BoundingBox, BrowserTab, css, open_tab }
 import ./arrangement { Arrangement }
-import ./driver { answer, open_alone, open_level, saved_at, storage_key, text_of }
+import ./driver { answer, open_alone, open_transmission, saved_at, storage_key, text_of }
 import ./samples { every_order }
 
 with test_tabs
@@ -83,7 +83,7 @@ pub fn count_sizes(tab: BrowserTab) -> List<F64> {
 }
 
 test "on a phone, a transmission's tooth counts are 11 px high, and the page stays put" {
-  tab = open_level(:transmissions, 1)
+  tab = open_transmission()
   tab.resize(390, 800)
   expect count_sizes(tab).size == 10 and count_sizes(tab).all(size => size >= 11.0)
   expect not tab.overflows_horizontally(css("html"))

@@ -1,6 +1,7 @@
-import test_tabs { BrowserTab, css, open_blank_tab, open_tab, role, wait }
+import test_tabs { BrowserTab, css, open_tab, role, wait }
 import ./driver {
-  answer, answer_correctly, in_second, open_saved, saved_at, set_speed, storage_key, text_of,
+  answer, answer_correctly, in_second, open_saved, open_with_touch, saved_at, set_speed,
+  storage_key, text_of,
 }
 
 with test_tabs
@@ -179,16 +180,8 @@ test "the field can be used at any width, well away from the answer form" {
   expect max(form.x - button.x - button.width, form.y - button.y - button.height) > 200.0
 }
 
-fn open_with_touch(width: Int) -> BrowserTab {
-  tab = open_blank_tab()
-  tab.add_touch_screen()
-  tab.resize(width, 800)
-  tab.visit("/")
-  tab
-}
-
 test "on a touch screen, the field shows all four digits, and still does after a reload" {
-  tab = open_with_touch(each(390, 1280))
+  tab = open_with_touch(each(390, 1280), 800)
   for speed in ["2200", "1000", "3000"] {
     set_speed(tab, speed)
     for _ in 0..2 {
@@ -202,7 +195,7 @@ test "on a touch screen, the field shows all four digits, and still does after a
 // The longest speed is written as 3,000. Two more digits stand for a font that's two fifths wider.
 test "with a finger or a mouse, no control cuts its text off, and the field has room to spare" {
   set_time_limit(120s)
-  tab = if each(true, false) { open_with_touch(320) } else { open_tab("/") }
+  tab = if each(true, false) { open_with_touch(320, 800) } else { open_tab("/") }
   tab.set_frame_rate(4)
   tab.type("Input speed", "3,00000")
   for _ in 0..2 {

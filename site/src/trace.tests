@@ -1,5 +1,5 @@
 import test_tabs { BrowserTab, css, open_tab }
-import ./driver { answer, open_level, open_saved, saved_at, text_of }
+import ./driver { answer, open_saved, open_transmission, saved_at, text_of }
 
 with test_tabs
 
@@ -25,7 +25,7 @@ test "the trace closes in on the fault, and gives nothing away until then" {
 }
 
 test "the trace says when both parts were wrong, and names each step for a screen reader" {
-  tab = open_level(:transmissions, 1)
+  tab = open_transmission()
   tab.click("I'm not sure")
   expect text_of(tab, ".stop .wrong") == "both wrong"
   answer(tab, :clockwise, "1")

@@ -1,7 +1,8 @@
 import random { Rng }
-import test_tabs { BoundingBox, BrowserTab, becomes_true, css, open_blank_tab, open_tab, wait }
+import test_tabs { BoundingBox, BrowserTab, becomes_true, css, open_tab, wait }
 import ./driver {
-  answer, answer_correctly, open_level, open_saved, saved_at, saved_drill, storage_key, text_of,
+  answer, answer_correctly, open_saved, open_transmission, open_with_touch, saved_at, saved_drill,
+  saved_transmission, text_of,
 }
 import ./labels { count_sizes }
 import ./marking { Direction }
@@ -10,16 +11,6 @@ import ./recipe { Level }
 with test_tabs
 
 const hint = "Scroll sideways for the rest"
-
-// This is the transmission of five steps that drawing.tests works out.
-fn open_on_phone() -> BrowserTab {
-  tab = open_blank_tab()
-  tab.add_touch_screen()
-  tab.resize(390, 800)
-  tab.store(:local, storage_key, saved_at(:lesson(:transmissions, 0), 1))
-  tab.visit("/")
-  tab
-}
 
 fn is_in_frame(tab: BrowserTab, box: BoundingBox) -> Bool {
   frame = tab.bounding_box(css(".zoomable-frame"))
@@ -41,7 +32,7 @@ fn swipe(tab: BrowserTab, from: F64, to: F64) {
 }
 
 test "on a phone, a finger brings every tooth count into view, and the page doesn't move" {
-  tab = open_on_phone()
+  tab = open_with_touch(390, 800, saved: saved_transmission())
   expect shows(tab, ".shaft-0 .badge") and not shows(tab, ".shaft-5 .badge")
 
   var seen = Set<Int>()
@@ -58,7 +49,7 @@ test "on a phone, a finger brings every tooth count into view, and the page does
 }
 
 test "the drawing says that it scrolls, just when it does" {
-  tab = open_level(:transmissions, 1)
+  tab = open_transmission()
   expect not tab.is_visible(hint)
   tab.resize(390, 800)
   wait(100ms)
@@ -71,7 +62,7 @@ test "the drawing says that it scrolls, just when it does" {
 }
 
 test "the drawing scrolls to each shaft that a miss leads to, and then to the fault" {
-  tab = open_on_phone()
+  tab = open_with_touch(390, 800, saved: saved_transmission())
   answer(tab, :anticlockwise, "341 1/3")
   for (direction, speed) in [
     (Direction.clockwise, "266 2/3"),
@@ -145,12 +136,9 @@ test "however the drawing has been zoomed and moved, each answer's shaft or step
   )
   seed = each(0..2)
   var rng = random.new(seed + width)
-  tab = open_blank_tab()
-  tab.add_touch_screen()
+  saved = saved_at(:lesson(level, level.lesson_count() - 1), u32(seed))
+  tab = open_with_touch(width, height, saved: saved)
   tab.set_frame_rate(4)
-  tab.resize(width, height)
-  tab.store(:local, storage_key, saved_at(:lesson(level, level.lesson_count() - 1), u32(seed)))
-  tab.visit("/")
 
   // Each shaft from this one on is missed.
   first_wrong = 1 + rng.below(saved_drill(tab).round().train.output_shaft())
@@ -163,7 +151,7 @@ test "however the drawing has been zoomed and moved, each answer's shaft or step
 }
 
 test "once it's zoomed in, a finger pans to the edge of what was in view" {
-  tab = open_on_phone()
+  tab = open_with_touch(390, 800, saved: saved_transmission())
   tab.click("Zoom in")
   wait(1s)
   expect not shows(tab, ".shaft-0 .badge") and not tab.is_visible(hint)
@@ -172,13 +160,13 @@ test "once it's zoomed in, a finger pans to the edge of what was in view" {
 }
 
 test "the arrow keys scroll it too" {
-  tab = open_on_phone()
+  tab = open_with_touch(390, 800, saved: saved_transmission())
   tab.press_in(css("#scroller"), "right")
   expect becomes_true(5s, () => tab.bounding_box(css(".drawing")).x < 0.0)
 }
 
 test "a pinch still zooms in" {
-  tab = open_on_phone()
+  tab = open_with_touch(390, 800, saved: saved_transmission())
   width = tab.bounding_box(css(".drawing")).width
   tab.finger_down(css("#stage"), 150.0, 120.0)
   tab.finger_down(css("#stage"), 210.0, 120.0, finger: 2)
@@ -187,7 +175,7 @@ test "a pinch still zooms in" {
 }
 
 test "in a wider window, a long train says that it scrolls too, and a wheel brings in its output" {
-  tab = open_level(:transmissions, 1)
+  tab = open_transmission()
   tab.resize(1024, 768)
   wait(100ms)
   expect tab.is_visible(hint) and not shows(tab, ".shaft-5 .badge")
