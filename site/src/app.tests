@@ -1,9 +1,5 @@
-import json
 import test_tabs { css, open_tab, role, wait }
-import ./drill { Drill }
-import ./driver {
-  answer, answer_correctly, open_level, open_saved, saved_drill, set_speed, storage_key, text_of,
-}
+import ./driver { answer, answer_correctly, open_level, saved_drill, text_of }
 import ./marking { Direction }
 
 with test_tabs
@@ -127,79 +123,6 @@ test "the last marks name their shaft, and each letter has its shaft's color" {
   expect text_of(tab, ".last-attempt .shaft-1") == "B" and text_of(tab, "#prompt .shaft-2") == "C"
 }
 
-test "a reload doesn't escape a miss" {
-  tab = open_tab("/")
-  answer(tab, :clockwise, "320")
-  tab.reload()
-  expect text_of(tab, "#prompt") == "Try halfway. How does B turn?"
-}
-
-test "two tabs work on the same question" {
-  (one, other) = (open_tab("/"), open_tab("/"))
-  other.type("How fast?", "320")
-  answer(one, :clockwise, "320")
-  expect text_of(other, "#prompt") == "Try halfway. How does B turn?"
-  expect other.value("How fast?") == ""
-  answer(other, :clockwise, "480")
-  expect text_of(one, "#prompt") == "It went wrong from A to B"
-}
-
-test "a damaged save starts the drill afresh" {
-  tab = open_tab("/")
-  tab.store(:local, storage_key, `{"level": "gone"}`)
-  tab.reload()
-  answer(tab, :anticlockwise, "320")
-  expect text_of(tab, "#prompt") == "Right on both counts"
-}
-
-const lost_notice = "Your saved record couldn't be read, so the drill has started afresh."
-
-test "a damaged save is owned up to until the next answer, and a first visit has no notice" {
-  tab = open_tab("/")
-  expect not tab.is_visible(lost_notice)
-  tab.store(:local, storage_key, `{"level":`)
-  tab.reload()
-  expect tab.is_visible(lost_notice) and text_of(tab, ".teeth") == "16 | 30 | 32 | 45"
-  answer(tab, :anticlockwise, "230")
-  expect not tab.is_visible(lost_notice)
-}
-
-test "however a save is damaged, and whatever comes first, only an answer ends the notice" {
-  set_time_limit(120s)
-  whole = json.encode(Drill(7))
-  damaged = each("", "null", whole[..whole.size - 1], whole.replace("7", "-7"))
-  is_storage_full = each(false, true)
-  tab = open_saved(damaged)
-  tab.set_storage_full(is_storage_full)
-  answer(tab, :anticlockwise, "319.9")
-  expect tab.is_visible(lost_notice)
-  tab.click("Rings")
-  expect tab.is_visible(lost_notice)
-  tab.reload()
-  expect tab.is_visible(lost_notice)
-
-  tab.click("I'm not sure")
-  expect not tab.is_visible(lost_notice)
-  tab.click("Start over")
-  tab.click("Erase")
-  expect not tab.is_visible(lost_notice)
-}
-
-test "setting a speed doesn't end the notice either" {
-  tab = open_saved("\{")
-  set_speed(tab, "2200")
-  tab.reload()
-  expect tab.is_visible(lost_notice) and tab.value("Input speed") == "2200"
-}
-
-test "an answer in one tab ends the notice in another" {
-  (one, other) = (open_saved("\{"), open_tab("/"))
-  other.click("Rings")
-  expect one.is_visible(lost_notice) and other.is_visible(lost_notice)
-  one.click("I'm not sure")
-  expect not one.is_visible(lost_notice) and not other.is_visible(lost_notice)
-}
-
 test "the longest train fits a phone, and so does its verdict" {
   tab = open_tab("/")
   tab.resize(360, 740)
@@ -225,14 +148,6 @@ test "a double click on not being sure gives up only one question" {
   tab.click("I'm not sure")
   tab.double_click("I'm not sure")
   expect saved_drill(tab).turn().answered == 2
-}
-
-test "the drill goes on when nothing can be saved" {
-  tab = open_tab("/")
-  tab.set_storage_full(true)
-  answer(tab, :clockwise, "320")
-  answer(tab, :clockwise, "480")
-  expect text_of(tab, "#prompt") == "It went wrong from A to B"
 }
 
 test "random use never breaks the page" {

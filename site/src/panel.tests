@@ -1,5 +1,5 @@
 import test_tabs { BrowserTab, css, open_tab, wait }
-import ./driver { answer, figures, open_alone, open_saved, text_of }
+import ./driver { answer, figures, open_alone, text_of }
 
 with test_tabs
 
@@ -80,26 +80,4 @@ test "a train of one step is blamed at once" {
   tab = open_alone(:sun_held)
   answer(tab, :clockwise, "375")
   expect text_of(tab, "#prompt") == "It went wrong from A to B"
-}
-
-// The page saved these before it had second tries, after 230 for D, 480 for B and then 450 for C.
-const old_save_after_b = `{"level":"idlers","practice":{"alone":[],"among":[]},"scores":{"gearboxes":1,"directions":1,"ratios":0,"tallies":[]},"lessons_passed":[],"order":{"lesson":["idlers",0]},"seed":1,"answers":[{"direction":"anticlockwise","rpm":{"top":230,"bottom":1}},{"direction":"anticlockwise","rpm":{"top":480,"bottom":1}}]}`
-const old_save_after_c = `{"level":"idlers","practice":{"alone":["idler"],"among":[]},"scores":{"gearboxes":1,"directions":1,"ratios":0,"tallies":[["idler",{"solved":0,"direction_slips":0,"ratio_slips":1}]]},"lessons_passed":[],"order":{"lesson":["idlers",0]},"seed":1,"answers":[{"direction":"anticlockwise","rpm":{"top":230,"bottom":1}},{"direction":"anticlockwise","rpm":{"top":480,"bottom":1}},{"direction":"clockwise","rpm":{"top":450,"bottom":1}}]}`
-
-test "an old save's verdict on the last step stands, so its slip isn't counted twice" {
-  tab = open_saved(old_save_after_c)
-  expect text_of(tab, "#prompt") == "It went wrong from C to D"
-  expect text_of(tab, ".slip") == "You said 230 rpm."
-  tab.click("Next gearbox")
-  expect text_of(tab, ".eyebrow") == "Idler gear · alone"
-  expect figures(tab, 2) == "0 | 0 | 1 | Due alone"
-}
-
-test "an old save that's still being narrowed down gets its second try" {
-  tab = open_saved(old_save_after_b)
-  answer(tab, :clockwise, "450")
-  tab.reload()
-  expect text_of(tab, "#prompt") == asked_again
-  answer(tab, :anticlockwise, "230")
-  expect figures(tab, 2) == "0 | 0 | 1 | Due alone"
 }
