@@ -1,8 +1,37 @@
-import test_tabs { BrowserTab, open_tab, role, wait }
-import ./driver { answer, open_alone, open_saved, saved_at, storage_key, text_of }
+import test_tabs { BrowserTab, css, open_tab, role, wait }
+import ./driver {
+  answer, open_alone, open_saved, open_transmission, saved_at, saved_drill, storage_key, text_of,
+}
 import ./marking { Direction }
 
 with test_tabs
+
+test "a form that's half filled or unreadable isn't marked" {
+  tab = open_tab("/")
+  tab.click("Check")
+  expect tab.texts(role(:alert)) == ["Choose a direction."]
+  tab.click("Anticlockwise")
+  expect tab.count(role(:alert)) == 0
+  tab.click("Check")
+  expect tab.texts(role(:alert)) == ["Give a speed too."]
+
+  for (typed, advice) in [("-320", "minus sign"), ("quick", "Write a number"), ("319.9", "exact")] {
+    tab.type("How fast?", typed)
+    tab.click("Check")
+    expect tab.has_text(role(:alert), advice)
+  }
+
+  tab.type("How fast?", "900 x 16/45")
+  expect text_of(tab, "#reading") == "= 320 rpm"
+  tab.press("enter")
+  expect text_of(tab, "#prompt") == "Right on both counts"
+}
+
+test "Check still sends half-finished working back" {
+  tab = open_tab("/")
+  answer(tab, :anticlockwise, "900 * 16/")
+  expect tab.has_text(role(:alert), "Write a number")
+}
 
 test "working may subtract" {
   tab = open_alone(:sun_held)
@@ -16,6 +45,39 @@ test "a speed below zero is sent back unmarked" {
   expect tab.texts(role(:alert))
     == ["Leave out the minus sign. The direction is a separate answer."]
   expect text_of(tab, ".score") == "Direction 0 of 0 | Ratio 0 of 0"
+}
+
+test "the working with the most readings is marked" {
+  tab = open_tab("/")
+  working = each(
+    "900.123456{"-1234567/7654321".repeat(2)}{"-12345/765431".repeat(6)}",
+    "900.12345678{"/1.234567".repeat(12)}",
+  )
+  answer(tab, :anticlockwise, working)
+  expect text_of(tab, ".last-attempt .mark") == "Direction right | Ratio wrong"
+}
+
+test "not being sure starts the narrowing, and keeps the part that was known" {
+  tab = open_tab("/")
+  tab.click("Anticlockwise")
+  tab.click("I'm not sure")
+  expect text_of(tab, ".last-attempt .mark") == "Direction right | Ratio wrong"
+  tab.click("I'm not sure")
+  expect text_of(tab, "#prompt") == "It went wrong from A to B"
+  expect text_of(tab, ".finding .mark") == "Direction wrong | Ratio wrong"
+  expect tab.count(css(".rule")) == 2 and tab.count(css(".slip")) == 0
+}
+
+test "a direction that's left blank is wrong, whichever way the shaft turns" {
+  tab = open_tab("/")
+  tab.type("How fast?", "320")
+  tab.click("I'm not sure")
+  expect text_of(tab, ".last-attempt .mark") == "Direction wrong | Ratio right"
+
+  answer(tab, :anticlockwise, "480")
+  tab.type("How fast?", "450")
+  tab.click("I'm not sure")
+  expect text_of(tab, ".finding .mark") == "Direction wrong | Ratio right"
 }
 
 test "not being sure hands in half-finished working as a blank, with the direction" {
@@ -59,20 +121,21 @@ test "but a speed that may be right is sent back, as it is by Check" {
   expect text_of(tab, ".score") == "Direction 0 of 0 | Ratio 0 of 0"
 }
 
-test "Check still sends half-finished working back" {
-  tab = open_tab("/")
-  answer(tab, :anticlockwise, "900 * 16/")
-  expect tab.has_text(role(:alert), "Write a number")
+test "a right speed that ends in a space and a digit or two isn't taken to be half-finished" {
+  tab = open_saved(saved_at(:lesson(:idlers, 0), 1, speed: 2200))
+  for typed in ["782.222 22", "782,222 2", "2200 * 16/4 5"] {
+    tab.type("How fast?", typed)
+    tab.click("I'm not sure")
+    expect (typed, tab.count(role(:alert))) == (typed, 1)
+  }
 }
 
-test "the working with the most readings is marked" {
+test "a double click on not being sure gives up only one question" {
   tab = open_tab("/")
-  working = each(
-    "900.123456{"-1234567/7654321".repeat(2)}{"-12345/765431".repeat(6)}",
-    "900.12345678{"/1.234567".repeat(12)}",
-  )
-  answer(tab, :anticlockwise, working)
-  expect text_of(tab, ".last-attempt .mark") == "Direction right | Ratio wrong"
+  tab.click("Transmissions")
+  tab.click("I'm not sure")
+  tab.double_click("I'm not sure")
+  expect saved_drill(tab).turn().answered == 2
 }
 
 const close = "That's close, but speeds are exact. Give a fraction, or type your working."
@@ -134,6 +197,39 @@ test "so is a slow speed that's been rounded, but not a slip that lands as near"
   expect text_of(tab, ".score").ends_with(score)
 }
 
+test "a calculator's digits are sent back if they're close, and marked if they aren't" {
+  tab = open_transmission()
+  answer(tab, :clockwise, "341.3333333")
+  expect tab.has_text(role(:alert), "That's close") and text_of(tab, "#reading") == "≈ 341 1/3 rpm"
+  expect text_of(tab, ".score") == "Direction 0 of 0 | Ratio 0 of 0"
+  answer(tab, :clockwise, "426.66666666666666666667")
+  expect text_of(tab, ".last-attempt .mark") == "Direction right | Ratio wrong"
+}
+
+test "on the way, an answer is only sent back for being close to the shaft that's asked about" {
+  tab = open_transmission()
+  answer(tab, :clockwise, "1")
+  answer(tab, :clockwise, "266.67")
+  expect tab.has_text(role(:alert), "That's close")
+  expect text_of(tab, "#prompt") == "Try halfway. How does C turn?"
+
+  // This is close to the output's speed.
+  answer(tab, :clockwise, "341.33")
+  expect text_of(tab, ".last-attempt .mark") == "Direction right | Ratio wrong"
+  expect text_of(tab, "#prompt") == "Try halfway. How does B turn?"
+}
+
+test "a long fraction can be given as working, and is sent back if it's rounded" {
+  tab = open_saved(saved_at(:lesson(:idlers, 0), 1, speed: 2200))
+  expect text_of(tab, ".teeth") == "16 | 30 | 32 | 45"
+  answer(tab, :anticlockwise, "782")
+  expect tab.has_text(role(:alert), "That's close")
+  answer(tab, :anticlockwise, "2200 * 16/45")
+  expect text_of(tab, "#prompt") == "Right on both counts"
+  expect text_of(tab, ".stop .speed")
+    == "clockwise 2200 | anticlockwise 1173 1/3 | clockwise 1100 | anticlockwise 782 2/9"
+}
+
 const thousands = "Use a point for decimals, and nothing between thousands."
 const brackets = "Put brackets round a fraction that you divide by, as in 600 / (30/20)."
 
@@ -161,13 +257,4 @@ test "so is a fraction that's divided by, however it's spaced" {
 
   answer(tab, :anticlockwise, "900/16/45")
   expect text_of(tab, ".last-attempt .mark") == "Direction right | Ratio wrong"
-}
-
-test "a right speed that ends in a space and a digit or two isn't taken to be half-finished" {
-  tab = open_saved(saved_at(:lesson(:idlers, 0), 1, speed: 2200))
-  for typed in ["782.222 22", "782,222 2", "2200 * 16/4 5"] {
-    tab.type("How fast?", typed)
-    tab.click("I'm not sure")
-    expect (typed, tab.count(role(:alert))) == (typed, 1)
-  }
 }

@@ -1,5 +1,5 @@
-import test_tabs { css, open_tab, role, wait }
-import ./driver { answer, answer_correctly, open_level, saved_drill, text_of }
+import test_tabs { css, open_tab, wait }
+import ./driver { answer, answer_correctly, text_of }
 import ./marking { Direction }
 
 with test_tabs
@@ -56,73 +56,6 @@ test "a miss is narrowed down, explained, and practiced alone and then among oth
   }
 }
 
-test "two slips that cancel don't leave a later one to take the blame" {
-  // A ring drives a pinion, and then come a planetary set and a mesh of 40 and 45 teeth. This
-  // learner thinks that the first two both reverse, and has the mesh's ratio upside down.
-  tab = open_level(:transmissions, 0)
-  tab.click("I'm not sure")
-  answer(tab, :anticlockwise, "486")
-  expect text_of(tab, ".last-attempt .mark") == "Direction right | Ratio right"
-  answer(tab, :clockwise, "486 * 45/40")
-
-  expect text_of(tab, "#prompt") == "One more check. How does B turn?"
-  answer(tab, :clockwise, "1620")
-  expect text_of(tab, "#prompt") == "It went wrong from A to B"
-  expect text_of(tab, ".next small") == "Ring drives a pinion · alone"
-}
-
-test "a form that's half filled or unreadable isn't marked" {
-  tab = open_tab("/")
-  tab.click("Check")
-  expect tab.texts(role(:alert)) == ["Choose a direction."]
-  tab.click("Anticlockwise")
-  expect tab.count(role(:alert)) == 0
-  tab.click("Check")
-  expect tab.texts(role(:alert)) == ["Give a speed too."]
-
-  for (typed, advice) in [("-320", "minus sign"), ("quick", "Write a number"), ("319.9", "exact")] {
-    tab.type("How fast?", typed)
-    tab.click("Check")
-    expect tab.has_text(role(:alert), advice)
-  }
-
-  tab.type("How fast?", "900 x 16/45")
-  expect text_of(tab, "#reading") == "= 320 rpm"
-  tab.press("enter")
-  expect text_of(tab, "#prompt") == "Right on both counts"
-}
-
-test "not being sure starts the narrowing, and keeps the part that was known" {
-  tab = open_tab("/")
-  tab.click("Anticlockwise")
-  tab.click("I'm not sure")
-  expect text_of(tab, ".last-attempt .mark") == "Direction right | Ratio wrong"
-  tab.click("I'm not sure")
-  expect text_of(tab, "#prompt") == "It went wrong from A to B"
-  expect text_of(tab, ".finding .mark") == "Direction wrong | Ratio wrong"
-  expect tab.count(css(".rule")) == 2 and tab.count(css(".slip")) == 0
-}
-
-test "a direction that's left blank is wrong, whichever way the shaft turns" {
-  tab = open_tab("/")
-  tab.type("How fast?", "320")
-  tab.click("I'm not sure")
-  expect text_of(tab, ".last-attempt .mark") == "Direction wrong | Ratio right"
-
-  answer(tab, :anticlockwise, "480")
-  tab.type("How fast?", "450")
-  tab.click("I'm not sure")
-  expect text_of(tab, ".finding .mark") == "Direction wrong | Ratio right"
-}
-
-test "the last marks name their shaft, and each letter has its shaft's color" {
-  tab = open_tab("/")
-  answer(tab, :clockwise, "320")
-  expect text_of(tab, ".last-attempt .shaft-3") == "D" and text_of(tab, "#prompt .shaft-1") == "B"
-  answer(tab, :anticlockwise, "480")
-  expect text_of(tab, ".last-attempt .shaft-1") == "B" and text_of(tab, "#prompt .shaft-2") == "C"
-}
-
 test "the longest train fits a phone, and so does its verdict" {
   tab = open_tab("/")
   tab.resize(360, 740)
@@ -140,14 +73,6 @@ test "on a phone, the next gearbox is brought into view" {
   tab.click("Next gearbox")
   wait(1s)
   expect tab.bounding_box(css("#stage")).y >= -1.0
-}
-
-test "a double click on not being sure gives up only one question" {
-  tab = open_tab("/")
-  tab.click("Transmissions")
-  tab.click("I'm not sure")
-  tab.double_click("I'm not sure")
-  expect saved_drill(tab).turn().answered == 2
 }
 
 test "random use never breaks the page" {

@@ -102,18 +102,6 @@ test "the next gearbox stands still again" {
   expect angle(tab, gears[0]) == 0.0 and turning(tab, gears, 1s).all(it => it == 0.0)
 }
 
-test "the drawing has an arrow on each shaft that's known, and fades the steps that are cleared" {
-  tab = open_tab("/")
-  expect tab.count(css(".turn")) == 1 and tab.count(css(".shaft-0 .turn.clockwise")) == 1
-  expect tab.count(css(".shaft-3 .asked")) == 1
-
-  answer(tab, :clockwise, "320")
-  answer(tab, :anticlockwise, "480")
-  expect tab.count(css(".turn")) == 2 and tab.count(css(".shaft-1 .turn.anticlockwise")) == 1
-  expect tab.count(css(".shaft-2 .asked")) == 1
-  expect tab.count(css(".face.faded")) == 1 and tab.count(css(".face.faded.shaft-0")) == 1
-}
-
 test "the train doesn't leap ahead when its tab has been hidden" {
   tab = open_tab("/")
   tab.set_frame_rate(12)

@@ -1,6 +1,6 @@
-import test_tabs { css, open_tab, role, wait }
+import test_tabs { css, open_tab, wait }
 import ./arrangement { Arrangement }
-import ./driver { answer, open_alone, open_level, open_transmission, text_of }
+import ./driver { answer, open_alone, open_transmission, text_of }
 
 with test_tabs
 
@@ -67,51 +67,6 @@ test "a gear that's said to turn clockwise does so on the screen" {
   expect tab.bounding_box(dab).y > tab.bounding_box(hub).y + 10.0
 }
 
-test "a transmission's answer is an exact fraction, and its working is shown" {
-  tab = open_transmission()
-  answer(tab, :clockwise, "341.33")
-  expect text_of(tab, "#prompt") == "How does the output F turn?"
-  answer(tab, :clockwise, "1024/3")
-  expect text_of(tab, ".summary") == "F turns clockwise at 341 1/3 rpm."
-  expect text_of(tab, ".ratio") == "× 20/(20 + 52) | × 32/24 | × 24/40 | × 54/18 | × 32/45"
-  expect text_of(tab, ".link-step small") == "same way | reverses | reverses | same way | reverses"
-}
-
-test "a calculator's digits are sent back if they're close, and marked if they aren't" {
-  tab = open_transmission()
-  answer(tab, :clockwise, "341.3333333")
-  expect tab.has_text(role(:alert), "That's close") and text_of(tab, "#reading") == "≈ 341 1/3 rpm"
-  expect text_of(tab, ".score") == "Direction 0 of 0 | Ratio 0 of 0"
-  answer(tab, :clockwise, "426.66666666666666666667")
-  expect text_of(tab, ".last-attempt .mark") == "Direction right | Ratio wrong"
-}
-
-test "on the way, an answer is only sent back for being close to the shaft that's asked about" {
-  tab = open_transmission()
-  answer(tab, :clockwise, "1")
-  answer(tab, :clockwise, "266.67")
-  expect tab.has_text(role(:alert), "That's close")
-  expect text_of(tab, "#prompt") == "Try halfway. How does C turn?"
-
-  // This is close to the output's speed.
-  answer(tab, :clockwise, "341.33")
-  expect text_of(tab, ".last-attempt .mark") == "Direction right | Ratio wrong"
-  expect text_of(tab, "#prompt") == "Try halfway. How does B turn?"
-}
-
-test "a late fault isn't blamed until the first step like it has been checked" {
-  // A row of 40, 18 and 16 teeth comes first here, then a planetary set, a ring and a last mesh.
-  tab = open_level(:transmissions, 3)
-  answer(tab, :clockwise, "3125")
-  answer(tab, :clockwise, "2250")
-  answer(tab, :clockwise, "625")
-  answer(tab, :clockwise, "1875")
-  expect text_of(tab, "#prompt") == "One more check. How does B turn?"
-  expect tab.has_text(css(".given"), "A turns clockwise at 900 rpm")
-  answer(tab, :clockwise, "2000")
-  expect text_of(tab, "#prompt") == "It went wrong from A to B"
-}
-
 test "the planets are carried round inside a ring that's still" {
   tab = open_transmission()
   ring = tab.attribute(css(".face.held"), "transform")
@@ -125,6 +80,18 @@ test "the planets are carried round inside a ring that's still" {
   // The labeled planet starts on the right, so going anticlockwise takes it up.
   expect tab.bounding_box(css(".teeth", text: "16")).y < planet_label.y - 10.0
   expect tab.bounding_box(css(first_pin)).y < pin.y - 10.0
+}
+
+test "the drawing has an arrow on each shaft that's known, and fades the steps that are cleared" {
+  tab = open_tab("/")
+  expect tab.count(css(".turn")) == 1 and tab.count(css(".shaft-0 .turn.clockwise")) == 1
+  expect tab.count(css(".shaft-3 .asked")) == 1
+
+  answer(tab, :clockwise, "320")
+  answer(tab, :anticlockwise, "480")
+  expect tab.count(css(".turn")) == 2 and tab.count(css(".shaft-1 .turn.anticlockwise")) == 1
+  expect tab.count(css(".shaft-2 .asked")) == 1
+  expect tab.count(css(".face.faded")) == 1 and tab.count(css(".face.faded.shaft-0")) == 1
 }
 
 test "the red circle is on the mesh that was misread" {

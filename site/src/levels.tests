@@ -1,5 +1,5 @@
 import test_tabs { css, open_tab, wait }
-import ./driver { answer, answer_correctly, open_alone, open_level, text_of }
+import ./driver { answer, answer_correctly, open_level, text_of }
 
 with test_tabs
 
@@ -29,14 +29,6 @@ test "a level can be chosen, but not to escape a miss or its practice" {
   answer_correctly(tab)
   tab.click("Next gearbox")
   expect text_of(tab, ".eyebrow") == "Plain mesh · alone" and tab.count(css(".teeth")) == 2
-}
-
-test "a hint has both rules for its own arrangement" {
-  tab = open_alone(:ring_driving)
-  tab.click(css(".hint summary"))
-  expect text_of(tab, ".hint p")
-    == "A ring turns the same way as the pinion inside it. "
-      + "Multiply by ring ÷ pinion, in teeth. The pinion is the faster."
 }
 
 test "a right answer fills a pip of its own level" {

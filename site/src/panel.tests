@@ -1,7 +1,60 @@
 import test_tabs { BrowserTab, css, open_tab, wait }
-import ./driver { answer, figures, open_alone, text_of }
+import ./driver {
+  answer, figures, in_reverse, in_second, open_alone, open_level, open_tractor, text_of,
+}
 
 with test_tabs
+
+test "a hint has both rules for its own arrangement" {
+  tab = open_alone(:ring_driving)
+  tab.click(css(".hint summary"))
+  expect text_of(tab, ".hint p")
+    == "A ring turns the same way as the pinion inside it. "
+      + "Multiply by ring ÷ pinion, in teeth. The pinion is the faster."
+}
+
+test "while a question is open, the page reads the same wherever the collars are" {
+  tab = open_tractor(in_second)
+  expect text_of(tab, ".hint summary") == "New: Gear change | New: Reverse gear"
+  in_second_gear = text_of(tab, "main")
+  expect text_of(open_tractor(in_reverse), "main") == in_second_gear
+}
+
+test "the last marks name their shaft, and each letter has its shaft's color" {
+  tab = open_tab("/")
+  answer(tab, :clockwise, "320")
+  expect text_of(tab, ".last-attempt .shaft-3") == "D" and text_of(tab, "#prompt .shaft-1") == "B"
+  answer(tab, :anticlockwise, "480")
+  expect text_of(tab, ".last-attempt .shaft-1") == "B" and text_of(tab, "#prompt .shaft-2") == "C"
+}
+
+test "two slips that cancel don't leave a later one to take the blame" {
+  // A ring drives a pinion, and then come a planetary set and a mesh of 40 and 45 teeth. This
+  // learner thinks that the first two both reverse, and has the mesh's ratio upside down.
+  tab = open_level(:transmissions, 0)
+  tab.click("I'm not sure")
+  answer(tab, :anticlockwise, "486")
+  expect text_of(tab, ".last-attempt .mark") == "Direction right | Ratio right"
+  answer(tab, :clockwise, "486 * 45/40")
+
+  expect text_of(tab, "#prompt") == "One more check. How does B turn?"
+  answer(tab, :clockwise, "1620")
+  expect text_of(tab, "#prompt") == "It went wrong from A to B"
+  expect text_of(tab, ".next small") == "Ring drives a pinion · alone"
+}
+
+test "a late fault isn't blamed until the first step like it has been checked" {
+  // A row of 40, 18 and 16 teeth comes first here, then a planetary set, a ring and a last mesh.
+  tab = open_level(:transmissions, 3)
+  answer(tab, :clockwise, "3125")
+  answer(tab, :clockwise, "2250")
+  answer(tab, :clockwise, "625")
+  answer(tab, :clockwise, "1875")
+  expect text_of(tab, "#prompt") == "One more check. How does B turn?"
+  expect tab.has_text(css(".given"), "A turns clockwise at 900 rpm")
+  answer(tab, :clockwise, "2000")
+  expect text_of(tab, "#prompt") == "It went wrong from A to B"
+}
 
 const asked_again = "Once more. How does the output D turn?"
 

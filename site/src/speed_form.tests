@@ -45,17 +45,6 @@ test "there's no note if the gearbox on the bench has that speed already, or if 
   }
 }
 
-test "a long fraction can be given as working, and is sent back if it's rounded" {
-  tab = open_saved(saved_at(:lesson(:idlers, 0), 1, speed: 2200))
-  expect text_of(tab, ".teeth") == "16 | 30 | 32 | 45"
-  answer(tab, :anticlockwise, "782")
-  expect tab.has_text(role(:alert), "That's close")
-  answer(tab, :anticlockwise, "2200 * 16/45")
-  expect text_of(tab, "#prompt") == "Right on both counts"
-  expect text_of(tab, ".stop .speed")
-    == "clockwise 2200 | anticlockwise 1173 1/3 | clockwise 1100 | anticlockwise 782 2/9"
-}
-
 test "levers are moved at the speed that the gearbox was dealt at, and a new speed leaves them" {
   tab = open_saved(saved_at(:lesson(:gear_changes, 2), in_second, speed: 2200))
   expect text_of(tab, ".teeth") == "20 | 40 | 28 | 32 | 15 | 20 | 36 | 16 | 48 | 40 | 24"

@@ -3,11 +3,21 @@ import ./arrangement { Arrangement, arrangements_in }
 import ./change { Position }
 import ./driver {
   answer, answer_correctly, figures, in_reverse, in_second, open_alone, open_saved, open_tractor,
-  saved_at, saved_drill, text_of,
+  open_transmission, saved_at, saved_drill, text_of,
 }
 import ./marking { Direction }
 
 with test_tabs
+
+test "a transmission's answer is an exact fraction, and its working is shown" {
+  tab = open_transmission()
+  answer(tab, :clockwise, "341.33")
+  expect text_of(tab, "#prompt") == "How does the output F turn?"
+  answer(tab, :clockwise, "1024/3")
+  expect text_of(tab, ".summary") == "F turns clockwise at 341 1/3 rpm."
+  expect text_of(tab, ".ratio") == "× 20/(20 + 52) | × 32/24 | × 24/40 | × 54/18 | × 32/45"
+  expect text_of(tab, ".link-step small") == "same way | reverses | reverses | same way | reverses"
+}
 
 test "the verdict teaches the blamed arrangement's rule, for just the part that was missed" {
   (which_way, how_fast) = (wording.direction_rule(:sun_held), wording.ratio_rule(:sun_held))
@@ -117,13 +127,6 @@ test "a misread R comes back in R, alone and then among others, even after a jum
   }
 
   expect figures(tab, 10) == "2 | 1 | 0 | Clear"
-}
-
-test "while a question is open, the page reads the same wherever the collars are" {
-  tab = open_tractor(in_second)
-  expect text_of(tab, ".hint summary") == "New: Gear change | New: Reverse gear"
-  in_second_gear = text_of(tab, "main")
-  expect text_of(open_tractor(in_reverse), "main") == in_second_gear
 }
 
 // The speeds in the panel, once each is seen to be on one line at every width that a phone has.
