@@ -1,4 +1,9 @@
+import ./arrangement { Arrangement }
+import ./generator { generate }
+import ./input_speed { InputSpeed }
+import ./recipe { Count, Order }
 import ./samples { pair, range_in, tractor_in, train_at, with_reverse }
+import ./typed_speed { rpm_to_mark }
 
 test "two levers give every pair of their positions, and a train with none has just itself" {
   trains = every_position(tractor_in(:second, :low)) else panic("they all turn")
@@ -31,4 +36,43 @@ test "routes have to be 1 rpm apart where they meet, and still be at the output"
   expect can_be_dealt(train_at(8, [change, :external(16, 48)]))
   expect not can_be_dealt(train_at(7, [change, :external(16, 48)]))
   expect not can_be_dealt(train_at(2, [change, :external(48, 16)]))
+}
+
+test "a wrong route's speed is marked wrong at every later shaft, even if it's rounded" (
+  number: Count,
+  seed: u32,
+  rpm: InputSpeed,
+) {
+  for speed in [none, some(InputSpeed(60)), some(rpm)] {
+    expect_wrong_routes_marked(generate(:lesson(:gear_changes, number), seed, speed: speed))
+  }
+}
+
+test "so it is in practice at the slowest input, where other steps bring the routes together" {
+  focus = each(Arrangement.gear_change, :reverse_gear)
+  for seed in 0..100 {
+    expect_wrong_routes_marked(generate(:among(focus, :gear_changes), seed, speed: 60))
+  }
+}
+
+test "and for seeds whose first 30 proposals are all too close at 60 rpm" {
+  (order, seed) = each(
+    (Order.among(:reverse_gear, :gear_changes), 772),
+    (:among(:reverse_gear, :gear_changes), 2829),
+    (:lesson(:gear_changes, 3), 388),
+    (:lesson(:gear_changes, 3), 2203),
+  )
+  expect_wrong_routes_marked(generate(order, seed, speed: 60))
+}
+
+fn expect_wrong_routes_marked(train: Train) {
+  for misread in every_position(train) else panic("one is locked") {
+    for shaft, speed in train.speeds {
+      if misread.steps[..shaft] == train.steps[..shaft] { continue }
+      wrong = misread.speeds[shaft].abs()
+      for typed in [wrong.written(), "{wrong.top / wrong.bottom}", wrong.to_float().to_fixed(0)] {
+        expect rpm_to_mark(typed, speed) is some(rpm) and not rpm.equals(speed.abs())
+      }
+    }
+  }
 }
