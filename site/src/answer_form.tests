@@ -27,7 +27,7 @@ test "a form that's half filled or unreadable isn't marked" {
   expect text_of(tab, "#prompt") == "Right on both counts"
 }
 
-test "Check still sends half-finished working back" {
+test "Check sends half-finished working back" {
   tab = open_tab("/")
   answer(tab, :anticlockwise, "900 * 16/")
   expect tab.has_text(role(:alert), "Write a number")
@@ -108,7 +108,7 @@ test "wherever the working is left off, not being sure hands it in" {
   }
 }
 
-test "but a speed that may be right is sent back, as it is by Check" {
+test "not being sure sends back a speed that may be right, as Check does" {
   tab = open_tab("/")
   for typed in [
     "319.9", "-320", "900 / 45/16", "1 600/5", "320,0", "106-2/3 * 3", "900*16/45 = 320",
@@ -183,12 +183,12 @@ test "a speed that's out by 1% or more is marked wrong, and still is after a rel
   }
 }
 
-test "one that's out by less is close" {
+test "a slow speed that's out by less than 1% is close" {
   tab = open_slow_ring()
   for typed in ["8.07", "60 * 0.5 * 0.267"] { expect_sent_back(tab, :clockwise, typed, close) }
 }
 
-test "so is a slow speed that's been rounded, but not a slip that lands as near" {
+test "a slow speed that's been rounded is close, but a slip that lands as near is wrong" {
   set_time_limit(120s)
   tab = open_saved(saved_at(:lesson(:transmissions, 1), 7, speed: 60))
   for typed in ["4", "5", "4.1", "4.2", "4.17"] { expect_sent_back(tab, :clockwise, typed, close) }
@@ -248,7 +248,7 @@ test "a space between thousands is sent back, if that makes the speed right" {
   expect text_of(tab, ".finding .mark") == "Direction right | {mark}"
 }
 
-test "so is a fraction that's divided by, however it's spaced" {
+test "dividing by a bare fraction is sent back for brackets, however it's spaced" {
   set_time_limit(120s)
   tab = open_tab("/")
   for typed in ["900 ÷ 45 / 16", "900 /45/16", "900/ 45/16", "900/45/16", "900 / 45 / 16"] {

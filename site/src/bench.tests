@@ -94,7 +94,7 @@ test "for someone who wants less motion, the train waits to be played" {
   expect turning(tab, gears, 1s)[0] > 90.0
 }
 
-test "the next gearbox stands still again" {
+test "after one gearbox has run, the next stands still" {
   tab = open_tab("/")
   answer(tab, :anticlockwise, "320")
   wait(1s)

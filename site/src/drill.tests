@@ -175,7 +175,7 @@ test "someone who still thinks that a ring reverses doesn't clear their practice
   expect drill.practice.due(:ring_driven) != :nothing
 }
 
-test "nor does someone who still thinks that a shared shaft's mesh doesn't reverse" {
+test "someone who still thinks that a shared shaft's mesh doesn't reverse stays in practice" {
   var drill = practicing(:shared_shaft, :rings, 2)
   reply_misreading(edit drill, [:shared_shaft])
   expect drill.practice.due(:shared_shaft) != :nothing
@@ -216,7 +216,7 @@ test "slips may cancel in one gearbox, but not all the way to Transmissions" (se
   }
 }
 
-test "nor does a misread gear change get through its level" (seed: u16) {
+test "a misread gear change is caught in its level's first gearbox" (seed: u16) {
   var drill = Drill(1)
   drill.choose_level(:gear_changes, seed)
   reply_misreading(edit drill, [:gear_change])

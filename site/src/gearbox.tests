@@ -25,7 +25,7 @@ test "an R that gives 1st's speed the other way can't be dealt, wherever the col
   expect change.can_be_made() and not can_be_dealt(train_at(1200, [:change(change)]))
 }
 
-test "nor can two levers whose ratios make up for each other" {
+test "two levers whose ratios make up for each other can't be dealt" {
   gears = Change { slow: pair(16, 48), fast: pair(40, 24), engaged: :first }
   expect not can_be_dealt(train_at(1200, [:change(gears), :change(range_in(:low))]))
 }
@@ -48,14 +48,14 @@ test "a wrong route's speed is marked wrong at every later shaft, even if it's r
   }
 }
 
-test "so it is in practice at the slowest input, where other steps bring the routes together" {
+test "a wrong route is marked wrong in practice at 60 rpm, where other steps bring routes together" {
   focus = each(Arrangement.gear_change, :reverse_gear)
   for seed in 0..100 {
     expect_wrong_routes_marked(generate(:among(focus, :gear_changes), seed, speed: 60))
   }
 }
 
-test "and for seeds whose first 30 proposals are all too close at 60 rpm" {
+test "a wrong route is marked wrong for seeds whose first 30 proposals are too close at 60 rpm" {
   (order, seed) = each(
     (Order.among(:reverse_gear, :gear_changes), 772),
     (:among(:reverse_gear, :gear_changes), 2829),

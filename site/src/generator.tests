@@ -124,7 +124,7 @@ test "each order and seed give the gearbox that they always have" {
   expect digest_of(every_order().filter(came_with_changes)) == "03e56013f24415c0"
 }
 
-test "and so do each order, seed and set speed" {
+test "each order, seed and set speed give the gearbox that they always have" {
   expect digest_of(every_order(), speed: 60) == "3f001f16b944ef90"
   expect digest_of(every_order(), speed: 2200) == "0eaeb4118215fc53"
 }

@@ -19,7 +19,7 @@ test "a second fault goes first, and the first isn't forgotten" {
   expect practice.next_order(:planets) == Order.among(:idler, :planets)
 }
 
-test "the same fault again starts over" {
+test "a fault that's made again is due alone again" {
   var practice = Practice()
   practice.note_fault(:idler)
   practice.note_success(:alone(:idler))

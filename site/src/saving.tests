@@ -72,7 +72,7 @@ test "a save from before there were gear changes keeps its gearbox, question and
   for row in [9, 10] { expect figures(tab, row) == "0 | 0 | 0 | Not solved yet" }
 }
 
-test "that save comes to Gear changes when it next solves the fourth transmission" {
+test "a save from before there were gear changes comes to them after the fourth transmission" {
   tab = open_saved(five_level_save)
   answer(tab, :clockwise, "512")
   answer(tab, :anticlockwise, "480")
@@ -153,14 +153,14 @@ test "however a save is damaged, and whatever comes first, only an answer ends t
   expect not tab.is_visible(lost_notice)
 }
 
-test "setting a speed doesn't end the notice either" {
+test "setting a speed doesn't end the notice of a damaged save" {
   tab = open_saved("\{")
   set_speed(tab, "2200")
   tab.reload()
   expect tab.is_visible(lost_notice) and tab.value("Input speed") == "2200"
 }
 
-test "an answer in one tab ends the notice in another" {
+test "an answer in one tab ends the notice of a damaged save in another" {
   (one, other) = (open_saved("\{"), open_tab("/"))
   other.click("Rings")
   expect one.is_visible(lost_notice) and other.is_visible(lost_notice)

@@ -237,7 +237,7 @@ test outcome {
   "133 1/3/2", "266 2/3"          => "66 2/3"
 }
 
-test "the longest text is tried in other ways too" {
+test "a text of the greatest length is tried on other readings" {
   expect outcome("900/45/16{"*1".repeat(54)}*01", "320") == "bare_fraction"
 }
 
@@ -309,7 +309,11 @@ test "someone who has the speed right is never marked wrong for how they write i
 }
 
 // A hyphen may join a mixed number, in working that has a real subtraction too.
-test "nor for a hyphen in a mixed number" (units: Rpm, sun: Teeth, ring: Teeth) {
+test "someone who has the speed right is never marked wrong for a hyphen in a mixed number" (
+  units: Rpm,
+  sun: Teeth,
+  ring: Teeth,
+) {
   for (top, bottom) in [(1, 2), (1, 3), (2, 3)] {
     going_in = fraction.reduced(units * bottom + top, bottom) else panic("it fits")
     speed = fraction.reduced(ring, sun + ring)?.times(going_in) else panic("it fits")

@@ -149,7 +149,7 @@ test "a long working is broken between its speeds, and never inside one" {
   expect unbroken_speeds(tab) == ["133 1/3 rpm", "1440", "133 1/3 rpm"]
 }
 
-test "nor is a speed broken in a question, a step's working or a slip" {
+test "no speed is broken across lines in a question, a step's working or a slip" {
   tab = open_saved(saved_at(:lesson(:idlers, 0), 1, speed: 2999))
   answer(tab, :anticlockwise, "1")
   answer(tab, :anticlockwise, "2999 * 16/30")

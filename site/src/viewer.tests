@@ -100,7 +100,7 @@ fn expect_news_in_view(tab: BrowserTab) {
   }
 }
 
-test "once it's zoomed in, a miss still brings each shaft into view, and then the fault" {
+test "once the drawing is zoomed in, a miss brings each shaft into view, and then the fault" {
   set_time_limit(120s)
   (seed, letter) = each((u32(10), "D"), (1, "C"))
   (width, height, presses) = each((390, 800, 1), (390, 800, 2), (1280, 720, 1), (1280, 720, 2))
@@ -150,7 +150,7 @@ test "however the drawing has been zoomed and moved, each answer's shaft or step
   }
 }
 
-test "once it's zoomed in, a finger pans to the edge of what was in view" {
+test "once the drawing is zoomed in, a finger pans to the edge of what was in view" {
   tab = open_with_touch(390, 800, saved: saved_transmission())
   tab.click("Zoom in")
   wait(1s)
@@ -159,13 +159,13 @@ test "once it's zoomed in, a finger pans to the edge of what was in view" {
   expect shows(tab, ".shaft-0 .badge")
 }
 
-test "the arrow keys scroll it too" {
+test "the arrow keys scroll the drawing" {
   tab = open_with_touch(390, 800, saved: saved_transmission())
   tab.press_in(css("#scroller"), "right")
   expect becomes_true(5s, () => tab.bounding_box(css(".drawing")).x < 0.0)
 }
 
-test "a pinch still zooms in" {
+test "a pinch zooms in on a drawing that scrolls" {
   tab = open_with_touch(390, 800, saved: saved_transmission())
   width = tab.bounding_box(css(".drawing")).width
   tab.finger_down(css("#stage"), 150.0, 120.0)
@@ -174,7 +174,7 @@ test "a pinch still zooms in" {
   expect tab.bounding_box(css(".drawing")).width > 2.0 * width
 }
 
-test "in a wider window, a long train says that it scrolls too, and a wheel brings in its output" {
+test "at 1024 px, a long train says that it scrolls, and a wheel brings in its output" {
   tab = open_transmission()
   tab.resize(1024, 768)
   wait(100ms)
