@@ -33,6 +33,34 @@ test "Check sends half-finished working back" {
   expect tab.has_text(role(:alert), "Write a number")
 }
 
+test "the line under the field shows how the text is read, or else its help" {
+  tab = open_tab("/")
+  for (typed, line) in [
+    ("900 / 45 / 16", "= 1 1/4 rpm"),
+    ("320.0000000001", "≈ 320 rpm"),
+    ("900 / 45/16", "A number, a fraction, or working such as 600 * 20/30"),
+  ] {
+    tab.type("How fast?", typed)
+    expect text_of(tab, "#reading") == line
+  }
+}
+
+test "dividing by zero is sent back, and working may be in capitals" {
+  tab = open_tab("/")
+  answer(tab, :anticlockwise, "900/(45-45)")
+  expect tab.texts(role(:alert)) == ["That's too long, too large, or divides by zero."]
+  answer(tab, :anticlockwise, "900 X 16/45 RPM")
+  expect text_of(tab, "#prompt") == "Right on both counts"
+}
+
+test "a stray space that makes a mixed number is read as one, and marked wrong" {
+  tab = open_tab("/")
+  tab.type("How fast?", "1 6/45*900")
+  expect text_of(tab, "#reading") == "= 1020 rpm"
+  answer(tab, :anticlockwise, "1 6/45*900")
+  expect text_of(tab, ".last-attempt .mark") == "Direction right | Ratio wrong"
+}
+
 test "working may subtract" {
   tab = open_alone(:sun_held)
   answer(tab, :clockwise, each("1200 * (1 - 30/96)", "1200 − 300 − 75"))
@@ -232,6 +260,7 @@ test "a long fraction can be given as working, and is sent back if it's rounded"
 
 const thousands = "Use a point for decimals, and nothing between thousands."
 const brackets = "Put brackets round a fraction that you divide by, as in 600 / (30/20)."
+const hyphen = "Write a mixed number with a space and no hyphen, as in 133 1/3."
 
 test "a space between thousands is sent back, if that makes the speed right" {
   set_time_limit(120s)
@@ -256,5 +285,23 @@ test "dividing by a bare fraction is sent back for brackets, however it's spaced
   }
 
   answer(tab, :anticlockwise, "900/16/45")
+  expect text_of(tab, ".last-attempt .mark") == "Direction right | Ratio wrong"
+}
+
+test "a right speed with a hyphen is sent back for that, though it's close as it's read" {
+  set_time_limit(120s)
+  tab = open_saved(saved_at(:lesson(:idlers, 0), 1, speed: 2200))
+  for (typed, advice) in [
+    ("782-2/9", hyphen),
+    ("782-1/9", close),
+    ("783", close),
+    ("782,222", thousands),
+    ("2.200*16/45", thousands),
+    ("2.200/45/16", brackets),
+  ] {
+    expect_sent_back(tab, :anticlockwise, typed, advice)
+  }
+
+  answer(tab, :anticlockwise, "781")
   expect text_of(tab, ".last-attempt .mark") == "Direction right | Ratio wrong"
 }

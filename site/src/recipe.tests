@@ -2,6 +2,7 @@ import ./arrangement { arrangement_of, arrangements_in }
 import ./change { Position }
 import ./generator { generate }
 import ./train { Train }
+import ./wording
 
 test "an arrangement that's alone has nothing with it but the mesh that it needs" (seed: Int) {
   focus = each(Arrangement.all)
@@ -98,6 +99,19 @@ test "the four gearboxes of Gear changes have their own levers, lap after lap" (
   }
 
   expect three == ["1st 2nd R", "Low High"] and four == ["1st 2nd R", "Low High", "ring_held"]
+}
+
+test "the second lap of Gear changes has these positions and workings, at 540 rpm with seed 9" {
+  (number, positions, working) = each(
+    (4, "2nd", "540 × 32/20 × 32/40 = 691 1/5 rpm"),
+    (5, "R", "540 × 15/40 × 16/36 = 90 rpm"),
+    (6, "R and High", "540 × 18/24 × 44/20 = 891 rpm"),
+    (7, "R and High", "540 × 18/24 × 44/20 × 27/(27 + 63) = 267 3/10 rpm"),
+  )
+  train = generate(:lesson(:gear_changes, number), 9, speed: 540)
+  parts = wording.whole_working(train)
+  expect wording.positions(train) == positions
+  expect "{parts.input} × {parts.ratios} = {parts.output}" == working
 }
 
 test "a lever's positions are dealt about equally often, so R is in a third of those that have it" {

@@ -160,6 +160,20 @@ test "setting a speed doesn't end the notice of a damaged save" {
   expect tab.is_visible(lost_notice) and tab.value("Input speed") == "2200"
 }
 
+test "the notice of a damaged save outlasts a set speed, a jump and a cleared speed together" {
+  tab = open_saved("\{")
+  set_speed(tab, "540")
+  tab.click("Rings")
+  set_speed(tab, "")
+  tab.reload()
+  expect tab.is_visible(lost_notice) and tab.is_visible("From the next gearbox")
+  expect text_of(tab, ".given").contains("at 540 rpm")
+
+  tab.click("I'm not sure")
+  tab.reload()
+  expect not tab.is_visible(lost_notice)
+}
+
 test "an answer in one tab ends the notice of a damaged save in another" {
   (one, other) = (open_saved("\{"), open_tab("/"))
   other.click("Rings")

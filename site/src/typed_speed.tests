@@ -42,6 +42,18 @@ test "a slip is refused, and never guessed at" {
   expect read_speed(text) fails Unreadable.malformed
 }
 
+test "a fraction is only bare if it follows ÷ or a spaced slash, and its own slash isn't spaced" {
+  for text in ["600 ÷ 30/20", "600÷30 /20", "600 / 30/ 20", "600 / (30)/20", "600 / 30 /"] {
+    expect read_speed(text) fails Unreadable.bare_fraction
+  }
+
+  for text in ["600 / 30 / 20", "600÷30 / 20", "600/ 30/20", "600 /30/20", "600/30÷20"] {
+    expect read(text) == "1"
+  }
+
+  expect read_speed("600 / 30 / ") fails Unreadable.malformed
+}
+
 expect read_speed("-400") fails Unreadable.signed
 expect read_speed("−400") fails Unreadable.signed
 expect read_speed("600 * -2/3") fails Unreadable.signed

@@ -43,6 +43,22 @@ test "the verdict is about the answer at the blamed step, and not the one about 
   expect text_of(tab, ".slip") == "You said 1687 1/2 rpm. That's the ratio upside down."
 }
 
+test "the verdict names the usual slips at a planetary set" {
+  (typed, slip) = each(
+    (
+      "1200*30/66",
+      "You said 545 5/11 rpm. That's the ratio for a carrier that's held, but this carrier turns.",
+    ),
+    (
+      "1200*30/18",
+      "You said 2000 rpm. That counts the planets' teeth, which drop out as an idler's do.",
+    ),
+  )
+  tab = open_alone(:ring_held)
+  answer(tab, :clockwise, typed)
+  expect text_of(tab, ".slip") == slip
+}
+
 fn dealt(tab: BrowserTab) -> List<Arrangement> {
   arrangements_in(saved_drill(tab).round().train.steps)
 }

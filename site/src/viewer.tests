@@ -1,8 +1,8 @@
 import random { Rng }
-import test_tabs { BoundingBox, BrowserTab, becomes_true, css, open_tab, wait }
+import test_tabs { BoundingBox, BrowserTab, becomes_true, css, open_tab, role, wait }
 import ./driver {
-  answer, answer_correctly, open_saved, open_transmission, open_with_touch, saved_at, saved_drill,
-  saved_transmission, text_of,
+  answer, answer_correctly, in_second, open_saved, open_transmission, open_with_touch, saved_at,
+  saved_drill, saved_transmission, text_of,
 }
 import ./labels { count_sizes }
 import ./marking { Direction }
@@ -147,6 +147,44 @@ test "however the drawing has been zoomed and moved, each answer's shaft or step
     if question.shaft < first_wrong { answer_correctly(tab) } else { tab.click("I'm not sure") }
     wait(1s)
     expect_news_in_view(tab)
+  }
+}
+
+fn is_zoomed_in(tab: BrowserTab) -> Bool {
+  wait(1s)
+  tab.count(css("#scroller.zoomed")) == 1
+}
+
+test "a close answer and a right one leave the drawing zoomed in, but the next gearbox doesn't" {
+  tab = open_tab("/")
+  tab.set_frame_rate(4)
+  tab.click("Zoom in")
+  answer(tab, :anticlockwise, "319.5")
+  expect tab.has_text(role(:alert), "That's close") and is_zoomed_in(tab)
+  answer(tab, :anticlockwise, "320")
+  expect text_of(tab, "#prompt") == "Right on both counts" and is_zoomed_in(tab)
+  tab.click("Next gearbox")
+  expect not is_zoomed_in(tab)
+}
+
+test "moving the levers leaves the drawing zoomed in, even as the red circle goes and comes back" {
+  set_time_limit(120s)
+  tab = open_saved(saved_at(:lesson(:gear_changes, 2), in_second, speed: 3000))
+  tab.set_frame_rate(4)
+  answer(tab, :anticlockwise, "416 2/3")
+  answer(tab, :clockwise, "1250")
+  expect tab.has_text(css(".slip"), "That's the speed in R, but the collar is in 2nd.")
+
+  tab.click("Zoom in")
+  for (position, output, circles) in [
+    ("R", "anticlockwise 416 2/3", 0),
+    ("High", "anticlockwise 2083 1/3", 0),
+    ("2nd", "clockwise 4375", 0),
+    ("Low", "clockwise 875", 1),
+  ] {
+    tab.click(position)
+    expect is_zoomed_in(tab) and text_of(tab, ".slowdown") == "1/220 of real speed"
+    expect text_of(tab, ".stop:last-child .speed") == output and tab.count(css(".fault")) == circles
   }
 }
 
