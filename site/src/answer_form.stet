@@ -2,7 +2,8 @@
 import ./chips { Arrow }
 import ./fraction { Fraction }
 import ./marking { Answer, Direction }
-import ./typed_speed { counts_as_blank, read_speed, rpm_to_mark }
+import ./notation { read_speed }
+import ./typed_speed { counts_as_blank, rpm_to_mark }
 import ./wording
 
 // `speed` is the true one, which is only used to send back an answer that's close, or may be right.
@@ -31,8 +32,8 @@ pub view AnswerForm(speed: Fraction, on.answer: Answer) {
   }
 
   fn send() {
-    rpm = rpm_to_mark(@typed, speed) catch unreadable {
-      @problem = unreadable.advice
+    rpm = rpm_to_mark(@typed, speed) catch advice {
+      @problem = advice.words
       return
     }
 

@@ -1,72 +1,8 @@
 import ./fraction { whole }
+import ./notation { longest, value_of }
 
-// Returns the value of a text that fits in a Fraction.
-pub fn value_of(text: Str) -> Fraction {
-  typed = read_speed(text)
-  value = typed.shortened() else panic("it's too large")
-  expect typed.miss_from(value) == :exact
-  value
-}
-
-fn read(text: Str) -> Text { value_of(text).written() }
-
-expect read(" 450 RPM ") == "450"
-expect read("1,200") == "1200"
-expect read("37.5") == "37 1/2"
-expect read(".5") == "1/2"
-expect read("400/3") == "133 1/3"
-expect read("133 1/3") == "133 1/3"
-expect read("133 1 / 3") == "133 1/3"
-expect read("600 * 20 / 30 / 4") == "100"
-expect read("600*20/30/4") == "100"
-expect read("133 1/3 * 3") == "400"
-expect read("600 × 20/30 x 15 ÷ 45") == "133 1/3"
-expect read("840 * 24/(24 + 60)") == "240"
-expect read("840 / (1 + 60/24)") == "240"
-
-test "a slip is refused, and never guessed at" {
-  text = each(
-    "",
-    "fast",
-    "37,5",
-    "1 200",
-    "1 200/3",
-    "1.2.3",
-    "1.2,3",
-    "600 *",
-    "(600",
-    "600)",
-    ".",
-    "½",
-  )
-  expect read_speed(text) fails Unreadable.malformed
-}
-
-test "a fraction is only bare if it follows ÷ or a spaced slash, and its own slash isn't spaced" {
-  for text in ["600 ÷ 30/20", "600÷30 /20", "600 / 30/ 20", "600 / (30)/20", "600 / 30 /"] {
-    expect read_speed(text) fails Unreadable.bare_fraction
-  }
-
-  for text in ["600 / 30 / 20", "600÷30 / 20", "600/ 30/20", "600 /30/20", "600/30÷20"] {
-    expect read(text) == "1"
-  }
-
-  expect read_speed("600 / 30 / ") fails Unreadable.malformed
-}
-
-expect read_speed("-400") fails Unreadable.signed
-expect read_speed("−400") fails Unreadable.signed
-expect read_speed("600 * -2/3") fails Unreadable.signed
-expect read_speed("30 - 96 + 900") fails Unreadable.signed
-expect read_speed("4/0") fails Unreadable.too_large
-expect rpm_to_mark("99999999999999999999", whole(400)) fails Unreadable.too_large
-expect rpm_to_mark("100000 * 100000", whole(400)) fails Unreadable.too_large
-expect read_speed("(".repeat(5000)) fails Unreadable.too_large
-
-test "a speed reads back as it's written" (top: fraction.Top, bottom: fraction.Bottom) {
-  speed = fraction.reduced(top.abs(), bottom) else panic("it fits")
-  expect value_of(speed.written()) == speed
-}
+expect rpm_to_mark("99999999999999999999", whole(400)) fails Advice.too_large
+expect rpm_to_mark("100000 * 100000", whole(400)) fails Advice.too_large
 
 test "no mixture of symbols panics" (keys: List<u8>, anything: Text) {
   symbols = ["0", "7", "999999", " ", ".", ",", "/", "×", "+", "-", "−", "(", ")", "é"]
@@ -157,7 +93,7 @@ test "at any speed, a decimal is close just if it's rounded, or within both 1% a
           expect (text, rpm_to_mark(text, speed)) == (text, none)
         } else if gap > 0 and places == 3 and (digits * bottom - top).abs() < bottom {
           // This would be right or close if its point set off thousands.
-          expect rpm_to_mark(text, speed) fails Unreadable.separators
+          expect rpm_to_mark(text, speed) fails Advice.separators
         } else {
           expect (text, rpm_to_mark(text, speed)) == (text, typed)
         }
@@ -173,7 +109,7 @@ test "a wrong speed that's too long to save is still handed in as wrong" (top: S
   }
 }
 
-expect handed_in("0.0098{"0".repeat(30)}1", "1/100") fails Unreadable.too_large
+expect handed_in("0.0098{"0".repeat(30)}1", "1/100") fails Advice.too_large
 
 test "a calculator's digits are a near miss, however many there are" {
   digits = "341.{"3".repeat(each(1..=longest - 4))}"
@@ -212,14 +148,14 @@ test handed_in {
 
 test "a mixed number with a hyphen is sent back with advice about that" {
   (text, speed) = each(("266-2/3", "266 2/3"), ("341-1/3", "341 1/3"), ("1.066-2/3", "1066 2/3"))
-  expect handed_in(text, speed) fails Unreadable.hyphen
+  expect handed_in(text, speed) fails Advice.hyphen
 }
 
 expect handed_in("320 - 1/3", "320") == "ask again"
 
 // This is the name of the advice if the text is sent back.
 fn outcome(text: Str, speed: Str) -> Text {
-  handed_in(text, speed) catch unreadable { Text(unreadable.name) }
+  handed_in(text, speed) catch advice { Text(advice.name) }
 }
 
 test outcome {
@@ -255,7 +191,7 @@ test "a text of the greatest length is tried on other readings" {
 
 test "a wrong speed is marked, unless there are too many ways to read it" {
   expect handed_in("900{"-1/2".repeat(8)}", "320") == "896"
-  expect handed_in("900{"-1/2".repeat(each(9, 29))}", "320") fails Unreadable.too_large
+  expect handed_in("900{"-1/2".repeat(each(9, 29))}", "320") fails Advice.too_large
   expect handed_in("900{"-1/2".repeat(29)}", "885 1/2") == "885 1/2"
   expect outcome("900{"/1".repeat(12)}", "320") == "900"
   expect outcome("900{"/1".repeat(each(13, 58))}", "320") == "too_large"
@@ -345,47 +281,6 @@ test "someone who has the speed right is never marked wrong for a hyphen in a mi
     }
   }
 }
-
-// Products of fractions, each of which is written in one of the ways that are accepted, to add and
-// subtract.
-data Factor { top: u8, bottom: u8, divides: Bool, is_mixed: Bool } where top > 0 and bottom > 0
-type Product = List<Factor> where it.size <= 2
-type Terms = List<(Operator, Product)> where 1 <= it.size <= 3
-
-table Operator | symbol: Str | sign: Int {
-  plus         | " + "       | 1
-  hyphen       | " - "       | -1
-  minus        | "−"         | -1
-}
-
-test "working is worth what plain arithmetic says, unless it goes below zero" (terms: Terms) {
-  var text = "4", top = i128(4), bottom = i128(1), has_gone_below_zero = false
-  for (operator, product) in terms {
-    var term = "1.5", term_top = 3, term_bottom = 2
-    for factor in product {
-      (a, b) = (factor.top, factor.bottom)
-      written = if factor.is_mixed { "{a / b} {a % b}/{b}" } else { "({a}/{b})" }
-      term += if factor.divides { " ÷ {written}" } else { " × {written}" }
-      term_top *= if factor.divides { b } else { a }
-      term_bottom *= if factor.divides { a } else { b }
-    }
-
-    text += "{operator.symbol}{term}"
-    (top, bottom) = (top * term_bottom + operator.sign * term_top * bottom, bottom * term_bottom)
-    if top < 0 { has_gone_below_zero = true }
-  }
-
-  if has_gone_below_zero {
-    expect read_speed(text) fails Unreadable.signed
-    return
-  }
-
-  typed = read_speed(text)
-  (plain_top, plain_bottom) = (natural(top), natural(bottom))
-  expect typed.top.mul(plain_bottom) == plain_top.mul(typed.bottom)
-}
-
-fn natural(number: i128) -> Nat { Nat.parse_decimal("{number}") else panic("it's negative") }
 
 // What working multiplies or divides by. `spaced` is written as 2 100/300 is.
 type Thousands = Int where 1 <= it <= 3

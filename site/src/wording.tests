@@ -1,8 +1,8 @@
 import ./arrangement { arrangement_of }
 import ./generator { generate }
 import ./marking { direction_of }
+import ./notation { value_of }
 import ./samples { sample_trains, set_holding, tractor_in }
-import ./typed_speed { value_of }
 
 expect ratio(set_holding(:ring)) == "24/(24 + 60)"
 expect ratio(set_holding(:carrier)) == "24/60"
