@@ -87,5 +87,5 @@ fn reading_of(typed: Str) -> Text {
   help = "A number, a fraction, or working such as 600 * 20/30"
   exact = read_speed(typed) catch _ { return help }
   rpm = exact.shortened() else return help
-  "{if exact.miss_from(rpm) == :exact { "=" } else { "≈" }} {wording.rpm(rpm)}"
+  "{if exact.distance_from(rpm).is_zero() { "=" } else { "≈" }} {wording.rpm(rpm)}"
 }

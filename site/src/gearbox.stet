@@ -133,8 +133,8 @@ pub proof fn wrong_route_is_never_close(
 ) {
   require can_be_dealt(train), is_position_of(asked, train), is_position_of(misread, train)
   require shaft < train.speeds.size, asked.steps[..shaft] != misread.steps[..shaft]
-  require typed.miss_from(misread.speeds[shaft]) == :exact
-  claim typed.miss_from(asked.speeds[shaft]) == :one_or_more
+  require typed.distance_from(misread.speeds[shaft]).is_zero()
+  claim not typed.distance_from(asked.speeds[shaft]).is_below_one()
   claim not mark(
     Answer { direction: none, rpm: misread.speeds[shaft].abs() },
     asked.speeds[shaft],
@@ -146,8 +146,8 @@ pub proof fn wrong_route_is_never_close(
 }
 
 proof fn keeps_its_distance(typed: LongFraction, wrong: Fraction, right: Fraction) {
-  require typed.miss_from(wrong) == :exact, are_apart(right, wrong, 1)
-  claim typed.miss_from(right) == :one_or_more
+  require typed.distance_from(wrong).is_zero(), are_apart(right, wrong, 1)
+  claim not typed.distance_from(right).is_below_one()
 
   (top, bottom) = (typed.top.value(), typed.bottom.value())
   typed_gap = top * right.bottom - right.top.abs() * bottom

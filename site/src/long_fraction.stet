@@ -67,42 +67,41 @@ pub fn LongFraction.over(self, other: LongFraction) -> LongFraction? {
   LongFraction { top: @top.mul(other.bottom), bottom: @bottom.mul(other.top) }
 }
 
-pub fn LongFraction.is_below_one(self) -> Bool { @top.compare(@bottom) < 0 }
+pub fn LongFraction.is_zero(self) -> Bool {
+  claim result == (@top.value() == 0)
 
-pub type Miss = exact | under_one | one_or_more
-
-// How far this is from the size of `target`.
-pub fn LongFraction.miss_from(self, target: Fraction) -> Miss {
-  spec gap = (@top.value() * target.bottom - target.top.abs() * @bottom.value()).abs()
-  claim (result == :exact) == (gap == 0)
-  claim (result == :one_or_more) == (gap >= @bottom.value() * target.bottom)
-
-  other = size_of(target)
-  (mine, theirs) = (@top.mul(other.bottom), other.top.mul(@bottom))
-  if mine.compare(theirs) == 0 { return :exact }
-  one = @bottom.mul(other.bottom)
-  is_near = mine.compare(theirs.add(one)) < 0 and theirs.compare(mine.add(one)) < 0
-  if is_near { :under_one } else { :one_or_more }
+  @top.is_zero()
 }
 
-// Whether this is less than `margin` from the size of `target`.
-pub fn LongFraction.is_within(self, margin: LongFraction, target: Fraction) -> Bool {
-  spec gap = (@top.value() * target.bottom - target.top.abs() * @bottom.value()).abs()
-  claim result
-    == (gap * margin.bottom.value() < margin.top.value() * @bottom.value() * target.bottom)
+pub fn LongFraction.is_below_one(self) -> Bool {
+  claim result == (@top.value() < @bottom.value())
+
+  @top.compare(@bottom) < 0
+}
+
+pub fn LongFraction.is_below(self, other: LongFraction) -> Bool {
+  claim result == (@top.value() * other.bottom.value() < other.top.value() * @bottom.value())
+
+  @top.mul(other.bottom).compare(other.top.mul(@bottom)) < 0
+}
+
+// How far this is from the size of `target`.
+pub fn LongFraction.distance_from(self, target: Fraction) -> LongFraction {
+  claim result.top.value()
+    == (@top.value() * target.bottom - target.top.abs() * @bottom.value()).abs()
+  claim result.bottom.value() == @bottom.value() * target.bottom
 
   other = size_of(target)
-  distance = @minus(other) else other.minus(self) else panic("one of them is the larger")
-  distance.top.mul(margin.bottom).compare(margin.top.mul(distance.bottom)) < 0
+  @minus(other) else other.minus(self) else panic("one of them is the larger")
 }
 
 // Returns the same number if it fits in a Fraction, and otherwise a simple one that's near it, such
 // as 426 2/3 for 426.6666667. It's none if the number is too large.
 pub fn LongFraction.shortened(self) -> Fraction? {
-  claim if result is some(short) { short.top >= 0 and @miss_from(short) != :one_or_more }
+  claim if result is some(short) { short.top >= 0 and @distance_from(short).is_below_one() }
 
   short = @in_lowest_terms() else try @nearest_simple()
-  if short.top >= 0 and @miss_from(short) != :one_or_more { short } else { none }
+  if short.top >= 0 and @distance_from(short).is_below_one() { short } else { none }
 }
 
 fn LongFraction.in_lowest_terms(self) -> Fraction? {

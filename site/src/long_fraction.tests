@@ -8,6 +8,13 @@ expect number("5", places: 1).plus(number("3")).shortened()?.written() == "3 1/2
 expect number("3").over(number("12"))?.shortened() == reduced(1, 4)
 expect number("3").over(number("0")) is none
 
+test "a distance is the same from either side, and leaves out the target's sign" {
+  target = whole(each(8, -8))
+  for digits in ["75", "85"] {
+    expect number(digits, places: 1).distance_from(target).shortened() == reduced(1, 2)
+  }
+}
+
 test "dividing undoes multiplying" (a: i8, b: i8, c: u8) {
   if b == 0 { return }
   (start, factor) = (reduced(a, Int(c) + 1) else panic("it fits"), size_of(whole(b)))

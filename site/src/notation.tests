@@ -4,7 +4,7 @@ import ./fraction { Fraction }
 pub fn value_of(text: Str) -> Fraction {
   typed = read_speed(text)
   value = typed.shortened() else panic("it's too large")
-  expect typed.miss_from(value) == :exact
+  expect typed.distance_from(value).is_zero()
   value
 }
 

@@ -1,8 +1,7 @@
 // Decides whether a typed speed is handed in to be marked, or is sent back with advice.
-import big { Nat }
 import ./advice { Advice }
+import ./closeness { Closeness, closeness, is_close_enough }
 import ./fraction { Fraction }
-import ./long_fraction { LongFraction }
 import ./notation { decimal_places, number_symbols, plain_words, read_speed }
 
 // Returns what to hand in for a shaft that turns at `speed`, or none if the text is close, as 133.3
@@ -10,7 +9,7 @@ import ./notation { decimal_places, number_symbols, plain_words, read_speed }
 // speed before it marks anything.
 pub fn rpm_to_mark(text: Str, speed: Fraction) -> Fraction? {
   claim if read_speed(text) returns typed {
-    if typed.miss_from(speed) == :exact {
+    if typed.distance_from(speed).is_zero() {
       succeeds and result is some(rpm) and rpm.equals(speed.abs())
     } else if is_close_enough(typed, decimal_places(text), speed) {
       fails or result is none
@@ -20,9 +19,13 @@ pub fn rpm_to_mark(text: Str, speed: Fraction) -> Fraction? {
   }
 
   typed = read_speed(text)
-  if typed.miss_from(speed) == :exact { return speed.abs() }
-  if is_close(typed, decimal_places(text), speed) {
-    if with_hyphens([tidied(text)]).any(it => is_exact(it, speed)) { fail Advice.hyphen }
+  found = closeness(typed, decimal_places(text), speed)
+  if found == :exact { return speed.abs() }
+  if found == :close {
+    if with_hyphens([tidied(text)]).any(it => closeness_of(it, speed) == :exact) {
+      fail Advice.hyphen
+    }
+
     return none
   }
 
@@ -34,37 +37,10 @@ pub fn rpm_to_mark(text: Str, speed: Fraction) -> Fraction? {
   rpm
 }
 
-// Whether `typed` is out by less than 1 rpm, and either by less than 1% or by less than one in its
-// last place. Only a plain number has `places`.
-spec fn is_close_enough(typed: LongFraction, places: Size?, speed: Fraction) -> Bool {
-  // These three are over the same denominator.
-  one_rpm = typed.bottom.value() * speed.bottom
-  right = speed.top.abs() * typed.bottom.value()
-  gap = (typed.top.value() * speed.bottom - right).abs()
-  gap < one_rpm
-    and (100 * gap < right or (places is some(count) and gap * big.power(10, count) < one_rpm))
-}
-
-fn is_close(typed: LongFraction, places: Size?, speed: Fraction) -> Bool {
-  claim result == is_close_enough(typed, places, speed)
-
-  if typed.miss_from(speed) == :one_or_more { return false }
-  one_percent = long_fraction.size_of(speed).times(one_in_place(2))
-  is_rounded = places is some(count) and typed.is_within(one_in_place(count), speed)
-  is_rounded or typed.is_within(one_percent, speed)
-}
-
-fn one_in_place(places: Size) -> LongFraction { long_fraction.decimal(Nat.from_u64(1), places) }
-
-fn is_exact(text: Str, speed: Fraction) -> Bool {
-  typed = read_speed(text) catch _ { return false }
-  typed.miss_from(speed) == :exact
-}
-
-// Whether the text is right or close.
-fn is_near(text: Str, speed: Fraction) -> Bool {
-  typed = read_speed(text) catch _ { return false }
-  is_close(typed, decimal_places(text), speed)
+// Text that can't be read is wrong.
+fn closeness_of(text: Str, speed: Fraction) -> Closeness {
+  typed = read_speed(text) catch _ { return :wrong }
+  closeness(typed, decimal_places(text), speed)
 }
 
 // Says how to write the text again, if it's right or close on some other reading. Where that takes
@@ -83,7 +59,10 @@ fn advice_on_writing(text: Str, speed: Fraction) -> Advice? {
 fn tidied(text: Str) -> Text { plain_words(text).join(" ").replace(" /", "/") }
 
 fn any_is_near(texts: [Text], speed: Fraction) -> Bool {
-  texts.any(text => is_near(text, speed) or is_near(with_decimal_commas(text), speed))
+  texts.any(
+    text => closeness_of(text, speed) != :wrong
+      or closeness_of(with_decimal_commas(text), speed) != :wrong
+  )
 }
 
 // Many people write 341,333 for 341.333, and 1.200 for 1200.

@@ -362,13 +362,16 @@ test "working is sent back if it could mean the right speed, and is marked wrong
 
   for answer in answers {
     speed = read_speed(answer).shortened() else continue
-    if not is_exact(answer, speed) or not (0.02 <= speed.to_float() <= 5000.0) { continue }
+    if closeness_of(answer, speed) != :exact or not (0.02 <= speed.to_float() <= 5000.0) {
+      continue
+    }
+
     found = outcome(text, speed.written())
-    expected: List<Text> = if is_exact(meanings[0], speed) {
+    expected: List<Text> = if closeness_of(meanings[0], speed) == :exact {
       [speed.written()]
-    } else if is_near(meanings[0], speed) {
+    } else if closeness_of(meanings[0], speed) == :close {
       ["ask again"]
-    } else if meanings.any(it => is_near(it, speed)) {
+    } else if meanings.any(it => closeness_of(it, speed) != :wrong) {
       ["separators", "bare_fraction"]
     } else {
       [read_speed(meanings[0]).shortened()?.written() else "too_large"]
