@@ -3,7 +3,8 @@ import ./chips { Arrow }
 import ./fraction { Fraction }
 import ./marking { Answer, Direction }
 import ./notation { read_speed }
-import ./typed_speed { counts_as_blank, rpm_to_mark }
+import ./typed_speed { rpm_to_mark }
+import ./unfinished { counts_as_blank }
 import ./wording
 
 // `speed` is the true one, which is only used to send back an answer that's close, or may be right.
