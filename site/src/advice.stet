@@ -1,5 +1,6 @@
 // Why a typed speed is sent back unmarked, and what the learner is told.
 pub table Advice | words: Str {
+  close          | "That's close, but speeds are exact. Give a fraction, or type your working."
   malformed      | "Write a number such as 450 or 400/3, or working such as 600 × 20/30."
   signed         | "Leave out the minus sign. The direction is a separate answer."
   separators     | "Use a point for decimals, and nothing between thousands."

@@ -38,11 +38,7 @@ pub view AnswerForm(speed: Fraction, on.answer: Answer) {
       return
     }
 
-    if rpm is none {
-      @problem = "That's close, but speeds are exact. Give a fraction, or type your working."
-    } else {
-      on.answer(Answer { direction: @direction, rpm })
-    }
+    on.answer(Answer { direction: @direction, rpm })
   }
 
   <form class="answer" on.submit={check()} on.input={@problem = none}>

@@ -71,7 +71,7 @@ fn expect_wrong_routes_marked(train: Train) {
       if misread.steps[..shaft] == train.steps[..shaft] { continue }
       wrong = misread.speeds[shaft].abs()
       for typed in [wrong.written(), "{wrong.top / wrong.bottom}", wrong.to_float().to_fixed(0)] {
-        expect rpm_to_mark(typed, speed) is some(rpm) and not rpm.equals(speed.abs())
+        expect not rpm_to_mark(typed, speed).equals(speed.abs())
       }
     }
   }

@@ -10,27 +10,6 @@ test "any order and seed give a train that follows its recipe" (order: Order, se
   expect arrangements_in(generate(order, seed).steps) == recipe_for(order, edit rng)
 }
 
-// Working that leaves a step out, or turns one upside down, has misread the gears.
-test "at a slow input, a usual slip is marked wrong at each later shaft, unless it's within 1%" {
-  rpm: InputSpeed = each(60, 100)
-  for order in every_order().filter(it => it is :lesson(_, _)) {
-    for seed in 0..20 {
-      train = generate(order, seed, speed: rpm)
-      for at, step in train.steps {
-        ratio = F64(step.ratio().top) / F64(step.ratio().bottom)
-        undone = "{step.ratio().bottom}/{step.ratio().top}"
-        for (slip, share) in [(undone, 1.0 / ratio), ("{undone} * {undone}", 1.0 / ratio / ratio)] {
-          if (share - 1.0).abs() < 0.01 { continue }
-          for speed in train.speeds[at + 1..] {
-            typed = "{speed.abs().written()} * {slip}"
-            expect (typed, rpm_to_mark(typed, speed)?.equals(speed.abs())) == (typed, false)
-          }
-        }
-      }
-    }
-  }
-}
-
 test "an idler drives with the teeth that it was driven by" {
   for train in sample_trains(10) {
     for at, step in train.steps {

@@ -106,3 +106,22 @@ test "working is worth what plain arithmetic says, unless it goes below zero" (t
 }
 
 fn natural(number: i128) -> Nat { Nat.parse_decimal("{number}") else panic("it's negative") }
+
+// The ways that people write a number.
+pub table Custom | thousands: Str | point: Str {
+  plain          | ""             | "."
+  english        | ","            | "."
+  comma          | ""             | ","
+  continental    | "."            | ","
+  spaced         | " "            | ","
+}
+
+// Writes `digits`, of which the last `places` come after the point.
+pub fn Custom.write(self, digits: Int, places: Int = 0) -> Text {
+  units = (digits / 10.pow(places)).with_commas().replace(",", @thousands)
+  if places == 0 {
+    units
+  } else {
+    "{units}{@point}{(digits % 10.pow(places)).zero_pad(places)}"
+  }
+}

@@ -1,24 +1,15 @@
-import ./typed_speed { Custom, handed_in, outcome, rpm_to_mark }
+import ./notation { Custom }
+import ./typed_speed { outcome, rpm_to_mark }
 import ./unfinished { is_unfinished }
 
-test "a right speed that can be read in two ways is sent back, and not marked wrong" {
-  (text, speed) = each(
-    ("341,333", "341 1/3"),
-    ("600 * 0,625", "375"),
-    ("1.200", "1200"),
-    ("1 000/3", "333 1/3"),
-    ("600 ÷ 30/20", "400"),
-    ("600 / 30/20", "400"),
-  )
-  expect handed_in(text, speed) fails _
-}
-
-test "a mixed number with a hyphen is sent back with advice about that" {
-  (text, speed) = each(("266-2/3", "266 2/3"), ("341-1/3", "341 1/3"), ("1.066-2/3", "1066 2/3"))
-  expect handed_in(text, speed) fails Advice.hyphen
-}
-
 test outcome {
+  // Commas and points.
+  "341,333", "341 1/3"            => "separators"
+  "600 * 0,625", "375"            => "separators"
+  "1.200", "1200"                 => "separators"
+
+  // Spaces between thousands.
+  "1 000/3", "333 1/3"            => "separators"
   "2100/108*36", "700"            => "700"
   "233 100/300 * 3", "700"        => "700"
   "2  100/108*36 rpm", "700"      => "separators"
@@ -31,6 +22,10 @@ test outcome {
   "2 1/3", "7"                    => "2 1/3"
   "2 1000/3000", "7"              => "2 1/3"
   "2-100/300", "7"                => "1 2/3"
+
+  // Dividing by a fraction.
+  "600 ÷ 30/20", "400"            => "bare_fraction"
+  "600 / 30/20", "400"            => "bare_fraction"
   "900 ÷ (45/16)", "320"          => "320"
   "14400/15/3", "320"             => "320"
   "900 ÷ 45 ÷ 16", "320"          => "bare_fraction"
@@ -39,10 +34,21 @@ test outcome {
   "1800/2/45/16", "320"           => "bare_fraction"
   "1200/(30 + 66)/30", "375"      => "bare_fraction"
   "1200 - 1200/96/30", "825"      => "bare_fraction"
-  "266-2/3/40/24", "160"          => "hyphen"
   "900/16/45", "320"              => "1 1/4"
   "(900/45)/16", "320"            => "1 1/4"
   "133 1/3/2", "266 2/3"          => "66 2/3"
+
+  // Hyphens, which may subtract or may join a mixed number.
+  "1200 * (1 - 30/96)", "825"     => "825"
+  "1200 − 300 − 75", "825"        => "825"
+  "1200 - 300 + 75", "825"        => "975"
+  "266-2/3", "265 1/3"            => "265 1/3"
+  "266-2/3", "400"                => "265 1/3"
+  "266-2/3", "266 2/3"            => "hyphen"
+  "341-1/3", "341 1/3"            => "hyphen"
+  "1.066-2/3", "1066 2/3"         => "hyphen"
+  "266-2/3/40/24", "160"          => "hyphen"
+  "320 - 1/3", "320"              => "close"
 }
 
 test "a text of the greatest length is tried on other readings" {
@@ -50,9 +56,9 @@ test "a text of the greatest length is tried on other readings" {
 }
 
 test "a wrong speed is marked, unless there are too many ways to read it" {
-  expect handed_in("900{"-1/2".repeat(8)}", "320") == "896"
-  expect handed_in("900{"-1/2".repeat(each(9, 29))}", "320") fails Advice.too_large
-  expect handed_in("900{"-1/2".repeat(29)}", "885 1/2") == "885 1/2"
+  expect outcome("900{"-1/2".repeat(8)}", "320") == "896"
+  expect outcome("900{"-1/2".repeat(each(9, 29))}", "320") == "too_large"
+  expect outcome("900{"-1/2".repeat(29)}", "885 1/2") == "885 1/2"
   expect outcome("900{"/1".repeat(12)}", "320") == "900"
   expect outcome("900{"/1".repeat(each(13, 58))}", "320") == "too_large"
   expect outcome("320{"/1".repeat(58)}", "320") == "320"
@@ -91,7 +97,7 @@ test "someone who has the speed right is never marked wrong for how they write i
     }
 
     for text in exact + others {
-      rpm = rpm_to_mark(text, speed) catch _ { none }
+      rpm = some(rpm_to_mark(text, speed)) catch _ { none }
       expect (text, rpm else speed) == (text, speed)
       if custom is :plain | :english and exact.has(text) { expect rpm is not none }
     }
@@ -110,13 +116,13 @@ test "someone who has the speed right is never marked wrong for a hyphen in a mi
     for custom in Custom.all {
       for hyphen in ["-", "−", " - "] {
         mixed = "{custom.write(units)}{hyphen}{top}/{bottom}"
-        expect handed_in(mixed, going_in.written()) fails _
+        expect Advice.from_name(outcome(mixed, going_in.written())) is some(it) and it != :close
         for text in [
           "{mixed} * {ring}/{sun + ring}",
           "{mixed} * (1{hyphen}{sun}/{sun + ring})",
           "{mixed} - {mixed} * {sun}/{sun + ring}",
         ] {
-          rpm = rpm_to_mark(text, speed) catch _ { none }
+          rpm = some(rpm_to_mark(text, speed)) catch _ { none }
           expect (text, rpm else speed) == (text, speed)
         }
       }
@@ -212,7 +218,7 @@ test "working is sent back if it could mean the right speed, and is marked wrong
     expected: List<Text> = if closeness_of(meanings[0], speed) == :exact {
       [speed.written()]
     } else if closeness_of(meanings[0], speed) == :close {
-      ["ask again"]
+      ["close"]
     } else if meanings.any(it => closeness_of(it, speed) != :wrong) {
       ["separators", "bare_fraction"]
     } else {

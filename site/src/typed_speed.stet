@@ -5,33 +5,39 @@ import ./fraction { Fraction }
 import ./notation { decimal_places, read_speed }
 import ./other_readings { advice_on_writing, is_exact_but_for_hyphens }
 
-// Returns what to hand in for a shaft that turns at `speed`, or none if the text is close, as 133.3
-// is to 133 1/3. Someone who says that has read the gears correctly, so the page asks for the exact
-// speed before it marks anything.
-pub fn rpm_to_mark(text: Str, speed: Fraction) -> Fraction? {
+// Returns what to hand in for a shaft that turns at `speed`, or fails with the advice to send the
+// text back with.
+pub fn rpm_to_mark(text: Str, speed: Fraction) -> Fraction {
   claim if read_speed(text) returns typed {
     if typed.distance_from(speed).is_zero() {
-      succeeds and result is some(rpm) and rpm.equals(speed.abs())
+      succeeds and result.equals(speed.abs())
     } else if is_close_enough(typed, decimal_places(text), speed) {
-      fails or result is none
+      fails
     } else {
-      fails or (result is some(rpm) and not rpm.equals(speed.abs()))
+      fails or not result.equals(speed.abs())
     }
   }
 
-  typed = read_speed(text)
-  found = closeness(typed, decimal_places(text), speed)
-  if found == :exact { return speed.abs() }
-  if found == :close {
-    if is_exact_but_for_hyphens(text, speed) { fail Advice.hyphen }
-
-    return none
+  claim if fails :close {
+    read_speed(text) returns typed and is_close_enough(typed, decimal_places(text), speed)
   }
 
-  if advice_on_writing(text, speed) is some(advice) { fail advice }
+  typed = read_speed(text)
+  match closeness(typed, decimal_places(text), speed) {
+    :exact => speed.abs()
+    :close => {
+      // 782-2/9 is read as a subtraction, which is close to 782 2/9. But whoever wrote it has given
+      // the exact fraction already, so asking for one wouldn't help.
+      if is_exact_but_for_hyphens(text, speed) { fail Advice.hyphen }
+      fail Advice.close
+    }
+    :wrong => {
+      if advice_on_writing(text, speed) is some(advice) { fail advice }
 
-  // Below 1/50 rpm, shortening a wrong speed's digits could make it right.
-  rpm = typed.shortened() else fail Advice.too_large
-  if rpm.equals(speed.abs()) { fail Advice.too_large }
-  rpm
+      // Below 1/50 rpm, shortening a wrong speed's digits could make it right.
+      rpm = typed.shortened() else fail Advice.too_large
+      if rpm.equals(speed.abs()) { fail Advice.too_large }
+      rpm
+    }
+  }
 }
