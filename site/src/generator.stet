@@ -6,7 +6,7 @@ import ./change { Change, Position, Route }
 import ./fraction { Fraction }
 import ./gearbox { can_be_dealt, every_position, has_gaps_of, is_position_of, positions_of }
 import ./input_speed { InputSpeed, has_input_speed }
-import ./recipe { Gate, Order, fills, gate_for, is_in_working_order, recipe_for, tests_its_focus }
+import ./recipe { Gate, Order, Recipe, fills, is_in_working_order, recipe_for, tests_its_focus }
 import ./step { Member, Planetary, Step, Teeth }
 import ./train { Train, speed_after }
 
@@ -34,7 +34,7 @@ pub fn generate(order: Order, seed: Int, speed: InputSpeed? = none) -> Train {
 
   // Each step is chosen without a thought for the next, so an early choice can leave no good one.
   for tries in 0..patience + 170 {
-    proposed = propose(order, recipe, edit rng)
+    proposed = propose(recipe, edit rng)
     train = at_speed(proposed, speed) else continue
     if not can_be_dealt(train) { continue }
 
@@ -77,22 +77,23 @@ fn is_pleasant(speed: Fraction) -> Bool {
   speed.bottom <= 3 and 40.0 <= speed.abs().to_float() <= 5000.0
 }
 
-fn propose(order: Order, recipe: [Arrangement], edit rng: Rng) -> Train {
-  proved require is_in_working_order(recipe)
-  claim arrangements_in(result.steps) == recipe
+fn propose(recipe: Recipe, edit rng: Rng) -> Train {
+  proved require is_in_working_order(recipe.arrangements)
+  claim arrangements_in(result.steps) == recipe.arrangements
 
   input = fraction.whole(input_speeds[rng.below(input_speeds.size)])
 
   // Trains of plain gears keep to whole speeds, and the others may have halves and thirds.
-  largest_bottom = if recipe.all(it => it.family == :external) { 1 } else { 3 }
+  largest_bottom = if recipe.arrangements.all(it => it.family == :external) { 1 } else { 3 }
 
   // Each position of the levers so far has a run of speeds.
   var steps = List<Step>(), runs: List<List<Fraction>> = [[input]]
-  for at, arrangement in recipe {
-    invariant steps.size == at
-      and every done in 0..at { arrangement_of(steps[done], done) == recipe[done] }
+  for at, arrangement in recipe.arrangements {
+    invariant steps.size == at and every done in 0..at {
+      arrangement_of(steps[done], done) == recipe.arrangements[done]
+    }
 
-    var choices = candidates(order, arrangement, steps, edit rng)
+    var choices = candidates(arrangement, recipe.gates, steps, edit rng)
     rng.shuffle(edit choices)
     step = choices.min_by(choice => worst_awkwardness(choice, runs, largest_bottom))
       else panic("no gears fit this arrangement")
@@ -130,8 +131,8 @@ fn worst_awkwardness(step: Step, runs: [List<Fraction>], largest_bottom: Int) ->
 }
 
 fn candidates(
-  order: Order,
   arrangement: Arrangement,
+  gates: [Gate],
   earlier: [Step],
   edit rng: Rng,
 ) -> List<Step> {
@@ -155,7 +156,8 @@ fn candidates(
     :carrier_held => planetary_sets(:carrier)
     :sun_held => planetary_sets(:sun)
     :gear_change => {
-      gate = gate_for(order, earlier.last() is some(:change(_)), edit rng)
+      lever = earlier.count(step => step is :change(_))
+      gate = if gates.is_empty() { Gate.all[rng.below(Gate.all.size)] } else { gates[lever] }
       forward: List<Position> = if gate == :range { [:low, :high] } else { [:first, :second] }
       gear_changes(gate, forward[rng.below(2)], edit rng)
     }

@@ -7,7 +7,7 @@ import ./typed_speed { rpm_to_mark }
 
 test "any order and seed give a train that follows its recipe" (order: Order, seed: Int) {
   var rng = random.new(seed)
-  expect arrangements_in(generate(order, seed).steps) == recipe_for(order, edit rng)
+  expect arrangements_in(generate(order, seed).steps) == recipe_for(order, edit rng).arrangements
 }
 
 test "an idler drives with the teeth that it was driven by" {

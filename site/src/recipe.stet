@@ -20,36 +20,45 @@ pub Order is Json
 
 pub type Count = Int where 0 <= it <= 1_000_000
 
-// What goes into each of a level's gearboxes.
-fn Level.lessons(self) -> List<List<Arrangement>> {
+// The routes that a gear change has, wherever its collar is.
+pub type Gate = two_speeds | with_reverse | range
+
+// What goes into one of a level's gearboxes. It's either arrangements in any order, or a lever for
+// each gate, in the order that a tractor has them.
+type Lesson = shuffled(List<Arrangement>) | levers(List<Gate>, Extra)
+
+// What comes with a lesson's levers.
+type Extra = nothing | one_other_step | final_drive
+
+fn Level.lessons(self) -> List<Lesson> {
   match self {
-    :idlers => [[:idler, :idler], [:idler, :idler, :idler]]
+    :idlers => [:shuffled([:idler, :idler]), :shuffled([:idler, :idler, :idler])]
     :shafts => [
-      [:shared_shaft, :idler],
-      [:shared_shaft, :shared_shaft],
-      [:shared_shaft, :shared_shaft, :idler],
+      :shuffled([:shared_shaft, :idler]),
+      :shuffled([:shared_shaft, :shared_shaft]),
+      :shuffled([:shared_shaft, :shared_shaft, :idler]),
     ]
     :rings => [
-      [:ring_driven, :idler],
-      [:ring_driving, :shared_shaft, :idler],
-      [:ring_driven, :ring_driving, :idler],
+      :shuffled([:ring_driven, :idler]),
+      :shuffled([:ring_driving, :shared_shaft, :idler]),
+      :shuffled([:ring_driven, :ring_driving, :idler]),
     ]
     :planets => [
-      [:ring_held, :idler],
-      [:carrier_held, :shared_shaft, :idler],
-      [:sun_held, :ring_driven, :idler],
+      :shuffled([:ring_held, :idler]),
+      :shuffled([:carrier_held, :shared_shaft, :idler]),
+      :shuffled([:sun_held, :ring_driven, :idler]),
     ]
     :transmissions => [
-      [:ring_held, :ring_driving, :shared_shaft, :idler],
-      [:carrier_held, :ring_driven, :idler, :idler],
-      [:sun_held, :ring_held, :shared_shaft, :idler],
-      [:carrier_held, :sun_held, :ring_driving, :idler],
+      :shuffled([:ring_held, :ring_driving, :shared_shaft, :idler]),
+      :shuffled([:carrier_held, :ring_driven, :idler, :idler]),
+      :shuffled([:sun_held, :ring_held, :shared_shaft, :idler]),
+      :shuffled([:carrier_held, :sun_held, :ring_driving, :idler]),
     ]
     :gear_changes => [
-      [:gear_change],
-      [:gear_change],
-      [:gear_change, :gear_change],
-      [:gear_change, :gear_change, :ring_held],
+      :levers([:two_speeds], :one_other_step),
+      :levers([:with_reverse], :one_other_step),
+      :levers([:with_reverse, :range], :nothing),
+      :levers([:with_reverse, :range], :final_drive),
     ]
   }
 }
@@ -89,18 +98,6 @@ spec fn has_come_to(level: Level, arrangement: Arrangement) -> Bool {
   }
 }
 
-// The routes that a gear change has, wherever its collar is.
-pub type Gate = two_speeds | with_reverse | range
-
-// The gate of a change in a forward position. In the level's own gearboxes, the range comes second.
-pub fn gate_for(order: Order, follows_a_change: Bool, edit rng: Rng) -> Gate {
-  :lesson(level, number) = order else return Gate.all[rng.below(Gate.all.size)]
-  if follows_a_change { return :range }
-  if has_reverse(number % level.lesson_count()) { :with_reverse } else { :two_speeds }
-}
-
-fn has_reverse(lesson: Int) -> Bool { lesson > 0 }
-
 // Two slips of direction cancel. So among others, a focus is only put to the test if it comes once,
 // and its rule for direction is needed an odd number of times.
 pub fn tests_its_focus(order: Order, found: [Arrangement]) -> Bool {
@@ -122,43 +119,59 @@ pub spec fn is_in_working_order(recipe: [Arrangement]) -> Bool {
   }
 }
 
-// The arrangement of each step, from the input to the output.
-pub fn recipe_for(order: Order, edit rng: Rng) -> List<Arrangement> {
-  claim fills(order, result)
-  claim is_in_working_order(result)
-
-  if order is :lesson(:gear_changes, number) { return with_levers(number, edit rng) }
-
-  var wanted = match order {
-    :lesson(level, number) => copy level.lessons()[number % level.lesson_count()]
-    :alone(focus) => [focus]
-    :among(focus, level) => [focus] + rng.sample(level.companions().filter(it => it != focus), 2)
-  }
-
-  // Second in line, before the shuffle, is one of the others that a focus has to be among.
-  spec other = wanted.get(1)
-  prove if order is :among(focus, _) { other is some(it) and it != focus and it != :pair }
-
-  rng.shuffle(edit wanted)
-  wanted.sort_by(arrangement => arrangement != :pair)
-  prove if other is some(it) { wanted.has(it) }
-  with_lead_ins(wanted)
+pub data Recipe {
+  arrangements: List<Arrangement>,  // One for each step, from the input to the output.
+  gates: List<Gate> = [],           // One for each lever. Practice names none, and may have any.
 }
 
-// These steps keep their order, as a tractor's do. A lever that's by itself gets one other step,
-// which can't be an idler, since that would need a mesh to drive it.
-fn with_levers(number: Count, edit rng: Rng) -> List<Arrangement> {
+pub fn recipe_for(order: Order, edit rng: Rng) -> Recipe {
+  claim fills(order, result.arrangements)
+  claim is_in_working_order(result.arrangements)
+
+  match order {
+    :lesson(level, number) => match level.lessons()[number % level.lesson_count()] {
+      :shuffled(wanted) => in_any_order(wanted, edit rng)
+      :levers(gates, extra) => Recipe { arrangements: with_levers(gates, extra, edit rng), gates }
+    }
+    :alone(focus) => in_any_order([focus], edit rng)
+    :among(focus, level) => {
+      others = rng.sample(level.companions().filter(it => it != focus), 2)
+      in_any_order([focus] + others, edit rng)
+    }
+  }
+}
+
+// A plain mesh stays in front, since a later one would be a shared shaft's.
+fn in_any_order(wanted: [Arrangement], edit rng: Rng) -> Recipe {
+  var shuffled = wanted.list()
+  rng.shuffle(edit shuffled)
+  shuffled.sort_by(arrangement => arrangement != :pair)
+  Recipe { arrangements: with_lead_ins(shuffled) }
+}
+
+// A lever that has an R is in it a third of the time.
+fn with_levers(gates: [Gate], extra: Extra, edit rng: Rng) -> List<Arrangement> {
+  proved require gates.size >= if extra == :nothing { 2 } else { 1 }
   claim result.size >= 2 and is_in_working_order(result)
 
-  lesson = number % Level.gear_changes.lesson_count()
-  var recipe = copy Level.gear_changes.lessons()[lesson]
-  if has_reverse(lesson) and rng.below(3) == 0 { recipe[0] = :reverse_gear }
-  [lever] = recipe else return recipe
+  var levers = List<Arrangement>()
+  for gate in gates {
+    levers.push(
+      if gate == :with_reverse and rng.below(3) == 0 { :reverse_gear } else { :gear_change }
+    )
+  }
 
-  others = Arrangement.all.filter(it => it != :idler and it.family != :change)
-  other = others[rng.below(others.size)]
-  comes_first = other == :pair or (other != :shared_shaft and rng.chance(0.5))
-  if comes_first { [other, lever] } else { [lever, other] }
+  match extra {
+    :nothing => levers
+    :final_drive => levers + [:ring_held]
+    :one_other_step => {
+      // It can't be an idler, since that would need a mesh to drive it.
+      others = Arrangement.all.filter(it => it != :idler and it.family != :change)
+      other = others[rng.below(others.size)]
+      comes_first = other == :pair or (other != :shared_shaft and rng.chance(0.5))
+      if comes_first { [other] + levers } else { levers + [other] }
+    }
+  }
 }
 
 // A gear can only idle, or share a shaft, once something drives it, so add a mesh wherever one is
