@@ -10,7 +10,9 @@ import ./recipe { Gate, Order, Recipe, fills, is_in_working_order, recipe_for, t
 import ./step { Member, Planetary, Step, Teeth }
 import ./train { Train, speed_after }
 
-const input_speeds: List<fraction.Top> = [540, 600, 720, 900, 1200, 1440, 1800]
+// The speeds that the drill picks from for A, unless the learner has set one.
+const own_speeds: List<fraction.Top> = [540, 600, 720, 900, 1200, 1440, 1800]
+
 const gears: List<Teeth> = [16, 18, 20, 24, 30, 32, 36, 40, 45, 48]
 const pinions: List<Teeth> = [16, 18, 20, 24]
 const rings: List<Teeth> = [54, 60, 64, 72]
@@ -18,6 +20,10 @@ const suns: List<Teeth> = [18, 20, 21, 24, 27, 30, 32, 36]
 const planets: List<Teeth> = [15, 16, 18, 21, 24]
 const spans: List<Int> = [54, 56, 60, 64, 72]
 const reverse_pinions: List<Teeth> = [15, 16, 18, 20]
+
+// How many more proposals are tried once patience has run out. Any that can be dealt will do by
+// then, so this is only a bound on the search, with plenty to spare.
+const spare_tries = 170
 
 // Teeth are always chosen for one of the drill's own speeds, and then driven at `speed` if there is
 // one. Few gears give round numbers at a speed such as 2999, so choosing for it would repeat them.
@@ -29,19 +35,21 @@ pub fn generate(order: Order, seed: Int, speed: InputSpeed? = none) -> Train {
   var rng = random.new(seed)
   recipe = recipe_for(order, edit rng)
 
-  // A slow input brings the positions together. At 60 rpm, as few as one proposal in 35 is good.
+  // How many proposals are tried in the hope of a good one. A slow input brings the positions
+  // together, and at 60 rpm as few as one proposal in 35 is good.
   patience = if speed is none { 30 } else { 600 }
 
   // Each step is chosen without a thought for the next, so an early choice can leave no good one.
-  for tries in 0..patience + 170 {
+  for tries in 0..patience + spare_tries {
     proposed = propose(recipe, edit rng)
     train = at_speed(proposed, speed) else continue
     if not can_be_dealt(train) { continue }
 
+    // Out of patience, it gives up on round speeds, and settles for 1 rpm between positions.
+    if tries >= patience { return train }
+
     // With 2 rpm between positions, a wrong route's speed isn't close even if it's rounded.
-    if tries >= patience or (is_pleasant_throughout(proposed) and has_gaps_of(train, 2)) {
-      return train
-    }
+    if is_pleasant_throughout(proposed) and has_gaps_of(train, 2) { return train }
   }
 
   panic("many proposals can be dealt")
@@ -81,7 +89,7 @@ fn propose(recipe: Recipe, edit rng: Rng) -> Train {
   proved require is_in_working_order(recipe.arrangements)
   claim arrangements_in(result.steps) == recipe.arrangements
 
-  input = fraction.whole(input_speeds[rng.below(input_speeds.size)])
+  input = fraction.whole(own_speeds[rng.below(own_speeds.size)])
 
   // Trains of plain gears keep to whole speeds, and the others may have halves and thirds.
   largest_bottom = if recipe.arrangements.all(it => it.family == :external) { 1 } else { 3 }
