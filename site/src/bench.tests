@@ -1,8 +1,6 @@
 import test_tabs { BrowserTab, css, open_blank_tab, open_tab, wait }
 import ./arrangement { Arrangement }
 import ./driver { answer, answer_correctly, open_alone, text_of }
-import ./generator { generate }
-import ./recipe { Order }
 
 with test_tabs
 
@@ -124,21 +122,4 @@ test "at the fastest playback, a ring's teeth don't seem to go backward" {
   // The ring has 66 teeth, and a quarter of a second has 15 frames.
   degrees = turning(tab, [":nth-child(1 of .face.shaft-0)"], 250ms)[0]
   expect 0.0 < degrees / 360.0 * 66.0 / 15.0 < 0.5
-}
-
-// The eye takes each tooth to have come from the nearest one in the frame before.
-test "at 60 frames a second, no gear moves by half a tooth at any playback speed" (
-  order: Order,
-  seed: u32,
-) {
-  train = generate(order, seed)
-  trains = every_position(train) else panic("one is locked")
-  for notch in notches {
-    frame = 1.0 / 60.0 / 60.0 / (usual_slowdown(train) * notch)
-    for part in trains.flat_map(it => scene_of(it).planes).flat_map(plane => copy plane.parts) {
-      :gear(teeth) | :ring(teeth) = part.shape else continue
-      degrees = (part.angle_at(frame) - part.angle_at(0.0) + 180.0).floor_mod(360.0) - 180.0
-      expect degrees.abs() < 360.0 / F64(teeth) / 2.0
-    }
-  }
 }

@@ -21,12 +21,17 @@ spec fn is_same_but_collar(step: Step, other: Step) -> Bool {
   }
 }
 
+// The step that a change makes with its collar moved to `engaged`.
+pub fn with_collar_at(change: Change, engaged: Position) -> Step {
+  :change(Change { ..change, engaged })
+}
+
 // The step in each of its positions. Only a change has more than one.
 pub fn positions_of(step: Step) -> List<Step> {
   claim every other: Step { result.has(other) == is_same_but_collar(step, other) }
 
   :change(change) = step else return [step]
-  change.positions().map(engaged => Step.change(Change { ..change, engaged }))
+  change.positions().map(engaged => with_collar_at(change, engaged))
 }
 
 fn settings_of(steps: [Step]) -> List<List<Step>> {
@@ -64,6 +69,11 @@ pub fn every_position(train: Train) -> List<Train>? {
   var trains = List<Train>()
   for steps in settings_of(train.steps) { trains.push(try Train.driven_at(train.speeds[0], steps)) }
   trains
+}
+
+// The same for a gearbox that has been dealt, all of whose positions turn.
+pub fn every_dealt_position(train: Train) -> List<Train> {
+  every_position(train) else panic("every position turns, or it wasn't dealt")
 }
 
 pub fn can_be_dealt(train: Train) -> Bool { has_gaps_of(train, 1) }
@@ -106,7 +116,7 @@ pub fn shifted(train: Train, at: Int, engaged: Position) -> Train {
 
   :change(change) = train.steps[at] else panic("only a change has a lever")
   var steps = copy train.steps
-  steps[at] = :change(Change { ..change, engaged })
+  steps[at] = with_collar_at(change, engaged)
   Train.driven_at(train.speeds[0], steps) else panic("every position turns, or it wasn't dealt")
 }
 

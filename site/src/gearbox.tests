@@ -6,7 +6,7 @@ import ./samples { pair, range_in, tractor_in, train_at, with_reverse }
 import ./typed_speed { rpm_to_mark }
 
 test "two levers give every pair of their positions, and a train with none has just itself" {
-  trains = every_position(tractor_in(:second, :low)) else panic("they all turn")
+  trains = every_dealt_position(tractor_in(:second, :low))
   expect trains.map(train => train.speeds[2].written())
     == ["200", "1000", "350", "1750", "-166 2/3", "-833 1/3"]
   expect can_be_dealt(tractor_in(:second, :low))
@@ -66,7 +66,7 @@ test "a wrong route is marked wrong for seeds whose first 30 proposals are too c
 }
 
 fn expect_wrong_routes_marked(train: Train) {
-  for misread in every_position(train) else panic("one is locked") {
+  for misread in every_dealt_position(train) {
     for shaft, speed in train.speeds {
       if misread.steps[..shaft] == train.steps[..shaft] { continue }
       wrong = misread.speeds[shaft].abs()

@@ -1,6 +1,7 @@
 import codec
 import sha256
 import ./arrangement { arrangements_in }
+import ./gearbox { every_dealt_position }
 import ./samples { every_order, sample_trains }
 import ./scene { scene_of }
 import ./typed_speed { rpm_to_mark }
@@ -22,7 +23,7 @@ test "an idler drives with the teeth that it was driven by" {
 }
 
 test "in every position, speeds are easy to write, and no two shafts have the same one" {
-  for train in sample_trains(30).flat_map(it => every_position(it) else panic("one is locked")) {
+  for train in sample_trains(30).flat_map(it => every_dealt_position(it)) {
     expect Set.of(train.speeds.map(speed => speed.abs())).size == train.speeds.size
     for speed in train.speeds {
       expect speed.bottom <= 3 and 40.0 <= speed.abs().to_float() <= 5000.0
@@ -51,7 +52,7 @@ test "at the ends of the range, every order can be dealt, and laid out in every 
   rpm: InputSpeed = each(60, 2999, 3000)
   for order in every_order() {
     for seed in 0..5 {
-      for train in every_position(generate(order, seed, speed: rpm)) else panic("one is locked") {
+      for train in every_dealt_position(generate(order, seed, speed: rpm)) {
         expect train.speeds[0].abs().written() == "{rpm}" and scene_of(train).shafts.size <= 7
         expect Set.of(train.speeds.map(speed => speed.abs())).size == train.speeds.size
       }

@@ -1,8 +1,8 @@
 // The side of the page that talks: it asks the open question, or gives the verdict.
 import ./answer_form { AnswerForm }
 import ./arrangement { arrangements_in }
-import ./gearbox { every_position }
 import ./chips { Letter, Mark, Motion }
+import ./gearbox { every_dealt_position }
 import ./round { Attempt, Question }
 import ./state
 import ./verdict { Recovered, Solved, Traced }
@@ -65,7 +65,7 @@ view Asking(question: Question) {
 // Offers the rule for each arrangement that the learner hasn't met before. It goes by every
 // position of the levers, since a hint that only came in R would give that away.
 view Hints() {
-  live trains = every_position(state.round.train) else panic("every position turns")
+  live trains = every_dealt_position(state.round.train)
 
   for arrangement in Set.of(@trains.flat_map(train => arrangements_in(train.steps))) {
     if state.drill.scores.tally(arrangement) is not none { continue }

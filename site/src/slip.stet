@@ -1,7 +1,7 @@
 // Works out what the learner probably did at the faulty step, from the speed that they gave.
 import ./change { Change, Position }
 import ./fraction { Fraction }
-import ./step { Step }
+import ./gearbox { with_collar_at }
 import ./train { Train, speed_after }
 
 pub table Slip      | explanation: Str {
@@ -25,7 +25,7 @@ pub fn explain_slip(train: Train, at: Int, rpm: Fraction) -> Text? {
 fn route_behind(change: Change, input: Fraction, rpm: Fraction) -> Position? {
   change.positions().first_where(other => {
     other != change.engaged
-      and speed_after(Step.change(Change { ..change, engaged: other }), input) is some(speed)
+      and speed_after(with_collar_at(change, other), input) is some(speed)
       and speed.abs().equals(rpm)
   })
 }
