@@ -16,6 +16,10 @@ pub view Bench(round: Round) {
   var shifted: Train? = none
 
   live shown = if round.is_over() and @shifted is some(train) { train } else { round.train }
+
+  // The marks and the red circle are about the position that was asked, and are hidden in any
+  // other.
+  live is_shifted = @shown != round.train
   live emphasis = emphasis_for(round)
   live slowdown = slowdown_at(round.train, @notch)
 
@@ -36,17 +40,16 @@ pub view Bench(round: Round) {
   }
 
   <div id="stage" class="stage dark">
+    // The viewer follows the round alone, so that moving a lever never zooms it out.
     <Viewer emphasis={@emphasis}>
       <Drawing
         train={@shown}
-        emphasis={
-          if @shown == round.train { @emphasis } else { Emphasis { ..@emphasis, faulty: none } }
-        }
+        emphasis={if @is_shifted { Emphasis { ..@emphasis, faulty: none } } else { @emphasis }}
         minutes={@minutes}
       />
     </Viewer>
     if round.is_over() {
-      <Levers asked={round.train} shown={@shown} on.shift={shift(value)}/>
+      <Levers asked={round.train} shown={@shown} is_shifted={@is_shifted} on.shift={shift(value)}/>
     }
     <div class="controls">
       if round.is_over() {
@@ -66,7 +69,7 @@ pub view Bench(round: Round) {
       }
     </div>
   </div>
-  <Trace round={round} shown={@shown} minutes={@minutes}/>
+  <Trace round={round} shown={@shown} is_shifted={@is_shifted} minutes={@minutes}/>
 }
 
 fn emphasis_for(round: Round) -> Emphasis {

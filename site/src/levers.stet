@@ -5,7 +5,7 @@ import ./train { Train }
 import ./wording
 
 // `asked` is the train that the verdict is about, and `shown` is where the levers are now.
-pub view Levers(asked: Train, shown: Train, on.shift: Train) {
+pub view Levers(asked: Train, shown: Train, is_shifted: Bool, on.shift: Train) {
   positions = wording.positions(asked) else return
 
   <div class="levers">
@@ -14,7 +14,7 @@ pub view Levers(asked: Train, shown: Train, on.shift: Train) {
       <Lever change={change} on.shift={on.shift(shifted(shown, at, value))}/>
     }
     <p role="status">
-      if shown != asked { "Your marks are for {positions}." }
+      if is_shifted { "Your marks are for {positions}." }
     </p>
   </div>
 }

@@ -6,18 +6,19 @@ import ./round { Attempt, Round }
 import ./train { Train }
 import ./wording
 
-// `shown` is the round's train, unless a lever has been moved. The marks aren't about that
-// position, so then they're left out.
-pub view Trace(round: Round, shown: Train, minutes: F64) {
+// `shown` is the round's train, unless a lever `is_shifted`. Then the marks are left out.
+pub view Trace(round: Round, shown: Train, is_shifted: Bool, minutes: F64) {
   <ol class="trace" aria-label="From the input to the output">
     for shaft in 0..round.train.speeds.size {
-      if shaft > 0 { <Link round={round} shown={shown} at={shaft - 1}/> }
-      <Stop round={round} shown={shown} shaft={shaft} minutes={minutes}/>
+      if shaft > 0 {
+        <Link round={round} shown={shown} is_shifted={is_shifted} at={shaft - 1}/>
+      }
+      <Stop round={round} shown={shown} is_shifted={is_shifted} shaft={shaft} minutes={minutes}/>
     }
   </ol>
 }
 
-view Stop(round: Round, shown: Train, shaft: Int, minutes: F64) {
+view Stop(round: Round, shown: Train, is_shifted: Bool, shaft: Int, minutes: F64) {
   speed = shown.speeds[shaft]
   is_asked = round.stage() is :asking(question) and question.shaft == shaft
 
@@ -35,7 +36,7 @@ view Stop(round: Round, shown: Train, shaft: Int, minutes: F64) {
     if round.is_over() {
       <small class="turns">"{(speed.abs().to_float() * minutes).to_fixed(1)} turns"</small>
     }
-    if shown == round.train and round.last_attempt_at(shaft) is some(attempt) {
+    if not is_shifted and round.last_attempt_at(shaft) is some(attempt) {
       <small class={if attempt.marks.are_full() { "right" } else { "wrong" }}>
         if round.second_try == attempt and attempt.marks.are_full() {
           "right on second try"
@@ -56,10 +57,10 @@ table outcome_of(direction: Bool, ratio: Bool) -> Str {
 
 fn outcome(attempt: Attempt) -> Str { outcome_of(attempt.marks.direction, attempt.marks.ratio) }
 
-view Link(round: Round, shown: Train, at: Int) {
+view Link(round: Round, shown: Train, is_shifted: Bool, at: Int) {
   step = shown.steps[at]
   is_suspect = round.suspects() is some(suspects) and suspects.has(at)
-  is_faulty = shown == round.train and round.stage() is :traced(fault) and fault.step == at
+  is_faulty = not is_shifted and round.stage() is :traced(fault) and fault.step == at
 
   <li
     class="link-step"
