@@ -1,7 +1,8 @@
 // The gearbox that's being read. It stands still until the round is over, and then it runs,
 // and its levers can be moved. Where they are is kept here alone, so it never reaches the drill.
 import icons { Icon }
-import ./drawing { Drawing, Emphasis }
+import ./drawing { Drawing }
+import ./emphasis { Emphasis, emphasis_for }
 import ./levers { Levers }
 import ./round { Round }
 import ./slowdown { Notch, slowdown_at, usual_notch }
@@ -70,14 +71,4 @@ pub view Bench(round: Round) {
     </div>
   </div>
   <Trace round={round} shown={@shown} is_shifted={@is_shifted} minutes={@minutes}/>
-}
-
-fn emphasis_for(round: Round) -> Emphasis {
-  Emphasis {
-    known: List.filled_by(round.train.speeds.size, shaft => shaft).filter(it => round.is_known(it)),
-    asked: if round.stage() is :asking(question) { question.shaft } else { none },
-    steps: round.suspects(),
-    faulty: if round.stage() is :traced(fault) { fault.step } else { none },
-    names_routes: round.is_over(),
-  }
 }

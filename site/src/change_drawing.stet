@@ -1,9 +1,10 @@
 // Draws a gear change: its routes, the two shafts that run through them, and the collar.
-import ./drawing { Emphasis, PlaneParts, Rod, is_faded, paint }
+import ./emphasis { Emphasis }
 import ./part { Part, Point, polar }
+import ./part_drawing { PlaneParts, Rod, is_faded, paint }
 import ./plane { Plane }
 import ./routes { RouteParts, routes_in }
-import ./scene { Shaft, bounds_of }
+import ./scene { bounds_of }
 
 // How far a collar's sleeve reaches along its shaft.
 const sleeve = 22.0
@@ -28,13 +29,25 @@ pub view ChangeParts(plane: Plane, emphasis: Emphasis, minutes: F64) {
       <PlaneParts parts={route.gears} steps={emphasis.steps} minutes={minutes}/>
     }
     if at > 0 {
-      <Rod shaft={stretch(from, x, plane.entry.y)} number={driving}/>
+      <Rod
+        from={Point { x: from, y: plane.entry.y }}
+        to={Point { x, y: plane.entry.y }}
+        number={driving}
+      />
     }
     if route.collar is some(collar) {
       <Collar part={collar} steps={emphasis.steps} minutes={minutes}/>
-      <Rod shaft={stretch(from, x - sleeve, plane.exit.y)} number={driven}/>
+      <Rod
+        from={Point { x: from, y: plane.exit.y }}
+        to={Point { x: x - sleeve, y: plane.exit.y }}
+        number={driven}
+      />
     } else {
-      <Rod shaft={stretch(from, x, plane.exit.y)} number={driven}/>
+      <Rod
+        from={Point { x: from, y: plane.exit.y }}
+        to={Point { x, y: plane.exit.y }}
+        number={driven}
+      />
     }
   }
 }
@@ -54,10 +67,6 @@ view EngagedRoute(route: RouteParts, collar: Part, minutes: F64) {
     rx="10"
   />
   <PlaneParts parts={@gears} steps={none} minutes={minutes}/>
-}
-
-fn stretch(from: F64, to: F64, y: F64) -> Shaft {
-  Shaft { from: Point { x: from, y }, to: Point { x: to, y }, label: Point {} }
 }
 
 // A sleeve on the driven shaft, with a flange whose dogs go into the loose gear.

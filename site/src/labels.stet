@@ -1,11 +1,11 @@
 // The words on a drawing: tooth counts, the shafts' letters and directions, what's held, and
 // the names of routes.
-import ./drawing { Emphasis, squash }
+import ./emphasis { Emphasis }
 import ./marking { direction_of }
 import ./part { Part, Point, polar }
 import ./plane { Plane, first_planet }
 import ./routes { routes_in }
-import ./scene { Shaft, bounds_of, leader_length }
+import ./scene { Shaft, bounds_of, leader_length, squash }
 import ./step { Planetary }
 import ./train { Train, shaft_name }
 
@@ -34,7 +34,7 @@ pub view PlaneLabels(train: Train, plane: Plane, minutes: F64) {
 
 // A count goes below its gear's hub. In a change the counts keep away from the collar, and a
 // loose gear's goes far enough out to clear it.
-pub fn beside_hub(gear: Part, plane: Plane) -> Point {
+fn beside_hub(gear: Part, plane: Plane) -> Point {
   near = min(gear.shape.outer_radius() * 0.55, 12.0)
   if gear.route is none { return Point { y: near } }
   toward_driven = if plane.exit.y > plane.entry.y { 1.0 } else { -1.0 }

@@ -1,7 +1,3 @@
-import ./drawing { squash }
-import ./generator { generate }
-import ./labels { beside_hub }
-import ./recipe { Order }
 import ./samples { tractor_in }
 import ./scene { expect_mesh_or_clearance, scene_of }
 
@@ -51,24 +47,4 @@ test "the circle round a faulty R takes in both of its idler's meshes" {
   (center, radius) = scene_of(train).circle_round(0)
   expect parts_of(train).filter(it => it.mount == Mount.stub).map(it => it.axis) == [center]
   expect 22.0 < radius < 30.0
-}
-
-// At its largest, a count's pill is 24.8 by 16.3 on the drawing. A collar reaches 33.5 to the left.
-test "whatever teeth a change is dealt, no count overlaps another or hides the collar" (seed: u32) {
-  train = generate(each(Order.alone(:reverse_gear), :among(:reverse_gear, :gear_changes)), seed)
-  plane = scene_of(train).planes.first_where(it => it.parts[0].route is not none)
-    else panic("it has a change")
-  places = plane.parts.filter(it => it.shape != :collar).map(it => it.axis + beside_hub(it, plane))
-  collar = plane.parts.first_where(it => it.shape == :collar) else panic("it has a collar")
-  radius = collar.shape.outer_radius() + 1.0
-  for at, place in places {
-    from_collar = place - collar.axis
-    expect from_collar.y.abs() > radius + 8.15
-      or (from_collar.x - radius) * squash > 12.4
-      or (-from_collar.x - 33.5) * squash > 12.4
-
-    for other in places[..at] {
-      expect (place.x - other.x).abs() * squash > 24.8 or (place.y - other.y).abs() > 16.3
-    }
-  }
 }

@@ -4,6 +4,9 @@ import ./part { Mount, Part, Point, polar }
 import ./plane { Plane, plane_at }
 import ./train { Train }
 
+// Seen from the side, a gear's face is narrower than it's tall.
+pub const squash = 0.78
+
 // The length of bare shaft between two planes.
 const gap = 66.0
 

@@ -3,7 +3,7 @@ import browser { HTMLElement, ResizeObserver }
 import icons { Icon }
 import page
 import extra/zoomable { Zoom, Zoomable }
-import ./drawing { Emphasis }
+import ./emphasis { Emphasis }
 
 pub view Viewer(emphasis: Emphasis, children: view()) {
   var zoom = Zoom()
