@@ -1,9 +1,10 @@
 // The words on a drawing: tooth counts, the shafts' letters and directions, what's held, and
 // the names of routes.
 import ./emphasis { Emphasis }
+import ./layout { first_planet }
 import ./marking { direction_of }
 import ./part { Part, Point, polar }
-import ./plane { Plane, first_planet }
+import ./plane { Plane }
 import ./routes { routes_in }
 import ./scene { Shaft, bounds_of, leader_length, squash }
 import ./step { Planetary }

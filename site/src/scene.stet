@@ -1,7 +1,8 @@
 // An exploded view of a whole train. Its planes stand in a row from left to right, each one behind
 // the last, and the shafts that they share run between them.
+import ./layout { plane_at }
 import ./part { Mount, Part, Point, polar }
-import ./plane { Plane, plane_at }
+import ./plane { Plane }
 import ./train { Train }
 
 // Seen from the side, a gear's face is narrower than it's tall.
