@@ -17,3 +17,7 @@
 .hint { margin: 0; padding: 0; color: var(--muted-foreground); font-size: 0.88rem; }
 .hint + .hint { margin-top: -0.6rem; }
 .hint p { margin: 0.3rem 0; }
+
+.next { display: grid; gap: 0.4rem; margin-top: auto; padding-top: 0.5rem; text-align: center; }
+.next button { min-height: 2.75rem; font-size: 1rem; }
+.next small { color: var(--muted-foreground); }

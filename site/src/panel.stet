@@ -1,4 +1,5 @@
 // The side of the page that talks: it asks the open question, or gives the verdict.
+import icons { Icon }
 import ./answer_form { AnswerForm }
 import ./arrangement { arrangements_in }
 import ./chips { Letter, Mark, Motion }
@@ -17,11 +18,12 @@ pub view Panel() {
       :recovered => <Recovered/>
       :traced(fault) => <Traced fault={fault}/>
     }
+    if state.round.is_over() { <Next/> }
   </section>
 }
 
 // On a phone the buttons are a long way below the drawing, which is what has just changed.
-pub fn show_news() {
+fn show_news() {
   Window.focus("prompt")
   Window.scroll_into_view("stage")
 }
@@ -82,4 +84,20 @@ view LastAttempt(attempt: Attempt) {
     <Mark part="Direction" is_right={attempt.marks.direction}/>
     <Mark part="Ratio" is_right={attempt.marks.ratio}/>
   </p>
+}
+
+view Next() {
+  <div class="next">
+    <button
+      class="primary"
+      on.click={
+        state.deal_next()
+        show_news()
+      }
+    >
+      "Next gearbox"
+      <Icon name={icons.arrow_right}/>
+    </button>
+    <small>{wording.heading(state.drill.next_order())}</small>
+  </div>
 }

@@ -1,23 +1,17 @@
 // What the panel says when a round is over.
-import icons { Icon }
 import ./chips { Letter, Mark, Motion, Speed }
 import ./marking { direction_of }
-import ./panel { show_news }
 import ./round { Fault }
 import ./slip { explain_slip }
 import ./state
 import ./train { Train, shaft_name }
 import ./wording
 
-pub view Solved() {
-  <WholeWorking title="Right on both counts"/>
-  <Next/>
-}
+pub view Solved() { <WholeWorking title="Right on both counts"/> }
 
 pub view Recovered() {
   <WholeWorking title="Each step was read correctly"/>
   <p class="rule">"No step is blamed, but only a first answer can solve a gearbox."</p>
-  <Next/>
 }
 
 view WholeWorking(title: Str) {
@@ -58,7 +52,6 @@ pub view Traced(fault: Fault) {
   </hgroup>
   <DirectionFinding train={train} fault={fault}/>
   <RatioFinding train={train} fault={fault}/>
-  <Next/>
 }
 
 view Positions(train: Train) {
@@ -109,20 +102,4 @@ view Working(parts: wording.Working) {
     " × {parts.ratios} = "
     <Speed text={parts.output}/>
   </p>
-}
-
-view Next() {
-  <div class="next">
-    <button
-      class="primary"
-      on.click={
-        state.deal_next()
-        show_news()
-      }
-    >
-      "Next gearbox"
-      <Icon name={icons.arrow_right}/>
-    </button>
-    <small>{wording.heading(state.drill.next_order())}</small>
-  </div>
 }
