@@ -30,27 +30,26 @@ pub fn deal_next() {
 
 pub fn choose_level(level: Level) {
   seed = new_seed()
-
-  // This saves over any damaged text, so the drill has to remember it.
-  was_lost = @has_lost_record
-  @saved.change(it => {
-    if was_lost { it.note_lost_record() }
-    it.choose_level(level, seed)
-  })
+  change_keeping_notice(it => it.choose_level(level, seed))
 }
 
 pub fn set_input_speed(speed: InputSpeed?) {
-  // This too saves over any damaged text.
-  was_lost = @has_lost_record
-  @saved.change(it => {
-    if was_lost { it.note_lost_record() }
-    it.set_input_speed(speed)
-  })
+  change_keeping_notice(it => it.set_input_speed(speed))
 }
 
 pub fn start_over() {
   seed = new_seed()
   @saved.change(it => it = Drill(seed, input_speed: it.input_speed))
+}
+
+// Any change saves over damaged text. So one that can come before an answer has the drill remember
+// that the record was lost.
+fn change_keeping_notice(change: fn(edit Drill)) {
+  was_lost = @has_lost_record
+  @saved.change(it => {
+    if was_lost { it.note_lost_record() }
+    change(edit it)
+  })
 }
 
 fn new_seed() -> u32 { u32(Random.below(1 << 32)) }
