@@ -164,4 +164,6 @@ proof fn keeps_its_distance(typed: LongFraction, wrong: Fraction, right: Fractio
   true_gap = wrong.top.abs() * right.bottom - right.top.abs() * wrong.bottom
   prove typed_gap * wrong.bottom == true_gap * bottom
   prove true_gap.abs() * bottom >= right.bottom * wrong.bottom * bottom
+  prove typed_gap.abs() * wrong.bottom == true_gap.abs() * bottom
+  prove typed_gap.abs() >= right.bottom * bottom
 }

@@ -9,6 +9,9 @@ pub const longest = 120
 pub const number_symbols = ascii_set("0123456789.,")
 
 pub fn read_speed(text: Str) -> LongFraction {
+  // It doesn't know the right speed, so it can't be what calls a text close.
+  claim never fails :close
+
   if text.size > longest { fail Advice.too_large }
 
   plain = in_plain_symbols(text)
@@ -64,6 +67,8 @@ fn Reader.skip_division(edit self) -> Division? {
 }
 
 fn Reader.sum(edit self) -> LongFraction fails Advice {
+  claim never fails :close
+
   var total = @product()
   loop {
     if @skip("+") {
@@ -77,6 +82,8 @@ fn Reader.sum(edit self) -> LongFraction fails Advice {
 }
 
 fn Reader.product(edit self) -> LongFraction fails Advice {
+  claim never fails :close
+
   var total = @factor(), last_division: Division? = none
   loop {
     if @skip("*") {
@@ -94,6 +101,8 @@ fn Reader.product(edit self) -> LongFraction fails Advice {
 }
 
 fn Reader.factor(edit self) -> LongFraction fails Advice {
+  claim never fails :close
+
   if @skip("-") { fail Advice.signed }
   if @skip("(") {
     inner = @sum()

@@ -135,17 +135,29 @@ pub fn recipe_for(order: Order, edit rng: Rng) -> Recipe {
     }
     :alone(focus) => in_any_order([focus], edit rng)
     :among(focus, level) => {
-      others = rng.sample(level.companions().filter(it => it != focus), 2)
-      in_any_order([focus] + others, edit rng)
+      wanted = [focus] + rng.sample(level.companions().filter(it => it != focus), 2)
+
+      // Second in line is one of the others that the focus has to be among.
+      prove wanted[1] != focus and wanted[1] != :pair
+      in_any_order(wanted, edit rng)
     }
   }
 }
 
 // A plain mesh stays in front, since a later one would be a shared shaft's.
 fn in_any_order(wanted: [Arrangement], edit rng: Rng) -> Recipe {
+  proved require wanted.count(it => it == :pair) <= 1
+  claim is_in_working_order(result.arrangements) and result.arrangements.size >= wanted.size
+  claim every it in wanted { result.arrangements.has(it) }
+
   var shuffled = wanted.list()
   rng.shuffle(edit shuffled)
   shuffled.sort_by(arrangement => arrangement != :pair)
+  prove shuffled.count(it => it == :pair) <= 1
+  prove every at in 1..shuffled.size { shuffled[at] != :pair } by {
+    prove if shuffled[at] == :pair { shuffled[0] == :pair }
+  }
+
   Recipe { arrangements: with_lead_ins(shuffled) }
 }
 
