@@ -165,5 +165,4 @@ proof fn keeps_its_distance(typed: LongFraction, wrong: Fraction, right: Fractio
   prove typed_gap * wrong.bottom == true_gap * bottom
   prove true_gap.abs() * bottom >= right.bottom * wrong.bottom * bottom
   prove typed_gap.abs() * wrong.bottom == true_gap.abs() * bottom
-  prove typed_gap.abs() >= right.bottom * bottom
 }

@@ -92,7 +92,8 @@ pub fn LongFraction.distance_from(self, target: Fraction) -> LongFraction {
   claim result.bottom.value() == @bottom.value() * target.bottom
 
   other = size_of(target)
-  @minus(other) else other.minus(self) else panic("one of them is the larger")
+  (mine, theirs) = (@top.mul(other.bottom).to_integer(), other.top.mul(@bottom).to_integer())
+  LongFraction { top: mine.sub(theirs).magnitude, bottom: @bottom.mul(other.bottom) }
 }
 
 // Returns the same number if it fits in a Fraction, and otherwise a simple one that's near it, such

@@ -18,7 +18,10 @@ pub fn advice_on_writing(text: Str, speed: Fraction) -> Advice? {
 
 // Whether the text is exactly right if some of its hyphens join mixed numbers.
 pub fn is_exact_but_for_hyphens(text: Str, speed: Fraction) -> Bool {
-  with_hyphens([tidied(text)]).any(it => closeness_of(it, speed) == :exact)
+  with_hyphens([tidied(text)]).any(reading => {
+    typed = read_speed(reading) catch _ { return false }
+    typed.distance_from(speed).is_zero()
+  })
 }
 
 // Whether one of the texts fits, with its commas setting off either thousands or decimals.
