@@ -22,7 +22,7 @@ spec fn is_same_but_collar(step: Step, other: Step) -> Bool {
 }
 
 // The step that a change makes with its collar moved to `engaged`.
-pub fn with_collar_at(change: Change, engaged: Position) -> Step {
+pub inline fn with_collar_at(change: Change, engaged: Position) -> Step {
   :change(Change { ..change, engaged })
 }
 

@@ -15,9 +15,9 @@ pub fn read_speed(text: Str) -> LongFraction {
   if text.size > longest { fail Advice.too_large }
 
   plain = in_plain_symbols(text)
-  var reader = Reader { rest: plain }
+  var reader = Reader { rest: plain.trim_start() }
   speed = reader.sum()
-  if not reader.next().is_empty() { fail Advice.malformed }
+  if not reader.rest.is_empty() { fail Advice.malformed }
   speed
 }
 
@@ -44,14 +44,18 @@ fn without_unit(text: Str) -> Text {
   lower.trim().strip_suffix("rpm") else lower
 }
 
-// What's left to read.
-type Reader { rest: Str }
+// What's left to read, which never begins with a space, and whether one came just before it.
+type Reader { rest: Str, follows_space: Bool = false }
 
-// What's left, from its next symbol on.
-fn Reader.next(self) -> Str { @rest.trim_start() }
+fn Reader.advance(edit self, size: Size) {
+  after = @rest[size..]
+  @rest = after.trim_start()
+  @follows_space = after[..after.size - @rest.size].ends_with(" ")
+}
 
 fn Reader.skip(edit self, symbol: Str) -> Bool {
-  @rest = @next().strip_prefix(symbol) else return false
+  if not @rest.starts_with(symbol) { return false }
+  @advance(symbol.size)
   true
 }
 
@@ -61,9 +65,9 @@ type Division = sign | bar
 
 fn Reader.skip_division(edit self) -> Division? {
   if @skip("÷") { return :sign }
-  follows_space = @rest[..@rest.size - @next().size].ends_with(" ")
+  is_spaced = @follows_space and @rest.starts_with("/ ")
   if not @skip("/") { return none }
-  if follows_space and @rest.starts_with(" ") { :sign } else { :bar }
+  if is_spaced { :sign } else { :bar }
 }
 
 fn Reader.sum(edit self) -> LongFraction fails Advice {
@@ -111,11 +115,10 @@ fn Reader.factor(edit self) -> LongFraction fails Advice {
   }
 
   number = @number()
-  next = @next()
-  if next.is_empty() or not next[0].is_digit() { return number }
+  if @rest.is_empty() or not @rest[0].is_digit() { return number }
 
   // Two numbers in a row begin a mixed number, unless they're thousands: "1 200/3" or "1 000/3".
-  if next[0] == '0' and next.bytes.skip(0, number_symbols) > 1 { fail Advice.separators }
+  if @rest[0] == '0' and @rest.bytes.skip(0, number_symbols) > 1 { fail Advice.separators }
   top = @number()
   if @skip_division() is none { fail Advice.malformed }
   part = quotient(top, @number())
@@ -124,10 +127,9 @@ fn Reader.factor(edit self) -> LongFraction fails Advice {
 }
 
 fn Reader.number(edit self) -> LongFraction {
-  @rest = @next()
   end = @rest.bytes.skip(0, number_symbols)
   (units, decimals) = @rest[..end].cut('.')
-  @rest = @rest[end..]
+  @advance(end)
 
   places = decimals else ""
   digits = Nat.parse_decimal(without_commas(units) + places) else fail Advice.malformed
