@@ -27,7 +27,8 @@ pub type Gate = two_speeds | with_reverse | range
 // each gate, in the order that a tractor has them.
 type Lesson = shuffled(List<Arrangement>) | levers(List<Gate>, Extra)
 
-// What comes with a lesson's levers.
+// What comes with a lesson's levers. The other step may be before or after them, and a final drive
+// is a planetary set with its ring held.
 type Extra = nothing | one_other_step | final_drive
 
 fn Level.lessons(self) -> List<Lesson> {

@@ -1,4 +1,4 @@
-import ./fraction { Fraction, whole }
+import ./fraction { whole }
 import ./marking { Direction, direction_of }
 import ./samples { sample_trains, train_at }
 

@@ -1,6 +1,6 @@
 // Lays out a gear change. Its two shafts run one above the other, and its routes stand along them.
 import ./change { Change, Position, Route }
-import ./fraction { Fraction }
+import ./fraction
 import ./motion { has_one_speed, idler_drops_out, meshes, moves_with }
 import ./part { Mount, Part, Point, start_outside, tooth_height }
 import ./plane { Plane, on_shaft }
