@@ -31,9 +31,11 @@ test "direction and ratio are marked separately" {
   expect text_of(tab, ".last-attempt .mark") == marks
 }
 
+// This is the example that README.md begins with.
 test "a miss is narrowed down, explained, and practiced alone and then among others" {
   tab = open_tab("/")
   answer(tab, :anticlockwise, "360")
+  expect text_of(tab, ".last-attempt .mark") == "Direction right | Ratio wrong"
   expect text_of(tab, "#prompt") == "Try halfway. How does B turn?"
   expect tab.value("How fast?") == "" and tab.is_focused(css("#prompt"))
   answer(tab, :anticlockwise, "480")
